@@ -1,0 +1,94 @@
+// The plan of a kitchen: what is on each square, how far apart squares are, and what blocks a view.
+import ./grid { Direction, Pose, Square, all_squares }
+
+pub type Tile = bare | rug | creaky | furniture
+
+pub data Area { corner: Square, width: Int, height: Int }
+
+pub fn Area.has(self, square: Square) -> Bool {
+  0 <= square.column - @corner.column < @width and 0 <= square.row - @corner.row < @height
+}
+
+pub type Furnishing = worktable | stove | sink | barrel | sack
+pub data Piece { kind: Furnishing, area: Area }
+
+pub data Plan {
+  pieces: List<Piece>,
+  rugs: List<Area>,
+  creaky_boards: List<Square>,
+  // Each is the square in front of a mouse hole, where a route starts.
+  holes: List<Square>,
+  // The cat starts every run here.
+  cushion: Pose,
+}
+
+fn Plan.tile(self, square: Square) -> Tile {
+  if @pieces.any(piece => piece.area.has(square)) { return :furniture }
+  if @rugs.any(rug => rug.has(square)) { return :rug }
+  if @creaky_boards.has(square) { :creaky } else { :bare }
+}
+
+// A plan, with the tables that make questions about it quick to answer.
+pub type Kitchen { pub readonly plan: Plan, tiles: List<Tile>, walks: List<List<Int?>> }
+
+pub fn Kitchen.new(take plan: Plan) -> Kitchen {
+  tiles = all_squares.map(square => plan.tile(square))
+  walks = all_squares.map(square => walks_from(tiles, square))
+  Kitchen { plan, tiles, walks }
+}
+
+// The walls count as furniture.
+fn tile_at(tiles: [Tile], square: Square) -> Tile {
+  if square.is_in_room() { tiles[square.index()] } else { :furniture }
+}
+
+// The length of the shortest walk from `start` to each square.
+fn walks_from(tiles: [Tile], start: Square) -> List<Int?> {
+  var lengths: List<Int?> = List.filled(tiles.size, none)
+  var waiting = Deque<(Square, Int)>()
+  waiting.push_back((start, 0))
+  while waiting.pop_front() is some((square, length)) {
+    if tile_at(tiles, square) == :furniture or lengths[square.index()] is not none { continue }
+    lengths[square.index()] = length
+    for direction in Direction.all { waiting.push_back((square.next(direction), length + 1)) }
+  }
+
+  lengths
+}
+
+pub fn Kitchen.tile(self, square: Square) -> Tile { tile_at(@tiles, square) }
+
+pub fn Kitchen.is_open(self, square: Square) -> Bool {
+  claim if result { square.is_in_room() }
+
+  @tile(square) != :furniture
+}
+
+// The length of the shortest walk round the furniture, or none if there's no way.
+pub fn Kitchen.walk(self, from: Square, to: Square) -> Int? {
+  if not @is_open(from) or not @is_open(to) { return none }
+  @walks[from.index()][to.index()]
+}
+
+// Whether a step in this direction begins a shortest walk to `goal`.
+pub fn Kitchen.leads_toward(self, from: Square, direction: Direction, goal: Square) -> Bool {
+  claim if result { @is_open(from.next(direction)) }
+
+  before = @walk(from, goal) else return false
+  after = @walk(from.next(direction), goal) else return false
+  after < before
+}
+
+// Whether the line between two squares' centers misses all furniture. Touching a corner is a miss.
+pub fn Kitchen.has_clear_view(self, from: Square, to: Square) -> Bool {
+  (across, down) = (to.column - from.column, to.row - from.row)
+  for column in min(from.column, to.column)..=max(from.column, to.column) {
+    for row in min(from.row, to.row)..=max(from.row, to.row) {
+      // The cross product measures how far this square's center is from the line.
+      offset = (across * (row - from.row) - down * (column - from.column)).abs()
+      if 2 * offset < from.distance(to) and not @is_open(Square { column, row }) { return false }
+    }
+  }
+
+  true
+}
