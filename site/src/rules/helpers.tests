@@ -1,6 +1,8 @@
-// Lets tests draw a kitchen, and name its squares.
+// Lets tests draw a kitchen, name its squares and write a route.
 import ./grid { Direction, Pose, Square }
+import ./habits { Habits }
 import ./kitchen { Area, Kitchen, Piece, Plan }
+import ./route { Move, Route }
 
 // The square that has a name such as "c4".
 pub fn at(name: Str) -> Square {
@@ -35,3 +37,19 @@ pub fn draw_kitchen(drawing: Str) -> Kitchen {
 }
 
 pub fn direction_of(mark: u8) -> Direction? { Direction.all.get(try "^>v<".find(mark)) }
+
+// A route whose moves are written as ^ > v <, with a dot for a wait.
+pub fn route_from(hole: Str, marks: Str) -> Route {
+  Route { hole: at(hole), moves: marks.bytes.map(mark => move_of(mark)) }
+}
+
+fn move_of(mark: u8) -> Move { :step(direction_of(mark) else return :wait) }
+
+// The cat who does least, for tests to vary one habit at a time.
+pub const plain_cat = Habits {
+  sight: :stare,
+  hearing: :dull,
+  memory: :blank,
+  turning: :spin,
+  preference: :nearest,
+}

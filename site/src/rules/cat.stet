@@ -1,0 +1,110 @@
+// How a cat notices, chooses and chases.
+import ./grid { Direction, Pose, Square }
+import ./habits { Habits, Memory, Preference, Turning }
+import ./kitchen { Kitchen }
+import ./mouse { Mouse }
+import ./senses
+
+// Why she made her last move. Mice are numbered from 0, in the order of their routes.
+pub type Reason = idle | saw(mouse: Int) | heard(mouse: Int) | remembered | homeward | startled
+
+// The part of a cat that a replay doesn't show.
+pub data Mind {
+  reason: Reason = :idle,
+  // The mice that she notices now, beginning with the one that she has noticed for longest.
+  noticed: List<Int> = [],
+  // Where her quarry was when she last noticed it, for as long as she remembers.
+  trail: Trail? = none,
+}
+
+pub data Trail { square: Square, age: Int = 0 }
+
+const brief_memory_turns = 2
+
+// What she has in mind once the mice have moved.
+pub fn Mind.after(self, kitchen: Kitchen, habits: Habits, cat: Pose, mice: [Mouse]) -> Mind {
+  var noticed = @noticed.filter(number => notices(kitchen, habits, cat, mice[number]))
+  for number, mouse in mice {
+    if not noticed.has(number) and notices(kitchen, habits, cat, mouse) { noticed.push(number) }
+  }
+
+  number =
+    choose(habits.preference, noticed, cat, mice) else return @without_quarry(habits.memory, cat)
+  quarry = mice[number]
+  is_seen = senses.sees(kitchen, habits.sight, cat, quarry.at, quarry.has_moved)
+  reason: Reason = if is_seen { :saw(number) } else { :heard(number) }
+  Mind { reason, noticed, trail: Trail { square: quarry.at } }
+}
+
+fn notices(kitchen: Kitchen, habits: Habits, cat: Pose, mouse: Mouse) -> Bool {
+  if not mouse.is_loose() { return false }
+  senses.sees(kitchen, habits.sight, cat, mouse.at, mouse.has_moved)
+    or (mouse.has_moved and senses.hears(kitchen, habits.hearing, cat, mouse.at))
+}
+
+// Of two that are equally far, she takes the one that she noticed first.
+fn choose(preference: Preference, noticed: [Int], cat: Pose, mice: [Mouse]) -> Int? {
+  match preference {
+    :nearest => noticed.min_by(number => cat.at.distance(mice[number].at))
+    :farthest => noticed.min_by(number => -cat.at.distance(mice[number].at))
+    :loyal => noticed.first()
+    :fickle => noticed.last()
+  }
+}
+
+fn Mind.without_quarry(self, memory: Memory, cat: Pose) -> Mind {
+  if memory == :homebody { return Mind { reason: :homeward } }
+  trail = @trail else return Mind {}
+  if trail.square == cat.at { return Mind {} }
+  match memory {
+    :dogged => Mind { reason: :remembered, trail }
+    :brief if trail.age < brief_memory_turns => Mind {
+      reason: :remembered,
+      trail: Trail { ..trail, age: trail.age + 1 },
+    }
+    else => Mind {}
+  }
+}
+
+// Whether `after` is at most one move from `before`: a turn on the spot, or a step forward onto
+// open floor.
+pub spec fn is_one_move(kitchen: Kitchen, before: Pose, after: Pose) -> Bool {
+  after.at == before.at or (after.at == before.at.next(after.facing) and kitchen.is_open(after.at))
+}
+
+// Where she is once she has acted on what she has in mind.
+pub fn Mind.move(self, kitchen: Kitchen, turning: Turning, cat: Pose) -> Pose {
+  claim is_one_move(kitchen, cat, result)
+  claim if turning == :left {
+    result.facing == cat.facing or result == Pose { at: cat.at, facing: cat.facing.left() }
+  }
+
+  claim if turning == :right {
+    result.facing == cat.facing or result == Pose { at: cat.at, facing: cat.facing.right() }
+  }
+
+  cushion = kitchen.plan.cushion
+  if @trail is some(trail) { return approach(kitchen, turning, cat, trail.square) }
+  if @reason != :homeward or cat == cushion { return cat }
+  if cat.at != cushion.at { return approach(kitchen, turning, cat, cushion.at) }
+  turn_toward(turning, cat, cushion.facing)
+}
+
+// She goes straight on whenever that brings her closer.
+fn approach(kitchen: Kitchen, turning: Turning, cat: Pose, goal: Square) -> Pose {
+  ways = [cat.facing, cat.facing.right(), cat.facing.left(), cat.facing.opposite()]
+  way = ways.first_where(way => kitchen.leads_toward(cat.at, way, goal)) else return cat
+  can_step = way == cat.facing or (turning == :swerve and way != cat.facing.opposite())
+  if can_step { Pose { at: cat.at.next(way), facing: way } } else { turn_toward(turning, cat, way) }
+}
+
+fn turn_toward(turning: Turning, cat: Pose, way: Direction) -> Pose {
+  facing = match turning {
+    :left => cat.facing.left()
+    :right => cat.facing.right()
+    :spin => way
+    :swerve => if way == cat.facing.opposite() { cat.facing.right() } else { way }
+  }
+
+  Pose { at: cat.at, facing }
+}

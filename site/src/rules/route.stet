@@ -1,0 +1,42 @@
+// The path that a mouse is given before it's let go.
+import ./grid { Direction, Square }
+import ./kitchen { Kitchen }
+
+// As far as a decoy's spring will take it, and as long as a real mouse's nerve holds.
+pub const max_steps = 18
+
+pub type Move = step(Direction) | wait
+
+pub const all_moves: List<Move> = [:step(:north), :step(:east), :step(:south), :step(:west), :wait]
+
+pub data Route { hole: Square, moves: List<Move> = [] }
+
+pub fn Move.from(self, square: Square) -> Square {
+  match self {
+    :step(direction) => square.next(direction)
+    :wait => square
+  }
+}
+
+// Turns count from 0. A mouse whose route has run out stands still.
+pub fn Route.move_on(self, turn: Int) -> Move { @moves.get(turn) else :wait }
+
+// The hole, and then where the mouse is after each move.
+pub fn Route.squares(self) -> List<Square> {
+  var squares: List<Square> = [@hole], square = @hole
+  for move in @moves {
+    square = move.from(square)
+    squares.push(square)
+  }
+
+  squares
+}
+
+pub fn Route.end(self) -> Square { @squares()[@moves.size] }
+
+// Whether a mouse could be sent along it in this kitchen.
+pub fn Route.is_legal(self, kitchen: Kitchen) -> Bool {
+  kitchen.plan.holes.has(@hole)
+    and 1 <= @moves.size <= max_steps
+    and @squares().all(square => kitchen.is_open(square))
+}
