@@ -1,0 +1,94 @@
+// Furnishes a kitchen at random. Whether it makes a good game is for the dealer to say.
+import random { Rng }
+import ./grid { Direction, Pose, Square, all_squares, columns, rows }
+import ./kitchen { Area, Furnishing, Kitchen, Piece, Plan }
+
+const creaky_board_count = 3
+
+// Places things so that none lies on another.
+type Decorator { rng: Rng, taken: List<Area> = [] }
+
+// Returns none if something didn't fit, or if the furniture cuts the floor in two.
+pub fn furnish(seed: Int) -> Kitchen? {
+  var decorator = Decorator { rng: random.new(seed) }
+  kitchen = Kitchen(try decorator.draw_plan())
+  cushion = kitchen.plan.cushion.at
+  is_joined_up = all_squares.all(
+    square => not kitchen.is_open(square) or kitchen.walk(cushion, square) is not none
+  )
+  if is_joined_up { kitchen } else { none }
+}
+
+fn Decorator.draw_plan(edit self) -> Plan? {
+  holes: List<Square> = [
+    try @place_square(square => square.column == 0 and 0 < square.row < rows - 1),
+    try @place_square(square => square.row == rows - 1 and 1 < square.column < columns - 2),
+    try @place_square(square => square.column == columns - 1 and 0 < square.row < rows - 1),
+  ]
+  cushion = Pose {
+    at: try @place_square(
+      square => is_inland(square) and holes.all(hole => hole.distance(square) >= 4)
+    ),
+    facing: try @pick(Direction.all),
+  }
+
+  pieces = try @place_furniture()
+  rugs: List<Area> = [
+    try @place_either_way(4, 1),
+    try @place_either_way(3, 1),
+    try @place_either_way(2, 2),
+  ]
+  var creaky_boards = List<Square>()
+  for _ in 0..creaky_board_count { creaky_boards.push(try @place_square(_ => true)) }
+
+  Plan { pieces, rugs, creaky_boards, holes, cushion }
+}
+
+fn Decorator.place_furniture(edit self) -> List<Piece>? {
+  table_depth = 1 + @rng.below(2)
+  [
+    Piece { kind: :stove, area: try @place(2, 1, corner => corner.row == 0) },
+    Piece { kind: :sink, area: try @place(3, 1, corner => corner.row is 0 | 6) },
+    Piece { kind: :worktable, area: try @place(2, table_depth, corner => is_inland(corner)) },
+    Piece { kind: :barrel, area: try @place(1, 1, corner => is_inland(corner)) },
+    Piece { kind: :sack, area: try @place(1, 1, _ => true) },
+  ]
+}
+
+fn is_inland(square: Square) -> Bool {
+  0 < square.column < columns - 1 and 0 < square.row < rows - 1
+}
+
+fn Decorator.place_square(edit self, suits: fn(Square) -> Bool) -> Square? {
+  @place(1, 1, suits)?.corner
+}
+
+fn Decorator.place_either_way(edit self, length: Int, breadth: Int) -> Area? {
+  (width, height) = if @rng.below(2) == 0 { (length, breadth) } else { (breadth, length) }
+  @place(width, height, _ => true)
+}
+
+// Takes a free area of this size, whose top left corner suits.
+fn Decorator.place(edit self, width: Int, height: Int, suits: fn(Square) -> Bool) -> Area? {
+  candidates = all_squares.filter(suits).map(corner => Area { corner, width, height })
+  free =
+    candidates.filter(area => fits_in_room(area) and not @taken.any(other => overlap(area, other)))
+  area = try @pick(free)
+  @taken.push(area)
+  area
+}
+
+// Unlike `Rng.choice`, `below` is promised to give the same numbers in later releases of Stet, and
+// saved games rely on each kitchen staying as it was.
+fn Decorator.pick<T: Copy>(edit self, choices: [T]) -> T? {
+  if choices.is_empty() { none } else { choices[@rng.below(choices.size)] }
+}
+
+fn fits_in_room(area: Area) -> Bool {
+  area.corner.column + area.width <= columns and area.corner.row + area.height <= rows
+}
+
+fn overlap(a: Area, b: Area) -> Bool {
+  -b.width < b.corner.column - a.corner.column < a.width
+    and -b.height < b.corner.row - a.corner.row < a.height
+}

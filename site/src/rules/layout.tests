@@ -1,0 +1,16 @@
+test "nothing in a kitchen lies on anything else, and all of its floor can be reached" (seed: u16) {
+  kitchen = furnish(seed) else return
+  plan = kitchen.plan
+  for square in all_squares {
+    things = plan.pieces.count(piece => piece.area.has(square))
+      + plan.rugs.count(rug => rug.has(square))
+      + (plan.creaky_boards + plan.holes + [plan.cushion.at]).count(other => other == square)
+    expect things <= 1
+    expect kitchen.is_open(square) == (kitchen.walk(plan.holes[0], square) is not none)
+  }
+
+  expect all_squares.count(square => kitchen.tile(square) == :rug) == 11
+  expect all_squares.count(square => kitchen.tile(square) == :creaky) == 3
+}
+
+expect List.filled_by(100, seed => furnish(seed)).count(kitchen => kitchen is not none) >= 80
