@@ -54,8 +54,9 @@ fn Deal.needs_rehearsing(self) -> Bool {
 // How many cats the safe route would bell. Preference plays no part with one mouse, so one cat
 // stands for all who differ only in that.
 fn Deal.cats_fooled(self) -> Int {
-  habits.Preference.all.size * all_cats.count(
-    cat => cat.preference == :nearest
-      and solver.fate_of_first(@kitchen, cat, [@safe_route]) == :at_collar
+  routes = [@safe_route]
+  fooled = all_cats.count(
+    cat => cat.preference == :nearest and solver.fate_of_first(@kitchen, cat, routes) == :at_collar
   )
+  fooled * habits.Preference.all.size
 }

@@ -1,0 +1,131 @@
+// One kitchen's game, from the first decoy to the real mouse.
+import ./deal { Deal }
+import ./kitchen { Kitchen }
+import ./mouse { Fate }
+import ./rehearsal { Rehearsal }
+import ./route { Route }
+import ./scene
+import ./sketch { Choice, Sketch }
+
+pub const decoy_count = 5
+
+// How many mice, of either kind, can be on the floor at once.
+pub const max_mice = 2
+
+pub type Refusal = game_over | too_few_decoys | bad_route | no_rehearsal | no_model | wrong_model
+
+// The deal is private, so no view can show her habits before `answer` gives them.
+pub type Game {
+  deal: Deal,
+  pub readonly rehearsals: List<Rehearsal> = [],
+  pub readonly sketch: Sketch = Sketch {},
+  // The real thing. The mouse has the first route, and a spare decoy may have a second.
+  pub readonly performance: Rehearsal? = none,
+}
+  // No more than five decoys are ever let go.
+  claim decoys_in(@rehearsals) + escorts_in(@performance) <= 5
+  // Every replay is of the one hidden cat, so a model that has her habits is never marked wrong.
+  claim every run in @rehearsals { run.is_explained_by(@deal.kitchen, @deal.cat) }
+  claim if @performance is some(run) { run.is_explained_by(@deal.kitchen, @deal.cat) }
+  // The real mouse is only risked on a model that matches every rehearsal.
+  claim if @performance is not none {
+    not @rehearsals.is_empty() and is_matched(@deal.kitchen, @rehearsals, @sketch)
+  }
+
+spec fn is_matched(kitchen: Kitchen, rehearsals: [Rehearsal], sketch: Sketch) -> Bool {
+  model = sketch.model() else return false
+  every run in rehearsals { run.is_explained_by(kitchen, model) }
+}
+
+fn decoys_in(rehearsals: [Rehearsal]) -> Int { rehearsals.sum(run => run.routes.size) }
+
+fn escorts_in(performance: Rehearsal?) -> Int {
+  if performance is some(run) { run.routes.size - 1 } else { 0 }
+}
+
+pub fn Game.new(take deal: Deal) -> Game { Game { deal } }
+
+pub fn Game.kitchen(self) -> read Kitchen { @deal.kitchen }
+
+pub fn Game.is_over(self) -> Bool { @performance is not none }
+
+pub fn Game.decoys_left(self) -> Int {
+  decoy_count - decoys_in(@rehearsals) - escorts_in(@performance)
+}
+
+// Her habits and a safe route.
+pub fn Game.answer(self) -> read Deal? {
+  claim (result is none) == (@performance is none)
+
+  if @is_over() { @deal } else { none }
+}
+
+// What became of the real mouse, which is still loose if its route ran out. It's none until then.
+pub fn Game.outcome(self) -> Fate? {
+  run = try @performance
+  (try (try run.frames.last()).mice.first()).fate
+}
+
+// Changes one habit of the model, unless the game is over.
+pub fn Game.choose(edit self, choice: Choice) {
+  claim identical(self, Game { ..old self, sketch: @sketch })
+
+  if not @is_over() { @sketch.choose(choice) }
+}
+
+// Lets one or two decoys go.
+pub fn Game.rehearse(edit self, take routes: List<Route>) {
+  claim succeeds
+    == (old @performance is none
+      and can_run(@deal.kitchen, routes)
+      and decoys_in(old @rehearsals) + routes.size <= 5)
+  claim if fails { identical(self, old self) }
+  claim identical(self, Game { ..old self, rehearsals: @rehearsals })
+  claim if succeeds { @rehearsals == old @rehearsals + [record(@deal, routes)] }
+
+  if @is_over() { fail Refusal.game_over }
+  if not can_run(@deal.kitchen, routes) { fail Refusal.bad_route }
+  if routes.size > @decoys_left() { fail Refusal.too_few_decoys }
+  @rehearsals.push(record(@deal, routes))
+}
+
+// Why the real mouse can't go yet, or none if it can.
+pub fn Game.objection(self) -> Refusal? {
+  claim (result is none)
+    == (@performance is none
+      and not @rehearsals.is_empty()
+      and is_matched(@deal.kitchen, @rehearsals, @sketch))
+
+  if @is_over() { return :game_over }
+  if @rehearsals.is_empty() { return :no_rehearsal }
+  model = @sketch.model() else return :no_model
+  if rehearsal.fits(@deal.kitchen, @rehearsals, model) { none } else { :wrong_model }
+}
+
+// Sends the real mouse along the first route, and a spare decoy along any second.
+pub fn Game.risk_mouse(edit self, take routes: List<Route>) {
+  claim succeeds
+    == ((old self).objection() is none
+      and can_run(@deal.kitchen, routes)
+      and decoys_in(@rehearsals) + routes.size - 1 <= 5)
+
+  // There's only one real mouse.
+  claim if old @performance is not none { fails }
+  claim if fails { identical(self, old self) }
+  claim if succeeds {
+    identical(self, Game { ..old self, performance: record(@deal, routes) })
+  }
+
+  if @objection() is some(refusal) { fail refusal }
+  if not can_run(@deal.kitchen, routes) { fail Refusal.bad_route }
+  if routes.size - 1 > @decoys_left() { fail Refusal.too_few_decoys }
+  @performance = record(@deal, routes)
+}
+
+fn can_run(kitchen: Kitchen, routes: [Route]) -> Bool {
+  1 <= routes.size <= max_mice and routes.all(route => route.is_legal(kitchen))
+}
+
+fn record(deal: Deal, routes: [Route]) -> Rehearsal {
+  Rehearsal { routes, frames: scene.film(deal.kitchen, deal.cat, routes) }
+}

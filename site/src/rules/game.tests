@@ -1,0 +1,79 @@
+import ./helpers { draw_kitchen, plain_cat, route_from }
+import ./sketch { Habit }
+
+fn new_game() -> Game {
+  Game(Deal.of(draw_kitchen("o.>...o"), plain_cat) else panic("her back is to a hole"))
+}
+
+fn stroll() -> Route { route_from("a1", "vv") }
+
+fn copy_the_cat(edit game: Game) {
+  for habit in Habit.all {
+    game.choose(Sketch.of(plain_cat).choice(habit) else panic("it's whole"))
+  }
+}
+
+fn ready_game() -> Game {
+  var game = new_game()
+  game.rehearse([route_from("g1", "<")])
+  copy_the_cat(edit game)
+  game
+}
+
+test "there are five decoys, and a pair uses two" {
+  var game = new_game()
+  game.rehearse([stroll(), stroll()])
+  game.rehearse([stroll(), stroll()])
+  expect game.decoys_left() == 1
+  expect game.rehearse([stroll(), stroll()]) fails Refusal.too_few_decoys
+  game.rehearse([stroll()])
+  expect game.rehearse([stroll()]) fails Refusal.too_few_decoys
+  expect game.rehearsals.size == 3
+}
+
+test "a release needs one or two legal routes" {
+  var game = new_game()
+  expect game.rehearse([]) fails Refusal.bad_route
+  expect game.rehearse([stroll(), stroll(), stroll()]) fails Refusal.bad_route
+  expect game.rehearse([stroll(), route_from("a1", "^")]) fails Refusal.bad_route
+  expect game.decoys_left() == 5
+}
+
+test "the real mouse waits for a rehearsal and a model that matches it" {
+  var game = new_game()
+  safe = [route_from("a1", ">>")]
+  expect game.risk_mouse(safe) fails Refusal.no_rehearsal
+  game.rehearse([route_from("g1", "<")])
+  expect game.risk_mouse(safe) fails Refusal.no_model
+  copy_the_cat(edit game)
+  game.choose(:sight(:wide))
+  expect game.risk_mouse(safe) fails Refusal.wrong_model
+  expect game.answer() is none and game.outcome() is none
+
+  game.choose(:sight(:stare))
+  game.risk_mouse(safe)
+  expect game.outcome() == :at_collar and game.answer()?.cat == plain_cat
+}
+
+test "the real mouse may be caught or stranded, and then nothing more can be done" {
+  var caught = ready_game(), stranded = ready_game()
+  caught.risk_mouse([route_from("g1", "<")])
+  stranded.risk_mouse([stroll()])
+  expect caught.outcome() == :caught and stranded.outcome() == :loose
+
+  before = copy caught
+  expect caught.risk_mouse([route_from("a1", ">>")]) fails Refusal.game_over
+  expect caught.rehearse([stroll()]) fails Refusal.game_over
+  caught.choose(:memory(:dogged))
+  expect caught == before
+}
+
+test "a spare decoy can go with the mouse, but can't tie the bell" {
+  var game = ready_game()
+  game.risk_mouse([stroll(), route_from("a1", ">>")])
+  expect game.decoys_left() == 3 and game.outcome() == :loose
+
+  var spent = ready_game()
+  for _ in 0..4 { spent.rehearse([stroll()]) }
+  expect spent.risk_mouse([stroll(), stroll()]) fails Refusal.too_few_decoys
+}
