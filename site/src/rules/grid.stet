@@ -39,6 +39,11 @@ pub fn Square.distance(self, other: Square) -> Int {
   (@column - other.column).abs() + (@row - other.row).abs()
 }
 
+// For a square by a side wall or the bottom one, the way that leads from that wall into the room.
+pub fn Square.way_in(self) -> Direction {
+  if @column == 0 { :east } else if @column == columns - 1 { :west } else { :north }
+}
+
 // The square's place in `all_squares`.
 pub fn Square.index(self) -> Int { @row * columns + @column }
 
