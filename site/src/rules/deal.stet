@@ -11,7 +11,7 @@ pub const last_number = 999
 pub type Number = Int where 1 <= it <= last_number
 
 // If a shorter route would do, or one that suits more of the cats, a player could win by luck.
-const min_steps = 8
+const min_steps = 7
 const max_cats_fooled = 100
 
 // The cat is drawn first, so that each is about as likely as another. A few are too sharp or too

@@ -16,6 +16,6 @@ test "the safe route is long, and would fail against nine cats in ten" {
     fooled = all_cats.count(
       cat => solver.fate_of_first(dealt.kitchen, cat, [dealt.safe_route]) == :at_collar
     )
-    expect 4 <= fooled <= 100 and dealt.safe_route.moves.size >= 8
+    expect 4 <= fooled <= 100 and dealt.safe_route.moves.size >= 7
   }
 }

@@ -46,11 +46,15 @@ fn tile_at(tiles: [Tile], square: Square) -> Tile {
 fn walks_from(tiles: [Tile], start: Square) -> List<Int?> {
   var lengths: List<Int?> = List.filled(tiles.size, none)
   var waiting = Deque<(Square, Int)>()
+  lengths[start.index()] = 0
   waiting.push_back((start, 0))
   while waiting.pop_front() is some((square, length)) {
-    if tile_at(tiles, square) == :furniture or lengths[square.index()] is not none { continue }
-    lengths[square.index()] = length
-    for direction in Direction.all { waiting.push_back((square.next(direction), length + 1)) }
+    for direction in Direction.all {
+      next = square.next(direction)
+      if tile_at(tiles, next) == :furniture or lengths[next.index()] is not none { continue }
+      lengths[next.index()] = length + 1
+      waiting.push_back((next, length + 1))
+    }
   }
 
   lengths

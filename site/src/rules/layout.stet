@@ -20,17 +20,18 @@ pub fn furnish(seed: Int) -> Kitchen? {
 }
 
 fn Decorator.draw_plan(edit self) -> Plan? {
+  cushion = try @place_cat()
   holes: List<Square> = [
-    try @place_square(square => square.column == 0 and 0 < square.row < rows - 1),
-    try @place_square(square => square.row == rows - 1 and 1 < square.column < columns - 2),
-    try @place_square(square => square.column == columns - 1 and 0 < square.row < rows - 1),
-  ]
-  cushion = Pose {
-    at: try @place_square(
-      square => is_inland(square) and holes.all(hole => hole.distance(square) >= 4)
+    try @place_hole(cushion.at, square => square.column == 0 and 0 < square.row < rows - 1),
+    try @place_hole(
+      cushion.at,
+      square => square.row == rows - 1 and 0 < square.column < columns - 1,
     ),
-    facing: try @pick(Direction.all),
-  }
+    try @place_hole(
+      cushion.at,
+      square => square.column == columns - 1 and 0 < square.row < rows - 1,
+    ),
+  ]
 
   pieces = try @place_furniture()
   rugs: List<Area> = [
@@ -42,6 +43,22 @@ fn Decorator.draw_plan(edit self) -> Plan? {
   for _ in 0..creaky_board_count { creaky_boards.push(try @place_square(_ => true)) }
 
   Plan { pieces, rugs, creaky_boards, holes, cushion }
+}
+
+// The floor behind and ahead of her stays bare. Against furniture she'd show little of her sight,
+// and with a rug at her back her hearing wouldn't matter.
+fn Decorator.place_cat(edit self) -> Pose? {
+  at = try @place_square(square => 2 <= square.column < columns - 2 and 2 <= square.row < rows - 2)
+  cat = Pose { at, facing: try @pick(Direction.all) }
+  for corner in [cat.behind(), cat.ahead(), cat.ahead().next(cat.facing)] {
+    @taken.push(Area { corner, width: 1, height: 1 })
+  }
+
+  cat
+}
+
+fn Decorator.place_hole(edit self, cat: Square, is_on_wall: fn(Square) -> Bool) -> Square? {
+  @place_square(square => is_on_wall(square) and square.distance(cat) >= 4)
 }
 
 fn Decorator.place_furniture(edit self) -> List<Piece>? {

@@ -9,6 +9,8 @@ test "nothing in a kitchen lies on anything else, and all of its floor can be re
     expect kitchen.is_open(square) == (kitchen.walk(plan.holes[0], square) is not none)
   }
 
+  expect kitchen.tile(plan.cushion.ahead()) == :bare
+    and kitchen.tile(plan.cushion.behind()) == :bare
   expect all_squares.count(square => kitchen.tile(square) == :rug) == 11
   expect all_squares.count(square => kitchen.tile(square) == :creaky) == 3
 }
