@@ -1,0 +1,51 @@
+import ./helpers { at, draw_kitchen, route_from }
+
+fn room() -> Kitchen { draw_kitchen("o.#.....o\n..#") }
+
+test "a walk goes round furniture, and a walk to where the route ends is a wait" {
+  var draft = Draft(room())
+  draft.walk_to(room(), at("d1"))
+  draft.walk_to(room(), at("d1"))
+  expect draft.routes == [route_from("a1", ">vv>>^^.")]
+}
+
+test "a step into furniture or a wall is refused" {
+  var draft = Draft(room())
+  expect draft.walk_to(room(), at("c1")) fails Snag.blocked
+  expect draft.add_move(room(), :step(:north)) fails Snag.blocked
+  expect draft == Draft(room())
+}
+
+test "a route takes eighteen steps and no more" {
+  var draft = Draft(room())
+  for _ in 0..16 { draft.add_move(room(), :wait) }
+  expect draft.walk_to(room(), at("a4")) fails Snag.too_long
+  draft.walk_to(room(), at("a3"))
+  expect draft.add_move(room(), :wait) fails Snag.too_long
+  expect draft.route().is_legal(room())
+}
+
+test "a second route has its own hole and steps, and can be taken away" {
+  var draft = Draft(room())
+  draft.add_second(room())
+  draft.add_move(room(), :step(:west))
+  draft.add_second(room())
+  draft.select(0)
+  draft.add_move(room(), :step(:south))
+  expect draft.routes == [route_from("a1", "v"), route_from("i1", "<")]
+
+  draft.select(1)
+  draft.remove_second()
+  draft.select(1)
+  expect draft.routes.size == 1 and draft.route() == route_from("a1", "v")
+}
+
+test "whatever is clicked, a route that has any steps is legal" (clicks: List<u8>) {
+  kitchen = room()
+  var draft = Draft(kitchen)
+  for click in clicks {
+    square = grid.all_squares[click % grid.all_squares.size]
+    draft.walk_to(kitchen, square) catch _ { continue }
+    expect draft.route().is_legal(kitchen) and draft.route().end() == square
+  }
+}
