@@ -9,4 +9,4 @@
 
 html, body { background: var(--paper) }
 
-#board { display: block; width: 100%; max-width: 800px; user-select: none }
+#board { display: block; width: 100%; border-radius: 16px; user-select: none }

@@ -1,16 +1,14 @@
-import ./rules/deal
-import ./views/board { Board }
-import ./views/figures { Cat }
-import ./views/geometry
+import ./views/plan_board { PlanBoard }
+import ./views/plan_controls { PlanControls }
 
 view Page() {
-  live kitchen = deal.deal(1).kitchen
-  live cushion = @kitchen.plan.cushion
-
-  <main>
-    <h1>"Rehearsals for Belling the Cat"</h1>
-    <Board kitchen={@kitchen} role="img" aria-label="The kitchen">
-      <g transform={geometry.placed(@cushion.at, @cushion.facing)}><Cat coat={:fur}/></g>
-    </Board>
-  </main>
+  <div class="page">
+    <header><h1>"Rehearsals for Belling the Cat"</h1></header>
+    <main>
+      <section class="stage" aria-label="The kitchen">
+        <PlanBoard/>
+        <PlanControls/>
+      </section>
+    </main>
+  </div>
 }

@@ -1,4 +1,5 @@
 import test_tabs { css, open_tab }
+import ./rules/deal
 import ./rules/grid
 
 with test_tabs

@@ -34,6 +34,10 @@ pub fn Route.squares(self) -> List<Square> {
 
 pub fn Route.end(self) -> Square { @squares()[@moves.size] }
 
+pub fn Route.up_to(self, steps: Int) -> Route {
+  Route { hole: @hole, moves: @moves[..min(steps, @moves.size)] }
+}
+
 // Whether a mouse could be sent along it in this kitchen.
 pub fn Route.is_legal(self, kitchen: Kitchen) -> Bool {
   kitchen.plan.holes.has(@hole)

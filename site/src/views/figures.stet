@@ -1,4 +1,5 @@
 // The cat and the mice. Each is drawn round the origin, facing up, to fit a square.
+import ./cast { Role }
 
 pub type Coat = fur | blueprint
 
@@ -26,7 +27,7 @@ pub view Cat(coat: Coat, is_alert: Bool = false) {
 }
 
 // It takes its color from the text color of what it's in.
-pub view Decoy() {
+view Decoy() {
   <g class="decoy">
     <path class="wheels" d="M -18 10 v 12 M 18 10 v 12"/>
     <path class="wire" d="M 0 26 q 9 5 0 9 q -9 4 1 9"/>
@@ -40,7 +41,7 @@ pub view Decoy() {
   </g>
 }
 
-pub view RealMouse() {
+view RealMouse() {
   <g class="real-mouse">
     <path class="mouse-tail" d="M 0 24 q -14 8 -3 15 q 10 6 20 0"/>
     <path class="pelt" d="M 0 -33 q 17 18 17 39 q 0 21 -17 21 q -17 0 -17 -21 q 0 -21 17 -39 z"/>
@@ -56,5 +57,11 @@ pub view Bell() {
   <g class="bell">
     <circle cy="9" r="3.5"/>
     <path d="M -11 8 q 4 -4 4 -11 a 7 7 0 0 1 14 0 q 0 7 4 11 z"/>
+  </g>
+}
+
+pub view Runner(role: Role) {
+  <g style.color={role.color}>
+    if role == :real_mouse { <RealMouse/> } else { <Decoy/> }
   </g>
 }

@@ -1,0 +1,20 @@
+.page {
+  /* The board is as large as it can be with its controls still on the screen. */
+  --stage-width: clamp(620px, (100dvh - 252px) * 992 / 792, 980px);
+
+  box-sizing: content-box;
+  max-width: calc(var(--stage-width) + 28px + 460px);
+  margin-inline: auto;
+  padding: 0 20px 12px;
+}
+
+header { display: flex; flex-wrap: wrap; gap: 4px 16px; align-items: center; min-height: 56px }
+h1 { margin: 0; font-size: 1.6rem }
+
+main { display: grid; grid-template-columns: minmax(0, var(--stage-width)) minmax(380px, 1fr); gap: 28px; align-items: start }
+.stage { display: grid; grid-template-columns: minmax(0, 1fr); gap: 8px }
+
+@media (max-width: 1000px) {
+  .page { max-width: 760px; padding-inline: 10px }
+  main { grid-template-columns: minmax(0, 1fr); gap: 16px }
+}

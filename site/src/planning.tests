@@ -1,0 +1,61 @@
+import test_tabs { css, open_tab }
+import ./player { click_squares, mouse_square, point_at_square, text_of }
+
+with test_tabs
+
+test "clicks draw a numbered path round the furniture, and a click on its end is a wait" {
+  tab = open_tab("/")
+  click_squares(tab, "a4 b7 b7")
+  expect text_of(tab, "#advice") == "After step 10, the red decoy is on b7."
+  expect tab.attribute(css(".trail polyline"), "points")
+    == "50,250 50,350 150,350 250,350 350,350 350,450 350,550 350,650 250,650 150,650 150,650"
+  expect text_of(tab, ".trail [data-square=d5]") == "5"
+    and text_of(tab, ".trail [data-square=b7]") == "9,10"
+  expect text_of(tab, ".route") == "Red decoy 10/18" and mouse_square(tab, "red_decoy") == "b7"
+}
+
+test "a drag from a hole draws through each square, and stops when it's let go" {
+  tab = open_tab("/")
+  point_at_square(tab, "h8")
+  tab.pointer_down()
+  for name in ["h7", "h6", "h5", "h4", "h5", "g5"] { point_at_square(tab, name) }
+  tab.pointer_up()
+  point_at_square(tab, "e5")
+  expect tab.attribute(css(".trail polyline"), "points") == "750,650 750,550 750,450 650,450"
+  expect tab.attribute(css(".preview polyline"), "points") == "650,450 550,450 450,450"
+}
+
+test "a click on furniture, or one that's too far, is explained and changes nothing" {
+  tab = open_tab("/")
+  click_squares(tab, "b5")
+  expect text_of(tab, "#advice") == "There's no way through furniture or a wall."
+  expect tab.is_disabled("Undo")
+  click_squares(tab, "i2 a2 i2")
+  expect text_of(tab, "#advice") == "That's too far. A route has 18 steps at most."
+  expect text_of(tab, ".route") == "Red decoy 17/18"
+}
+
+test "Undo takes back a wait, a clearing and a change of hole" {
+  tab = open_tab("/")
+  click_squares(tab, "c3")
+  tab.click("Wait")
+  tab.click("Clear")
+  click_squares(tab, "i6")
+  expect text_of(tab, ".route") == "Red decoy 0/18" and mouse_square(tab, "red_decoy") == "i6"
+  tab.click("Undo")
+  tab.click("Undo")
+  expect text_of(tab, ".route") == "Red decoy 3/18"
+  tab.click("Undo")
+  expect text_of(tab, "#advice") == "After step 2, the red decoy is on c3."
+}
+
+test "a second decoy has its own path, and the first is shown at the same moment" {
+  tab = open_tab("/")
+  click_squares(tab, "e3")
+  tab.click("Second decoy")
+  click_squares(tab, "h5")
+  expect text_of(tab, ".route") == "Red decoy 4/18 | Violet decoy 2/18"
+  expect mouse_square(tab, "red_decoy") == "c3" and mouse_square(tab, "violet_decoy") == "h5"
+  tab.click("Take back the violet decoy")
+  expect text_of(tab, ".route") == "Red decoy 4/18" and mouse_square(tab, "red_decoy") == "e3"
+}

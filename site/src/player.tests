@@ -1,0 +1,34 @@
+// What a player does and reads, for the page tests. Kitchen 1 is drawn here as in
+// rules/helpers.tests. Its cat has wide sight, one ear and a blank memory. She swerves, and she's
+// fickle.
+//
+//       abcdefghi
+//     1 ....#####
+//     2 ...!.....
+//     3 o..~..>..
+//     4 ...~..!#.
+//     5 .##~~~...
+//     6 .##.~~!.o
+//     7 #.~~~~.o.
+import test_tabs { BrowserTab, css }
+import ./rules/helpers
+
+// The square may be in the bottom wall, as h8 is.
+pub fn point_at_square(tab: BrowserTab, name: Str) {
+  square = helpers.at(name)
+  tab.point_at(css("#board"), F64(square.column * 100 + 50), F64(min(square.row * 100 + 50, 720)))
+}
+
+pub fn click_squares(tab: BrowserTab, names: Str) {
+  for name in names.split(' ') {
+    point_at_square(tab, name)
+    tab.pointer_down()
+    tab.pointer_up()
+  }
+}
+
+pub fn text_of(tab: BrowserTab, selector: Str) -> Text { tab.texts(css(selector)).join(" | ") }
+
+pub fn mouse_square(tab: BrowserTab, role: Str) -> Text? {
+  tab.attribute(css(".mouse-token[data-role={role}]"), "data-square")
+}

@@ -1,0 +1,45 @@
+// The routes that are being drawn, and how to take back a change to them.
+import extra/undo { History }
+import ../rules/draft { Draft, Snag }
+import ../rules/grid { Square }
+import ../rules/route { Move }
+import ./session
+
+pub var draft = Draft(session.kitchen)
+var history = History<Draft>.new()
+
+// Why the last change was refused.
+pub var snag: Snag? = none
+
+pub live can_undo = @history.can_undo()
+
+fn change(make_change: fn(edit Draft) fails Snag) {
+  @snag = none
+  @history.change(edit @draft, make_change) catch snag { @snag = snag }
+}
+
+pub fn walk_to(square: Square) { change(it => it.walk_to(session.kitchen, square)) }
+
+pub fn add_move(move: Move) { change(it => it.add_move(session.kitchen, move)) }
+
+pub fn start_at(hole: Square) { change(it => it.start_at(hole)) }
+
+pub fn clear() { start_at(@draft.route().hole) }
+
+pub fn try_next_hole() {
+  start_at(draft.hole_after(session.kitchen, @draft.route().hole))
+}
+
+pub fn add_second() { change(it => it.add_second(session.kitchen)) }
+
+pub fn remove_second() { change(it => it.remove_second()) }
+
+pub fn select(index: Int) {
+  @snag = none
+  @draft.select(index)
+}
+
+pub fn undo() {
+  @snag = none
+  @history.undo(edit @draft)
+}

@@ -1,0 +1,3 @@
+.drawable { cursor: pointer; touch-action: none }
+.preview { fill: none; stroke: currentColor; stroke-width: 5; stroke-linecap: round; stroke-linejoin: round; opacity: 0.55 }
+.preview polyline { stroke-dasharray: 1 13 }

@@ -1,0 +1,97 @@
+// The board while routes are drawn on it, by clicking or dragging.
+import ../rules/draft
+import ../rules/grid { Square }
+import ../rules/route { Route }
+import ../state/planner
+import ../state/session
+import ./board { Board }
+import ./cast
+import ./geometry
+import ./tokens { CatToken, MouseToken }
+import ./trail { Trail }
+
+pub view PlanBoard() {
+  // The square that the pointer is over, and which pointer is held down, if any.
+  var hovered: Square? = none
+  var dragging: Int? = none
+
+  fn press(event: PointerEvent) {
+    if event.button != 0 { return }
+    square = geometry.square_under(event)
+    @hovered = square
+    @dragging = event.id
+    if hole_picked_by(square) is some(hole) {
+      planner.start_at(hole)
+    } else {
+      planner.walk_to(square)
+    }
+  }
+
+  fn glide(event: PointerEvent) {
+    square = geometry.square_under(event)
+    if square == @hovered { return }
+    @hovered = square
+    if @dragging == event.id
+        and session.kitchen.is_open(square)
+        and square != planner.draft.route().end() {
+      planner.walk_to(square)
+    }
+  }
+
+  fn let_go() {
+    @dragging = none
+    @hovered = none
+  }
+
+  <Board
+    kitchen={session.kitchen}
+    class="drawable"
+    role="application"
+    aria-label="The plan of the kitchen"
+    tabindex="0"
+    on.pointerdown={press(event)}
+    on.pointermove={glide(event)}
+    on.pointerup={let_go()}
+    on.pointercancel={let_go()}
+    on.pointerleave={let_go()}
+  >
+    if @dragging is none and @hovered is some(square) { <Preview goal={square}/> }
+    for index, route in planner.draft.routes key index {
+      <Trail route={route} role={cast.role(index, false)}/>
+    }
+    <CatToken poses={[session.kitchen.plan.cushion]} coat={:fur}/>
+
+    // Both mice are shown at the same moment, to help with timing one against the other.
+    for index, route in planner.draft.routes key index {
+      <MouseToken
+        route={route}
+        steps={planner.draft.route().moves.size}
+        role={cast.role(index, false)}
+      />
+    }
+  </Board>
+}
+
+// A press on a hole starts from it. So does one on the square in front of another hole, if nothing
+// is drawn yet.
+fn hole_picked_by(square: Square) -> Square? {
+  route = planner.draft.route()
+  session.kitchen.plan.holes.first_where(
+    hole => square == hole.next(hole.way_in().opposite())
+      or (square == hole and hole != route.hole and route.moves.is_empty())
+  )
+}
+
+// What a click would add to the route.
+view Preview(goal: Square) {
+  live from = planner.draft.route().end()
+
+  <g class="preview" style.color={cast.role(planner.draft.active, false).color}>
+    if hole_picked_by(goal) is some(hole) {
+      <circle r="36" transform={geometry.placed(hole)}/>
+    } else if draft.moves_between(session.kitchen, @from, goal) is some(moves) {
+      <polyline points={trail.points(Route { hole: @from, moves }.squares())}/>
+      <circle r="14" transform={geometry.placed(goal)}/>
+    }
+  </g>
+}

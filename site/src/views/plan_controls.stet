@@ -1,0 +1,76 @@
+// The buttons and the advice below the board, while routes are drawn.
+import icons { Icon }
+import ../rules/route { max_steps }
+import ../state/planner
+import ./cast { Role }
+import ./figures { Runner }
+
+pub view PlanControls() {
+  <div class="row toolbar">
+    for index, route in planner.draft.routes key index {
+      <RouteButton index={index} role={cast.role(index, false)} steps={route.moves.size}/>
+    }
+    if planner.draft.routes.size == 1 {
+      <button class="ghost" on.click={planner.add_second()}>
+        <Icon name={icons.plus}/>"Second decoy"
+      </button>
+    } else {
+      <button
+        class="ghost icon"
+        aria-label="Take back the violet decoy"
+        on.click={planner.remove_second()}
+      >
+        <Icon name={icons.x}/>
+      </button>
+    }
+    <div class="row end tools">
+      <button class="ghost" on.click={planner.add_move(:wait)}>
+        <Icon name={icons.hourglass}/>"Wait"
+      </button>
+      <button class="ghost" disabled={not planner.can_undo} on.click={planner.undo()}>
+        <Icon name={icons.undo_2}/>
+        "Undo"
+      </button>
+      <button
+        class="ghost"
+        disabled={planner.draft.route().moves.is_empty()}
+        on.click={planner.clear()}
+      >
+        <Icon name={icons.eraser}/>
+        "Clear"
+      </button>
+    </div>
+  </div>
+  <div class="last-word">
+    <p id="advice" role="status" class.danger={planner.snag is not none}>{advice()}</p>
+  </div>
+}
+
+view RouteButton(index: Int, role: Role, steps: Int) {
+  <button
+    class="route"
+    style.--role={role.color}
+    aria-pressed={index == planner.draft.active}
+    on.click={planner.select(index)}
+  >
+    <svg viewBox="-40 -40 80 84" aria-hidden="true"><Runner role={role}/></svg>
+    "{role.label} "
+    <small>"{steps}/{max_steps}"</small>
+  </button>
+}
+
+fn advice() -> Text {
+  match planner.snag {
+    some(:blocked) => return "There's no way through furniture or a wall."
+    some(:too_long) => return "That's too far. A route has {max_steps} steps at most."
+    none => {}
+  }
+
+  route = planner.draft.route()
+  who = cast.role(planner.draft.active, false).name_in_text
+  if route.moves.is_empty() {
+    return "Click or drag on the floor to draw a path for {who}. Click a hole to start from there."
+  }
+
+  "After step {route.moves.size}, {who} is on {route.end().name()}."
+}

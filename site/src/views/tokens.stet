@@ -1,0 +1,45 @@
+// Figures in their places on the board. They glide when they're given a new place.
+import ../rules/grid { Direction, Pose, Square }
+import ../rules/route { Route }
+import ./cast { Role }
+import ./figures { Cat, Coat, Runner }
+import ./geometry { center_x, center_y, total_degrees }
+
+view Token(at: Square, facings: [Direction], children: view(), ...g) {
+  <g class="token" data-square={at.name()} style.translate="{center_x(at)}px {center_y(at)}px" ...>
+    <g class="turntable" style.rotate="{total_degrees(facings)}deg">children()</g>
+  </g>
+}
+
+// `poses` are all that she has held so far, and the last is the one that's shown.
+pub view CatToken(poses: [Pose], coat: Coat, is_alert: Bool = false) {
+  live pose = poses[poses.size - 1]
+
+  <Token
+    at={@pose.at}
+    facings={poses.map(it => it.facing)}
+    class="cat-token"
+    data-coat={coat.name}
+    data-facing={@pose.facing.name}
+  >
+    <Cat coat={coat} is_alert={is_alert}/>
+  </Token>
+}
+
+// A mouse that has made this many of its route's moves.
+pub view MouseToken(route: Route, steps: Int, role: Role) {
+  live walked = route.up_to(steps)
+
+  <Token at={@walked.end()} facings={facings(@walked)} class="mouse-token" data-role={role.name}>
+    <Runner role={role}/>
+  </Token>
+}
+
+fn facings(route: Route) -> List<Direction> {
+  var facings: List<Direction> = [route.hole.way_in()]
+  for move in route.moves {
+    if move is :step(direction) { facings.push(direction) }
+  }
+
+  facings
+}
