@@ -5,6 +5,8 @@
 :root {
   --font-heading: "Iowan Old Style", "Palatino Linotype", Palatino, Georgia, "Liberation Serif", serif;
   --paper: light-dark(#f7efdd, #201913);
+  --line: light-dark(#dccba6, #4a3b2d);
+  --cat-text: light-dark(#9a4a10, #f0a860);
 }
 
 html, body { background: var(--paper) }

@@ -10,7 +10,7 @@
 //     5 .##~~~...
 //     6 .##.~~!.o
 //     7 #.~~~~.o.
-import test_tabs { BrowserTab, css }
+import test_tabs { BrowserTab, css, wait }
 import ./rules/helpers
 
 // The square may be in the bottom wall, as h8 is.
@@ -31,4 +31,20 @@ pub fn text_of(tab: BrowserTab, selector: Str) -> Text { tab.texts(css(selector)
 
 pub fn mouse_square(tab: BrowserTab, role: Str) -> Text? {
   tab.attribute(css(".mouse-token[data-role={role}]"), "data-square")
+}
+
+// Her square and heading, such as "g3 east".
+pub fn cat_pose(tab: BrowserTab, coat: Str = "fur") -> Text {
+  token = css("[data-coat={coat}]")
+  "{tab.attribute(token, "data-square") else "?"} {tab.attribute(token, "data-facing") else "?"}"
+}
+
+pub fn open_act(tab: BrowserTab, title: Str) { tab.click(css("[role=tab] b", text: title)) }
+
+// Draws a path by clicking these squares, lets the decoy go, and waits for the replay to end.
+pub fn rehearse(tab: BrowserTab, squares: Str) {
+  open_act(tab, "New rehearsal")
+  click_squares(tab, squares)
+  tab.click("Release the decoy")
+  wait(20s)
 }

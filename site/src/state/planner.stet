@@ -13,6 +13,12 @@ pub var snag: Snag? = none
 
 pub live can_undo = @history.can_undo()
 
+pub fn reset() {
+  @draft = Draft(session.kitchen)
+  @history.clear()
+  @snag = none
+}
+
 fn change(make_change: fn(edit Draft) fails Snag) {
   @snag = none
   @history.change(edit @draft, make_change) catch snag { @snag = snag }

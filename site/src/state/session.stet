@@ -1,7 +1,14 @@
 // The game that's being played.
 import ../rules/deal
 import ../rules/game { Game }
+import ../rules/route { Route }
 
 pub var game = Game(deal.deal(1))
 
 pub live kitchen = @game.kitchen()
+
+// Returns false if the rules refuse.
+pub fn rehearse(routes: [Route]) -> Bool {
+  @game.rehearse(routes) catch _ { return false }
+  true
+}

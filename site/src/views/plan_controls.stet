@@ -2,6 +2,8 @@
 import icons { Icon }
 import ../rules/route { max_steps }
 import ../state/planner
+import ../state/session
+import ../state/stage
 import ./cast { Role }
 import ./figures { Runner }
 
@@ -11,7 +13,11 @@ pub view PlanControls() {
       <RouteButton index={index} role={cast.role(index, false)} steps={route.moves.size}/>
     }
     if planner.draft.routes.size == 1 {
-      <button class="ghost" on.click={planner.add_second()}>
+      <button
+        class="ghost"
+        disabled={session.game.decoys_left() < 2}
+        on.click={planner.add_second()}
+      >
         <Icon name={icons.plus}/>"Second decoy"
       </button>
     } else {
@@ -43,6 +49,9 @@ pub view PlanControls() {
   </div>
   <div class="last-word">
     <p id="advice" role="status" class.danger={planner.snag is not none}>{advice()}</p>
+    <button class="primary" disabled={not stage.can_release} on.click={stage.release_decoys()}>
+      if planner.draft.routes.size == 1 { "Release the decoy" } else { "Release both decoys" }
+    </button>
   </div>
 }
 

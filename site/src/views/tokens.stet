@@ -1,5 +1,6 @@
 // Figures in their places on the board. They glide when they're given a new place.
 import ../rules/grid { Direction, Pose, Square }
+import ../rules/mouse { Fate }
 import ../rules/route { Route }
 import ./cast { Role }
 import ./figures { Cat, Coat, Runner }
@@ -24,13 +25,31 @@ pub view CatToken(poses: [Pose], coat: Coat, is_alert: Bool = false) {
   >
     <Cat coat={coat} is_alert={is_alert}/>
   </Token>
+  if is_alert and coat == :fur {
+    <Token at={@pose.at} facings={[:north]} class="cat-token alarm">
+      <circle cx="34" cy="-38" r="17"/>
+      <text x="34" y="-28">"!"</text>
+    </Token>
+  }
 }
 
 // A mouse that has made this many of its route's moves.
-pub view MouseToken(route: Route, steps: Int, role: Role) {
+pub view MouseToken(route: Route, steps: Int, role: Role, fate: Fate = :loose) {
   live walked = route.up_to(steps)
 
-  <Token at={@walked.end()} facings={facings(@walked)} class="mouse-token" data-role={role.name}>
+  <Token
+    at={@walked.end()}
+    facings={facings(@walked)}
+    class="mouse-token"
+    data-role={role.name}
+    data-fate={fate.name}
+  >
+    if fate == :caught {
+      <path
+        class="burst"
+        d="M 0 -56 l 11 26 l 28 -12 l -9 28 l 27 12 l -27 12 l 10 29 l -28 -11 l -12 28 l -12 -28 l -28 11 l 10 -29 l -27 -12 l 27 -12 l -9 -28 l 28 12 z"
+      />
+    }
     <Runner role={role}/>
   </Token>
 }

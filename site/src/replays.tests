@@ -1,0 +1,79 @@
+import test_tabs { css, open_tab, wait }
+import ./player { cat_pose, click_squares, mouse_square, open_act, rehearse, text_of }
+
+with test_tabs
+
+test "a released decoy plays out step by step, and later steps aren't given away" {
+  tab = open_tab("/")
+  click_squares(tab, "h7 h5")
+  tab.click("Release the decoy")
+  expect text_of(tab, "#caption") == "The cat is on her cushion." and cat_pose(tab) == "g3 east"
+
+  // The step onto h6 is four squares off, on the side of her good ear.
+  wait(700ms)
+  expect text_of(tab, "#caption")
+    == "Step 1. She notices something and swerves a square to her right."
+  expect mouse_square(tab, "red_decoy") == "h6" and cat_pose(tab) == "g4 south"
+  expect text_of(tab, ".timeline button") == "1" and tab.count(css(".alarm")) == 1
+
+  wait(10s)
+  expect text_of(tab, "#caption")
+    == "Step 3. She notices something and swerves a square to her left. Red decoy caught on h5!"
+  expect tab.count(css(".mouse-token[data-fate=caught]")) == 1 and tab.is_visible("Play")
+}
+
+test "a replay can be paused, stepped through and played again" {
+  tab = open_tab("/")
+  rehearse(tab, "h7 h5")
+  tab.click("Step back")
+  expect cat_pose(tab) == "g5 south" and tab.count(css(".mouse-token[data-fate=loose]")) == 1
+  tab.click("Step 1")
+  tab.click("Step back")
+  expect tab.is_disabled("Step back") and mouse_square(tab, "red_decoy") == "h7"
+
+  tab.click("Play")
+  wait(700ms)
+  tab.click("Pause")
+  wait(5s)
+  expect cat_pose(tab) == "g4 south"
+  tab.click("Step 3")
+  expect tab.is_disabled("Step forward")
+  tab.click("Play")
+  expect cat_pose(tab) == "g3 east"
+}
+
+test "a caught decoy stays where it was caught while the other runs on" {
+  tab = open_tab("/")
+  click_squares(tab, "a1")
+  tab.click("Second decoy")
+  expect tab.is_disabled("Release both decoys")
+  click_squares(tab, "h5 g5 g4")
+  tab.click("Release both decoys")
+  wait(20s)
+  expect text_of(tab, "#caption") == "Step 8. She keeps still."
+  expect mouse_square(tab, "violet_decoy") == "g5" and mouse_square(tab, "red_decoy") == "a1"
+  expect tab.is_visible("3 decoys left")
+}
+
+test "leaving a replay stops it, and leaves the next path blank" {
+  tab = open_tab("/")
+  rehearse(tab, "a1")
+  open_act(tab, "New rehearsal")
+  click_squares(tab, "c1")
+  tab.click("Release the decoy")
+  wait(700ms)
+  open_act(tab, "Rehearsal 1")
+  wait(10s)
+  expect text_of(tab, "#caption") == "Step 6. She keeps still."
+  open_act(tab, "New rehearsal")
+  expect text_of(tab, ".route") == "Red decoy 0/18" and tab.is_disabled("Undo")
+}
+
+test "the last decoy can't be paired, and after it there are no more rehearsals" {
+  tab = open_tab("/")
+  for _ in 0..4 { rehearse(tab, "a2") }
+  open_act(tab, "New rehearsal")
+  expect tab.is_visible("1 decoy left") and tab.is_disabled("Second decoy")
+  rehearse(tab, "a2")
+  expect tab.is_visible("Rehearsal 5") and not tab.is_visible("New rehearsal")
+}

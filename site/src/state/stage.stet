@@ -1,0 +1,80 @@
+// What the board is showing, and the playing of replays.
+import ../rules/reel { Reel }
+import ./planner
+import ./session
+
+const step_time = 650ms
+
+pub type Act = rehearsal(index: Int) | next_rehearsal
+
+pub var act = Act.next_rehearsal
+
+// The step of the replay that's showing.
+pub var step = 0
+
+// A run that has only just been let go keeps its later steps to itself.
+pub var is_premiere = false
+
+pub live acts = list_acts()
+pub live reel = reel_for(@act)
+pub live can_release = planner.draft.routes.all(route => route.is_legal(session.kitchen))
+
+fn list_acts() -> List<Act> {
+  var listed = List.filled_by(session.game.rehearsals.size, index => Act.rehearsal(index))
+  if session.game.decoys_left() > 0 { listed.push(:next_rehearsal) }
+  listed
+}
+
+pub fn reel_for(act: Act) -> Reel? {
+  match act {
+    :rehearsal(index) => Reel.of(try session.game.rehearsals.get(index))
+    :next_rehearsal => none
+  }
+}
+
+pub fn open(act: Act) {
+  @act = act
+  go_to_step(reel_for(act)?.last_step() else 0)
+}
+
+pub fn go_to_step(step: Int) {
+  pause()
+  @step = step.clamp(0, @reel?.last_step() else 0)
+}
+
+pub fn play_or_pause() {
+  if play.running { pause() } else { play() }
+}
+
+fn pause() {
+  play.stop()
+  @is_premiere = false
+}
+
+// Plays on from the step that's showing, or from the start if that's the last.
+pub action play() {
+  restart if running
+
+  last = @reel?.last_step() else return
+  if @step >= last { @step = 0 }
+  while @step < last {
+    await sleep(step_time)
+    @step += 1
+  }
+
+  await sleep(step_time)
+  @is_premiere = false
+}
+
+pub fn release_decoys() {
+  if not session.rehearse(planner.draft.routes) { return }
+  planner.reset()
+  premiere(:rehearsal(session.game.rehearsals.size - 1))
+}
+
+fn premiere(act: Act) {
+  @act = act
+  @step = 0
+  @is_premiere = true
+  play()
+}

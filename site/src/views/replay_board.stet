@@ -1,0 +1,32 @@
+// The board while it shows a step of a replay.
+import ../rules/reel { Reel }
+import ../state/session
+import ./board { Board }
+import ./cast
+import ./tokens { CatToken, MouseToken }
+import ./trail { Trail }
+
+pub view ReplayBoard(reel: Reel, step: Int) {
+  live frame = reel.frames[step]
+  live poses = reel.frames[..step + 1].map(frame => frame.cat)
+
+  <Board
+    kitchen={session.kitchen}
+    role="img"
+    aria-label="The kitchen at step {step}, with the cat on {@frame.cat.at.name()}, facing {@frame.cat.facing.word}"
+  >
+    for index, route in reel.routes key index {
+      <Trail route={route} role={cast.role(index, false)}/>
+    }
+    <polyline class="paw-prints" points={trail.points(@poses.map(pose => pose.at))}/>
+    for index, route in reel.routes key index {
+      <MouseToken
+        route={route}
+        steps={reel.steps_lasted(index, step)}
+        role={cast.role(index, false)}
+        fate={@frame.mice[index].fate}
+      />
+    }
+    <CatToken poses={@poses} coat={:fur} is_alert={@frame.is_alert}/>
+  </Board>
+}
