@@ -1,6 +1,8 @@
 import widgets/tabs
+import widgets/tooltips
 import ./state/stage
 import ./views/acts { ActTabs }
+import ./views/model_panel { ModelPanel }
 import ./views/plan_board { PlanBoard }
 import ./views/plan_controls { PlanControls }
 import ./views/replay_board { ReplayBoard }
@@ -14,7 +16,9 @@ view Page() {
         <ActTabs/>
         <tabs.Panel id="acts" class="stage"><Stage/></tabs.Panel>
       </section>
+      <ModelPanel/>
     </main>
+    <tooltips.Tooltips/>
   </div>
 }
 

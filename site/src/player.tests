@@ -48,3 +48,7 @@ pub fn rehearse(tab: BrowserTab, squares: Str) {
   tab.click("Release the decoy")
   wait(20s)
 }
+
+pub fn choose(tab: BrowserTab, titles: [Str]) {
+  for title in titles { tab.click(title) }
+}

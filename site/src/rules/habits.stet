@@ -2,30 +2,30 @@
 
 pub table Sight | title: Str | detail: Str {
   stare         | "Stare"    | "She sees straight ahead, as far as the room goes."
-  wedge         | "Wedge"    | "She sees a wedge that widens ahead of her, three squares deep."
-  wide          | "Wide"     | "She sees two squares ahead and two to each side, but nothing behind."
-  motion        | "Motion"   | "She sees a wedge as deep as the room, but only a mouse that has just moved."
+  wedge         | "Wedge"    | "She sees a widening wedge, three squares deep."
+  wide          | "Wide"     | "She sees two squares ahead and two to each side."
+  motion        | "Motion"   | "She sees a wedge of any depth, but only what moves."
 }
 
 pub table Hearing | title: Str | detail: Str {
   dull            | "Dull"     | "She hears nothing but creaky boards."
-  close           | "Close"    | "She hears a step on bare floor up to two squares away."
-  keen            | "Keen"     | "She hears a step on bare floor up to four squares away."
-  one_ear         | "One ear"  | "She hears a step up to four squares away, unless it's anywhere to her left."
+  close           | "Close"    | "She hears steps up to two squares away."
+  keen            | "Keen"     | "She hears steps up to four squares away."
+  one_ear         | "One ear"  | "She hears steps four squares away, but none to her left."
 }
 
 pub table Memory | title: Str | detail: Str {
-  blank          | "Blank"    | "When she loses a mouse, she stops where she is."
-  brief          | "Brief"    | "When she loses a mouse, she heads for where it was for two more turns."
-  dogged         | "Dogged"   | "When she loses a mouse, she goes all the way to where it was."
-  homebody       | "Homebody" | "When she loses a mouse, she goes back to sit as she was on her cushion."
+  blank          | "Blank"    | "If she loses a mouse, she stops where she is."
+  brief          | "Brief"    | "If she loses a mouse, she hunts on for two moves."
+  dogged         | "Dogged"   | "If she loses a mouse, she goes all the way to its square."
+  homebody       | "Homebody" | "If she loses a mouse, she goes back to her cushion."
 }
 
 pub table Turning | title: Str | detail: Str {
   left            | "Left"     | "She only ever turns left, a quarter at a time."
   right           | "Right"    | "She only ever turns right, a quarter at a time."
-  spin            | "Spin"     | "She spins to face any way in one move. If two ways are as good, she takes the right."
-  swerve          | "Swerve"   | "She steps to either side without stopping, right before left. To go back, she first turns right."
+  spin            | "Spin"     | "She spins to face any way in one move."
+  swerve          | "Swerve"   | "She turns a corner and steps, all in one move."
 }
 
 pub table Preference | title: Str | detail: Str {
