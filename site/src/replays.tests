@@ -18,7 +18,7 @@ test "a released decoy plays out step by step, and later steps aren't given away
 
   wait(10s)
   expect text_of(tab, "#caption")
-    == "Step 3. She notices something and swerves a square to her left. Red decoy caught on h5!"
+    == "Step 3. She notices something and swerves a square to her left. She has the red decoy!"
   expect tab.count(css(".mouse-token[data-fate=caught]")) == 1 and tab.is_visible("Play")
 }
 

@@ -1,12 +1,27 @@
-// A run, made ready to be watched.
+// A run, made ready to be watched beside what the model cat would have done.
 import ./grid { Pose }
+import ./habits { Habits }
+import ./kitchen { Kitchen }
 import ./rehearsal { Rehearsal }
 import ./route { Route }
-import ./scene { Frame }
+import ./scene { Frame, Scene }
 
-pub data Reel { routes: List<Route>, frames: List<Frame> }
+pub data Reel {
+  routes: List<Route>,
+  frames: List<Frame>,
+  // The model's scenes, up to and including its first wrong step. What it would do after that
+  // would tell the player nothing. It's empty if there's no model.
+  predicted: List<Scene> = [],
+  wrong_step: Int? = none,
+}
 
-pub fn Reel.of(run: Rehearsal) -> Reel { Reel { routes: run.routes, frames: run.frames } }
+pub fn Reel.of(run: Rehearsal, kitchen: Kitchen, model: Habits?) -> Reel {
+  habits = model else return Reel { routes: run.routes, frames: run.frames }
+  wrong_step = run.first_wrong_step(kitchen, habits)
+  var predicted = scene.play(kitchen, habits, run.routes)
+  if wrong_step is some(step) { predicted.truncate(step + 1) }
+  Reel { routes: run.routes, frames: run.frames, predicted, wrong_step }
+}
 
 pub fn Reel.last_step(self) -> Int { @frames.size - 1 }
 

@@ -1,6 +1,7 @@
 // The game that's being played.
 import ../rules/deal
 import ../rules/game { Game }
+import ../rules/rehearsal
 import ../rules/route { Route }
 import ../rules/sketch { Choice }
 
@@ -8,6 +9,17 @@ pub var game = Game(deal.deal(1))
 
 pub live kitchen = @game.kitchen()
 pub live model = @game.sketch.model()
+live rehearsals = @game.rehearsals
+
+// The cats that fit every rehearsal so far.
+pub live suspects = rehearsal.suspects(@kitchen, @rehearsals)
+
+// The model's first wrong step in each rehearsal. It's empty until there's a model.
+pub live wrong_steps: List<Int?> = if @model is some(model) {
+  @rehearsals.map(run => run.first_wrong_step(@kitchen, model))
+} else {
+  []
+}
 
 // Returns false if the rules refuse.
 pub fn rehearse(routes: [Route]) -> Bool {

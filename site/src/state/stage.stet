@@ -1,5 +1,6 @@
 // What the board is showing, and the playing of replays.
 import ../rules/reel { Reel }
+import ../rules/sketch { Choice }
 import ./planner
 import ./session
 
@@ -25,16 +26,24 @@ fn list_acts() -> List<Act> {
   listed
 }
 
-pub fn reel_for(act: Act) -> Reel? {
+fn reel_for(act: Act) -> Reel? {
   match act {
-    :rehearsal(index) => Reel.of(try session.game.rehearsals.get(index))
+    :rehearsal(index) =>
+      Reel.of(try session.game.rehearsals.get(index), session.kitchen, session.model)
     :next_rehearsal => none
   }
 }
 
+// A replay opens at the model's first wrong step, or else at its end.
 pub fn open(act: Act) {
   @act = act
-  go_to_step(reel_for(act)?.last_step() else 0)
+  go_to_step(if @reel is some(reel) { reel.wrong_step else reel.last_step() } else { 0 })
+}
+
+// Changes the model. A replay that's at rest moves to where the new model first goes wrong.
+pub fn choose(choice: Choice) {
+  session.choose(choice)
+  if not play.running and @reel?.wrong_step is some(step) { @step = step }
 }
 
 pub fn go_to_step(step: Int) {
@@ -63,6 +72,7 @@ pub action play() {
   }
 
   await sleep(step_time)
+  if @is_premiere { @step = @reel?.wrong_step else @step }
   @is_premiere = false
 }
 

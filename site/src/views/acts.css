@@ -5,3 +5,4 @@
 
 b { color: var(--foreground); font-weight: 600 }
 small { font-weight: 400 }
+small.success, small.danger { font-weight: 700 }

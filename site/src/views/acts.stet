@@ -20,10 +20,24 @@ view ActLabel(act: Act) {
   match act {
     :rehearsal(index) => {
       <b>"Rehearsal {index + 1}"</b>
+      <Mark index={index}/>
     }
     :next_rehearsal => {
       <b>"New rehearsal"</b>
       <small>"{session.game.decoys_left().with_noun("decoy", "decoys")} left"</small>
     }
+  }
+}
+
+view Mark(index: Int) {
+  if stage.is_premiere and stage.act == :rehearsal(index) {
+    <small>"Under way…"</small>
+    return
+  }
+
+  match session.wrong_steps.get(index) {
+    none => <small>"Not checked"</small>
+    some(none) => <small class="success">"✓ Matches"</small>
+    some(some(step)) => <small class="danger">"✗ Step {step}"</small>
   }
 }

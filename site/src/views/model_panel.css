@@ -26,3 +26,5 @@ h2 { margin: 0; color: inherit; font-size: 1.3rem }
 .choice { position: relative; display: grid; gap: 0; justify-items: center; padding: 3px 2px; border: 1px solid rgb(255 255 255 / 0.3); border-radius: 8px; background: var(--ground); color: inherit; font-size: 0.8rem; line-height: 1.3 }
 .choice:hover { --ground: #2a549b }
 .choice[aria-pressed="true"] { --ground: #f2f7ff; color: #16356a; font-weight: 700 }
+
+#suspects { margin: 0; color: #ffd23f; font-size: 0.9rem; font-weight: 600 }

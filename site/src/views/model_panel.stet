@@ -1,13 +1,27 @@
 // The blueprint on which the player puts the model cat together.
+import ../rules/habits { all_cats }
 import ../rules/sketch { Choice, Habit }
 import ../state/session
+import ../state/stage
 import ./diagrams { Diagram }
+import ./verdict { Verdict }
 
 pub view ModelPanel() {
   <section class="blueprint" aria-labelledby="model-title">
-    <header><h2 id="model-title">"Your model cat"</h2></header>
+    <header>
+      <h2 id="model-title">"Your model cat"</h2>
+      if not stage.is_premiere { <p id="suspects">{suspects_in_words()}</p> }
+    </header>
     for habit in Habit.all { <HabitRow habit={habit}/> }
+    <Verdict/>
   </section>
+}
+
+fn suspects_in_words() -> Text {
+  total = all_cats.size.with_commas()
+  if session.game.rehearsals.is_empty() { return "She's one of {total} cats" }
+  if session.suspects.size == 1 { return "Only 1 cat in {total} still fits" }
+  "{session.suspects.size.with_commas()} of {total} cats still fit"
 }
 
 view HabitRow(habit: Habit) {
@@ -33,7 +47,7 @@ view ChoiceCard(choice: Choice, is_chosen: Bool) {
     class="plain choice"
     aria-pressed={is_chosen}
     data-tip={detail}
-    on.click={session.choose(choice)}
+    on.click={stage.choose(choice)}
   >
     <Diagram choice={choice}/>
     {title}

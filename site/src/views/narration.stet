@@ -1,4 +1,5 @@
 // Says in words what happens on a step of a replay.
+import ../rules/cat { Reason }
 import ../rules/reel { Reel, deed }
 import ./cast
 
@@ -6,16 +7,47 @@ pub fn what_happened(reel: Reel, step: Int) -> Text {
   if step == 0 { return "The cat is on her cushion." }
   (before, after) = (reel.frames[step - 1], reel.frames[step])
   noticing = if after.is_alert { "notices something and " } else { "" }
-  var words = "She {noticing}{deed(before.cat, after.cat).words}."
+  var sentences: List<Text> = ["She {noticing}{deed(before.cat, after.cat).words}."]
   for index, mouse in after.mice {
-    if not before.mice[index].is_loose() { continue }
-    who = cast.role(index, false).label
-    match mouse.fate {
-      :loose => {}
-      :caught => words.add(" {who} caught on {mouse.at.name()}!")
-      :at_collar => words.add(" {who} at her collar!")
+    if mouse.fate == before.mice[index].fate { continue }
+    who = cast.role(index, false).name_in_text
+    if mouse.fate == :at_collar {
+      sentences.insert(0, "{capitalized(who)} reaches her collar!")
+    } else if mouse.at == before.cat.at {
+      sentences.insert(0, "{capitalized(who)} runs into her paws!")
+    } else {
+      sentences.push("She has {who}!")
     }
   }
 
-  words
+  sentences.join(" ")
 }
+
+// The model keeps no secrets, so this says why it acts as well as what it does.
+pub fn what_the_model_did(reel: Reel, step: Int) -> Text {
+  if reel.predicted.is_empty() {
+    return "Choose all five habits to see your model beside her."
+  }
+
+  if reel.wrong_step is some(wrong) and step > wrong {
+    return "Your model went wrong at step {wrong}."
+  }
+
+  if step == 0 { return "So is your model." }
+  (before, after) = (reel.predicted[step - 1], reel.predicted[step])
+  lead = if reel.wrong_step == step { "First wrong step: your model" } else { "Your model" }
+  "{lead} {reason_in_words(after.mind.reason)} and {deed(before.frame.cat, after.frame.cat).words}."
+}
+
+fn reason_in_words(reason: Reason) -> Text {
+  match reason {
+    :idle => "notices nothing"
+    :saw(mouse) => "sees {cast.role(mouse, false).name_in_text}"
+    :heard(mouse) => "hears {cast.role(mouse, false).name_in_text}"
+    :remembered => "remembers a mouse"
+    :homeward => "thinks only of her cushion"
+    :startled => "is startled"
+  }
+}
+
+pub fn capitalized(words: Str) -> Text { words[..1].upper_ascii() + words[1..] }

@@ -3,6 +3,7 @@ import ../rules/reel { Reel }
 import ../state/session
 import ./board { Board }
 import ./cast
+import ./senses_overlay { Senses }
 import ./tokens { CatToken, MouseToken }
 import ./trail { Trail }
 
@@ -15,6 +16,8 @@ pub view ReplayBoard(reel: Reel, step: Int) {
     role="img"
     aria-label="The kitchen at step {step}, with the cat on {@frame.cat.at.name()}, facing {@frame.cat.facing.word}"
   >
+    // She notices before she moves, so these are the senses that decided this step.
+    if step < reel.predicted.size { <Senses cat={reel.predicted[max(step - 1, 0)].frame.cat}/> }
     for index, route in reel.routes key index {
       <Trail route={route} role={cast.role(index, false)}/>
     }
@@ -25,6 +28,14 @@ pub view ReplayBoard(reel: Reel, step: Int) {
         steps={reel.steps_lasted(index, step)}
         role={cast.role(index, false)}
         fate={@frame.mice[index].fate}
+      />
+    }
+    if reel.predicted.get(step) is some(scene) {
+      <CatToken
+        poses={reel.predicted[..step + 1].map(it => it.frame.cat)}
+        coat={:blueprint}
+        is_alert={scene.frame.is_alert}
+        is_wrong={reel.wrong_step == step}
       />
     }
     <CatToken poses={@poses} coat={:fur} is_alert={@frame.is_alert}/>

@@ -7,17 +7,24 @@ import ./narration
 
 pub view ReplayControls(reel: Reel, step: Int) {
   <div class="timeline" role="group" aria-label="Steps">
-    <div class="column legend" aria-hidden="true"><span>"Step"</span><span>"Cat"</span></div>
+    <div class="column legend" aria-hidden="true">
+      <span>"Step"</span><span>"Cat"</span><span>"Model"</span>
+    </div>
     for number in 1..reel.frames.size {
       <StepButton reel={reel} number={number} is_current={number == step}/>
     }
   </div>
   <div class="caption">
     <Transport step={step} last_step={reel.last_step()}/>
-    <p id="caption" aria-live={if stage.play.running { "off" } else { "polite" }}>
-      if step > 0 { <strong>"Step {step}. "</strong> }
-      {narration.what_happened(reel, step)}
-    </p>
+    <div class="lines">
+      <p id="caption" aria-live={if stage.play.running { "off" } else { "polite" }}>
+        if step > 0 { <strong>"Step {step}. "</strong> }
+        {narration.what_happened(reel, step)}
+      </p>
+      <p id="model-caption" class.wrong={reel.wrong_step == step}>
+        {narration.what_the_model_did(reel, step)}
+      </p>
+    </div>
   </div>
 }
 
@@ -53,12 +60,16 @@ view StepButton(reel: Reel, number: Int, is_current: Bool) {
   if stage.is_premiere and number > stage.step { return }
   <button
     class="plain column"
+    class.wrong={reel.wrong_step == number}
     aria-label="Step {number}"
     aria-current={if is_current { "step" }}
     on.click={stage.go_to_step(number)}
   >
     <span>"{number}"</span>
     <Glyph before={reel.frames[number - 1]} after={reel.frames[number]} class="real"/>
+    if reel.predicted.get(number) is some(scene) {
+      <Glyph before={reel.predicted[number - 1].frame} after={scene.frame} class="model"/>
+    }
   </button>
 }
 

@@ -17,3 +17,6 @@
 }
 
 @keyframes appear { from { opacity: 0 } }
+
+.halo { fill: rgb(226 237 255 / 0.75); stroke: #2458b3; stroke-width: 3.5; stroke-linejoin: round }
+.halo.wrong { fill: rgb(255 220 214 / 0.85); stroke: #c81e2b; stroke-width: 6 }

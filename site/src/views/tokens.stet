@@ -13,7 +13,7 @@ view Token(at: Square, facings: [Direction], children: view(), ...g) {
 }
 
 // `poses` are all that she has held so far, and the last is the one that's shown.
-pub view CatToken(poses: [Pose], coat: Coat, is_alert: Bool = false) {
+pub view CatToken(poses: [Pose], coat: Coat, is_alert: Bool = false, is_wrong: Bool = false) {
   live pose = poses[poses.size - 1]
 
   <Token
@@ -23,6 +23,10 @@ pub view CatToken(poses: [Pose], coat: Coat, is_alert: Bool = false) {
     data-coat={coat.name}
     data-facing={@pose.facing.name}
   >
+    // The halo shows which way the model faces, even when the real cat is on top of it.
+    if coat == :blueprint {
+      <path class="halo" class.wrong={is_wrong} d="M 0 -72 l 17 23 a 52 52 0 1 1 -34 0 z"/>
+    }
     <Cat coat={coat} is_alert={is_alert}/>
   </Token>
   if is_alert and coat == :fur {
