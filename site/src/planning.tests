@@ -1,5 +1,5 @@
 import test_tabs { css, open_tab }
-import ./player { click_squares, mouse_square, point_at_square, text_of }
+import ./player { cat_pose, choose, click_squares, mouse_square, point_at_square, text_of }
 
 with test_tabs
 
@@ -58,4 +58,19 @@ test "a second decoy has its own path, and the first is shown at the same moment
   expect mouse_square(tab, "red_decoy") == "c3" and mouse_square(tab, "violet_decoy") == "h5"
   tab.click("Take back the violet decoy")
   expect text_of(tab, ".route") == "Red decoy 4/18" and mouse_square(tab, "red_decoy") == "e3"
+}
+
+test "a whole model acts out the path as it's drawn, and the real cat gives nothing away" {
+  tab = open_tab("/")
+  click_squares(tab, "h7 h6")
+  expect cat_pose(tab) == "g3 east"
+  choose(tab, ["Stare", "Keen", "Dogged", "Spin", "Loyal"])
+  expect cat_pose(tab, "blueprint") == "g3 south" and tab.count(css("[data-coat=fur]")) == 0
+  expect text_of(tab, "#advice")
+    == "After step 1, the red decoy is on h6. Your model hears the red decoy and turns right."
+  expect tab.count(css("[data-seen]")) == 4 and tab.count(css("[data-seen=g7]")) == 1
+
+  click_squares(tab, "g6 g6 g6 e6")
+  expect text_of(tab, "#advice") == "Your model would catch the red decoy at step 4."
+  expect mouse_square(tab, "red_decoy") == "g6"
 }

@@ -1,6 +1,7 @@
 // The routes that are being drawn, and how to take back a change to them.
 import extra/undo { History }
 import ../rules/draft { Draft, Snag }
+import ../rules/forecast { Forecast }
 import ../rules/grid { Square }
 import ../rules/route { Move }
 import ./session
@@ -12,6 +13,12 @@ var history = History<Draft>.new()
 pub var snag: Snag? = none
 
 pub live can_undo = @history.can_undo()
+
+// The board shows the moment at which the active route ends.
+pub live steps = @draft.route().moves.size
+
+pub live forecast =
+  session.model.map(model => Forecast(session.kitchen, model, @draft.routes, @steps))
 
 pub fn reset() {
   @draft = Draft(session.kitchen)

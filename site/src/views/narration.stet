@@ -1,6 +1,7 @@
 // Says in words what happens on a step of a replay.
 import ../rules/cat { Reason }
 import ../rules/reel { Reel, deed }
+import ../rules/scene { Scene }
 import ./cast
 
 pub fn what_happened(reel: Reel, step: Int) -> Text {
@@ -34,9 +35,13 @@ pub fn what_the_model_did(reel: Reel, step: Int) -> Text {
   }
 
   if step == 0 { return "So is your model." }
-  (before, after) = (reel.predicted[step - 1], reel.predicted[step])
   lead = if reel.wrong_step == step { "First wrong step: your model" } else { "Your model" }
-  "{lead} {reason_in_words(after.mind.reason)} and {deed(before.frame.cat, after.frame.cat).words}."
+  "{lead} {model_move(reel.predicted, step)}."
+}
+
+pub fn model_move(scenes: [Scene], step: Int) -> Text {
+  (before, after) = (scenes[step - 1], scenes[step])
+  "{reason_in_words(after.mind.reason)} and {deed(before.frame.cat, after.frame.cat).words}"
 }
 
 fn reason_in_words(reason: Reason) -> Text {

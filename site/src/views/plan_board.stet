@@ -7,6 +7,7 @@ import ../state/session
 import ./board { Board }
 import ./cast
 import ./geometry
+import ./senses_overlay { Senses }
 import ./tokens { CatToken, MouseToken }
 import ./trail { Trail }
 
@@ -55,21 +56,35 @@ pub view PlanBoard() {
     on.pointercancel={let_go()}
     on.pointerleave={let_go()}
   >
+    <Senses cat={planner.forecast?.latest().frame.cat else session.kitchen.plan.cushion}/>
     if @dragging is none and @hovered is some(square) { <Preview goal={square}/> }
     for index, route in planner.draft.routes key index {
       <Trail route={route} role={cast.role(index, false)}/>
     }
-    <CatToken poses={[session.kitchen.plan.cushion]} coat={:fur}/>
-
-    // Both mice are shown at the same moment, to help with timing one against the other.
-    for index, route in planner.draft.routes key index {
-      <MouseToken
-        route={route}
-        steps={planner.draft.route().moves.size}
-        role={cast.role(index, false)}
-      />
-    }
+    <Figures/>
   </Board>
+}
+
+// Everyone is shown at the same moment, to help with timing. Once the model has anything to react
+// to, it stands in for the real cat.
+view Figures() {
+  for index, route in planner.draft.routes key index {
+    <MouseToken
+      route={route}
+      steps={planner.forecast?.last_step_of(index) else planner.steps}
+      role={cast.role(index, false)}
+      fate={planner.forecast?.fate(index) else :loose}
+    />
+  }
+  if planner.forecast is some(forecast) and planner.steps > 0 {
+    <CatToken
+      poses={forecast.scenes.map(scene => scene.frame.cat)}
+      coat={:blueprint}
+      is_alert={forecast.latest().frame.is_alert}
+    />
+  } else {
+    <CatToken poses={[session.kitchen.plan.cushion]} coat={:fur}/>
+  }
 }
 
 // A press on a hole starts from it. So does one on the square in front of another hole, if nothing

@@ -6,6 +6,7 @@ import ../state/session
 import ../state/stage
 import ./cast { Role }
 import ./figures { Runner }
+import ./narration
 
 pub view PlanControls() {
   <div class="row toolbar">
@@ -81,5 +82,12 @@ fn advice() -> Text {
     return "Click or drag on the floor to draw a path for {who}. Click a hole to start from there."
   }
 
-  "After step {route.moves.size}, {who} is on {route.end().name()}."
+  whereabouts = "After step {planner.steps}, {who} is on {route.end().name()}."
+  forecast = planner.forecast else return whereabouts
+  step = forecast.last_step_of(planner.draft.active)
+  match forecast.fate(planner.draft.active) {
+    :loose => "{whereabouts} Your model {narration.model_move(forecast.scenes, step)}."
+    :caught => "Your model would catch {who} at step {step}."
+    :at_collar => "If your model is right, {who} reaches her collar at step {step}."
+  }
 }
