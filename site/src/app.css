@@ -13,6 +13,7 @@ h1 { margin: 0; font-size: 1.6rem }
 
 main { display: grid; grid-template-columns: minmax(0, var(--stage-width)) minmax(380px, 1fr); gap: 28px; align-items: start }
 .stage { display: grid; padding: 0; grid-template-columns: minmax(0, 1fr); gap: 8px }
+aside { display: grid; gap: 10px }
 
 @media (max-width: 1000px) {
   .page { max-width: 760px; padding-inline: 10px }

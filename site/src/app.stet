@@ -1,7 +1,10 @@
+import widgets/dialog
 import widgets/tabs
 import widgets/tooltips
+import ./state/session
 import ./state/stage
 import ./views/acts { ActTabs }
+import ./views/ending { Ending }
 import ./views/model_panel { ModelPanel }
 import ./views/plan_board { PlanBoard }
 import ./views/plan_controls { PlanControls }
@@ -16,9 +19,15 @@ view Page() {
         <ActTabs/>
         <tabs.Panel id="acts" class="stage"><Stage/></tabs.Panel>
       </section>
-      <ModelPanel/>
+      <aside>
+        if stage.answer is some(answer) and session.game.outcome() is some(outcome) {
+          <Ending outcome={outcome} answer={answer}/>
+        }
+        <ModelPanel/>
+      </aside>
     </main>
     <tooltips.Tooltips/>
+    <dialog.ConfirmDialog/>
   </div>
 }
 
@@ -27,7 +36,7 @@ view Stage() {
     <ReplayBoard key={stage.act} reel={reel} step={stage.step}/>
     <ReplayControls reel={reel} step={stage.step}/>
   } else {
-    <PlanBoard/>
+    <PlanBoard key={stage.act}/>
     <PlanControls/>
   }
 }

@@ -32,10 +32,10 @@ fn first_rehearsal() -> BrowserTab {
 test "the model isn't checked until it's whole" {
   tab = first_rehearsal()
   choose(tab, ["Wide", "One ear", "Blank", "Swerve"])
-  expect text_of(tab, "[role=tab] small") == "Not checked | 4 decoys left"
+  expect text_of(tab, "[role=tab]:not(:last-child) small") == "Not checked | 4 decoys left"
   expect text_of(tab, "#model-caption") == "Choose all five habits to see your model beside her."
   tab.click("Nearest")
-  expect text_of(tab, "[role=tab] small") == "✓ Matches | 4 decoys left"
+  expect text_of(tab, "[role=tab]:not(:last-child) small") == "✓ Matches | 4 decoys left"
   expect text_of(tab, "#model-caption")
     == "Your model sees the red decoy and swerves a square to her left."
 }
@@ -73,7 +73,7 @@ test "the model is checked against every rehearsal, and not only the one that's 
   // The creak on d2 brings her to g2, facing up. The step onto d1 is then on her deaf side.
   rehearse(tab, "a2 d2 d1")
   open_act(tab, "Rehearsal 1")
-  expect text_of(tab, "[role=tab] small") == "✓ Matches | ✗ Step 5 | 3 decoys left"
+  expect text_of(tab, "[role=tab]:not(:last-child) small") == "✓ Matches | ✗ Step 5 | 3 decoys left"
   expect text_of(tab, "#verdict") == "✗ It goes wrong in 1 of 2 rehearsals."
   tab.click("Show me")
   expect text_of(tab, "[role=tab][aria-selected=true] b") == "Rehearsal 2"

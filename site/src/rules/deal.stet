@@ -3,7 +3,9 @@ import random
 import ./habits { Habits, all_cats }
 import ./kitchen { Kitchen }
 import ./layout
+import ./rehearsal { Rehearsal }
 import ./route { Route }
+import ./scene
 import ./solver
 
 pub const last_number = 999
@@ -33,6 +35,12 @@ pub fn Deal.of(take kitchen: Kitchen, cat: Habits) -> Deal? {
   if not safe_route.is_legal(kitchen) { return none }
   if solver.fate_of_first(kitchen, cat, [safe_route]) != :at_collar { return none }
   Deal { kitchen, cat, safe_route }
+}
+
+// The run in which a mouse takes the safe route.
+pub fn Deal.demonstration(self) -> Rehearsal {
+  routes: List<Route> = [@safe_route]
+  Rehearsal { routes, frames: scene.film(@kitchen, @cat, routes) }
 }
 
 pub fn deal(number: Number) -> Deal {

@@ -13,6 +13,8 @@ pub data Reel {
   // would tell the player nothing. It's empty if there's no model.
   predicted: List<Scene> = [],
   wrong_step: Int? = none,
+  // Whether the first route is the real mouse's.
+  is_real: Bool = false,
 }
 
 pub fn Reel.of(run: Rehearsal, kitchen: Kitchen, model: Habits?) -> Reel {
@@ -21,6 +23,19 @@ pub fn Reel.of(run: Rehearsal, kitchen: Kitchen, model: Habits?) -> Reel {
   var predicted = scene.play(kitchen, habits, run.routes)
   if wrong_step is some(step) { predicted.truncate(step + 1) }
   Reel { routes: run.routes, frames: run.frames, predicted, wrong_step }
+}
+
+// The real thing is over as soon as the mouse is caught or has the collar, whatever a decoy does
+// next.
+pub fn Reel.for_real(self) -> Reel {
+  last = @steps_lasted(0, @last_step())
+  Reel {
+    routes: @routes,
+    frames: @frames[..last + 1],
+    predicted: @predicted[..min(last + 1, @predicted.size)],
+    wrong_step: if @wrong_step is some(step) and step <= last { step } else { none },
+    is_real: true,
+  }
 }
 
 pub fn Reel.last_step(self) -> Int { @frames.size - 1 }

@@ -1,5 +1,6 @@
 // The routes that are being drawn, and how to take back a change to them.
 import extra/undo { History }
+import ../rules/cast { Role }
 import ../rules/draft { Draft, Snag }
 import ../rules/forecast { Forecast }
 import ../rules/grid { Square }
@@ -8,6 +9,11 @@ import ./session
 
 pub var draft = Draft(session.kitchen)
 var history = History<Draft>.new()
+
+// The real mouse's route is kept apart from the decoys' paths. Whichever isn't showing is set
+// aside.
+pub var is_real = false
+var set_aside = (Draft(session.kitchen), History<Draft>.new())
 
 // Why the last change was refused.
 pub var snag: Snag? = none
@@ -19,6 +25,17 @@ pub live steps = @draft.route().moves.size
 
 pub live forecast =
   session.model.map(model => Forecast(session.kitchen, model, @draft.routes, @steps))
+
+pub live decoys_needed = @draft.routes.size - (if @is_real { 1 } else { 0 })
+
+pub fn role(index: Int) -> Role { cast.role(index, @is_real) }
+
+pub fn turn_to(is_real: Bool) {
+  @snag = none
+  if is_real == @is_real { return }
+  @is_real = is_real
+  (@draft, @history) = replace(edit @set_aside, (@draft, @history))
+}
 
 pub fn reset() {
   @draft = Draft(session.kitchen)

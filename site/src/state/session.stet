@@ -1,6 +1,7 @@
 // The game that's being played.
 import ../rules/deal
 import ../rules/game { Game }
+import ../rules/reel { Reel }
 import ../rules/rehearsal
 import ../rules/route { Route }
 import ../rules/sketch { Choice }
@@ -21,9 +22,16 @@ pub live wrong_steps: List<Int?> = if @model is some(model) {
   []
 }
 
+pub live performance = @game.performance.map(run => Reel.of(run, @kitchen, @model).for_real())
+
 // Returns false if the rules refuse.
 pub fn rehearse(routes: [Route]) -> Bool {
   @game.rehearse(routes) catch _ { return false }
+  true
+}
+
+pub fn risk_mouse(routes: [Route]) -> Bool {
+  @game.risk_mouse(routes) catch _ { return false }
   true
 }
 

@@ -1,12 +1,14 @@
 // What the board is showing, and the playing of replays.
+import ../rules/deal { Deal }
 import ../rules/reel { Reel }
+import ../rules/route { Route }
 import ../rules/sketch { Choice }
 import ./planner
 import ./session
 
 const step_time = 650ms
 
-pub type Act = rehearsal(index: Int) | next_rehearsal
+pub type Act = rehearsal(index: Int) | next_rehearsal | real_mouse | safe_route
 
 pub var act = Act.next_rehearsal
 
@@ -18,11 +20,15 @@ pub var is_premiere = false
 
 pub live acts = list_acts()
 pub live reel = reel_for(@act)
-pub live can_release = planner.draft.routes.all(route => route.is_legal(session.kitchen))
+
+// Her habits stay hidden until the real mouse has been seen to the end of its run.
+pub live answer: Deal? = if @is_premiere { none } else { session.game.answer() }
 
 fn list_acts() -> List<Act> {
   var listed = List.filled_by(session.game.rehearsals.size, index => Act.rehearsal(index))
-  if session.game.decoys_left() > 0 { listed.push(:next_rehearsal) }
+  if session.game.decoys_left() > 0 and not session.game.is_over() { listed.push(:next_rehearsal) }
+  listed.push(:real_mouse)
+  if @answer is not none { listed.push(:safe_route) }
   listed
 }
 
@@ -31,12 +37,19 @@ fn reel_for(act: Act) -> Reel? {
     :rehearsal(index) =>
       Reel.of(try session.game.rehearsals.get(index), session.kitchen, session.model)
     :next_rehearsal => none
+    :real_mouse => session.performance
+    :safe_route => Reel.of(
+      (try session.game.answer()).demonstration(),
+      session.kitchen,
+      session.model,
+    ).for_real()
   }
 }
 
 // A replay opens at the model's first wrong step, or else at its end.
 pub fn open(act: Act) {
   @act = act
+  planner.turn_to(act == :real_mouse)
   go_to_step(if @reel is some(reel) { reel.wrong_step else reel.last_step() } else { 0 })
 }
 
@@ -72,7 +85,7 @@ pub action play() {
   }
 
   await sleep(step_time)
-  if @is_premiere { @step = @reel?.wrong_step else @step }
+  if @is_premiere and @act != :real_mouse { @step = @reel?.wrong_step else @step }
   @is_premiere = false
 }
 
@@ -80,6 +93,10 @@ pub fn release_decoys() {
   if not session.rehearse(planner.draft.routes) { return }
   planner.reset()
   premiere(:rehearsal(session.game.rehearsals.size - 1))
+}
+
+pub fn risk_mouse(routes: [Route]) {
+  if session.risk_mouse(routes) { premiere(:real_mouse) }
 }
 
 fn premiere(act: Act) {

@@ -26,6 +26,27 @@ view ActLabel(act: Act) {
       <b>"New rehearsal"</b>
       <small>"{session.game.decoys_left().with_noun("decoy", "decoys")} left"</small>
     }
+    :real_mouse => {
+      <b>"The real mouse"</b>
+      <small>{mouse_status()}</small>
+    }
+    :safe_route => {
+      <b>"A safe route"</b>
+      <small>"The answer"</small>
+    }
+  }
+}
+
+fn mouse_status() -> Str {
+  if stage.is_premiere {
+    return if session.game.is_over() { "Under way…" } else { "Watching" }
+  }
+
+  match session.game.outcome() {
+    some(:at_collar) => "Belled her"
+    some(:caught) => "Caught"
+    some(:loose) => "Fell short"
+    none => if session.game.objection() is none { "Ready" } else { "Not ready" }
   }
 }
 

@@ -1,5 +1,5 @@
 // The cat and the mice. Each is drawn round the origin, facing up, to fit a square.
-import ./cast { Role }
+import ../rules/cast { Role }
 
 pub type Coat = fur | blueprint
 

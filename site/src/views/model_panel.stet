@@ -1,6 +1,6 @@
 // The blueprint on which the player puts the model cat together.
 import ../rules/habits { all_cats }
-import ../rules/sketch { Choice, Habit }
+import ../rules/sketch { Choice, Habit, Sketch }
 import ../state/session
 import ../state/stage
 import ./diagrams { Diagram }
@@ -13,7 +13,7 @@ pub view ModelPanel() {
       if not stage.is_premiere { <p id="suspects">{suspects_in_words()}</p> }
     </header>
     for habit in Habit.all { <HabitRow habit={habit}/> }
-    <Verdict/>
+    if stage.answer is none { <Verdict/> }
   </section>
 }
 
@@ -26,30 +26,37 @@ fn suspects_in_words() -> Text {
 
 view HabitRow(habit: Habit) {
   live chosen = session.game.sketch.choice(habit)
+  live hers = if stage.answer is some(answer) { Sketch.of(answer.cat).choice(habit) } else { none }
 
   <div class="habit" role="group" aria-label={habit.title} data-habit={habit.name}>
     <p>
       <b>"{habit.title} "</b>
-      if @chosen is some(choice) { {choice.words().1} } else { <i>{habit.question}</i> }
+      if (@hers else @chosen) is some(choice) {
+        {choice.words().1}
+      } else {
+        <i>{habit.question}</i>
+      }
     </p>
     <div class="choices">
       for index, choice in habit.choices() key index {
-        <ChoiceCard choice={choice} is_chosen={@chosen == choice}/>
+        <ChoiceCard choice={choice} is_chosen={@chosen == choice} is_hers={@hers == choice}/>
       }
     </div>
   </div>
 }
 
-view ChoiceCard(choice: Choice, is_chosen: Bool) {
+view ChoiceCard(choice: Choice, is_chosen: Bool, is_hers: Bool) {
   (title, detail) = choice.words()
 
   <button
     class="plain choice"
     aria-pressed={is_chosen}
+    disabled={session.game.is_over()}
     data-tip={detail}
     on.click={stage.choose(choice)}
   >
     <Diagram choice={choice}/>
-    {title}
+    <span class="title">{title}</span>
+    if is_hers { <span class="hers">"Hers"</span> }
   </button>
 }

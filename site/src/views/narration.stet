@@ -2,7 +2,7 @@
 import ../rules/cat { Reason }
 import ../rules/reel { Reel, deed }
 import ../rules/scene { Scene }
-import ./cast
+import ../rules/cast
 
 pub fn what_happened(reel: Reel, step: Int) -> Text {
   if step == 0 { return "The cat is on her cushion." }
@@ -11,7 +11,7 @@ pub fn what_happened(reel: Reel, step: Int) -> Text {
   var sentences: List<Text> = ["She {noticing}{deed(before.cat, after.cat).words}."]
   for index, mouse in after.mice {
     if mouse.fate == before.mice[index].fate { continue }
-    who = cast.role(index, false).name_in_text
+    who = cast.role(index, reel.is_real).name_in_text
     if mouse.fate == :at_collar {
       sentences.insert(0, "{capitalized(who)} reaches her collar!")
     } else if mouse.at == before.cat.at {
@@ -36,19 +36,19 @@ pub fn what_the_model_did(reel: Reel, step: Int) -> Text {
 
   if step == 0 { return "So is your model." }
   lead = if reel.wrong_step == step { "First wrong step: your model" } else { "Your model" }
-  "{lead} {model_move(reel.predicted, step)}."
+  "{lead} {model_move(reel.predicted, step, reel.is_real)}."
 }
 
-pub fn model_move(scenes: [Scene], step: Int) -> Text {
+pub fn model_move(scenes: [Scene], step: Int, is_real: Bool) -> Text {
   (before, after) = (scenes[step - 1], scenes[step])
-  "{reason_in_words(after.mind.reason)} and {deed(before.frame.cat, after.frame.cat).words}"
+  "{reason_in_words(after.mind.reason, is_real)} and {deed(before.frame.cat, after.frame.cat).words}"
 }
 
-fn reason_in_words(reason: Reason) -> Text {
+fn reason_in_words(reason: Reason, is_real: Bool) -> Text {
   match reason {
     :idle => "notices nothing"
-    :saw(mouse) => "sees {cast.role(mouse, false).name_in_text}"
-    :heard(mouse) => "hears {cast.role(mouse, false).name_in_text}"
+    :saw(mouse) => "sees {cast.role(mouse, is_real).name_in_text}"
+    :heard(mouse) => "hears {cast.role(mouse, is_real).name_in_text}"
     :remembered => "remembers a mouse"
     :homeward => "thinks only of her cushion"
     :startled => "is startled"

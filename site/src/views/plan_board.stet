@@ -5,7 +5,7 @@ import ../rules/route { Route }
 import ../state/planner
 import ../state/session
 import ./board { Board }
-import ./cast
+import ./figures { Bell }
 import ./geometry
 import ./senses_overlay { Senses }
 import ./tokens { CatToken, MouseToken }
@@ -15,6 +15,8 @@ pub view PlanBoard() {
   // The square that the pointer is over, and which pointer is held down, if any.
   var hovered: Square? = none
   var dragging: Int? = none
+
+  live cat = planner.forecast?.latest().frame.cat else session.kitchen.plan.cushion
 
   fn press(event: PointerEvent) {
     if event.button != 0 { return }
@@ -56,10 +58,20 @@ pub view PlanBoard() {
     on.pointercancel={let_go()}
     on.pointerleave={let_go()}
   >
-    <Senses cat={planner.forecast?.latest().frame.cat else session.kitchen.plan.cushion}/>
+    <Senses cat={@cat}/>
+    if planner.is_real and session.kitchen.is_open(@cat.behind()) {
+      <g
+        class="way-in"
+        data-square={@cat.behind().name()}
+        transform={geometry.placed(@cat.behind())}
+      >
+        <circle r="36"/>
+        <g transform="scale(1.9)"><Bell/></g>
+      </g>
+    }
     if @dragging is none and @hovered is some(square) { <Preview goal={square}/> }
     for index, route in planner.draft.routes key index {
-      <Trail route={route} role={cast.role(index, false)}/>
+      <Trail route={route} role={planner.role(index)}/>
     }
     <Figures/>
   </Board>
@@ -72,7 +84,7 @@ view Figures() {
     <MouseToken
       route={route}
       steps={planner.forecast?.last_step_of(index) else planner.steps}
-      role={cast.role(index, false)}
+      role={planner.role(index)}
       fate={planner.forecast?.fate(index) else :loose}
     />
   }
@@ -101,7 +113,7 @@ fn hole_picked_by(square: Square) -> Square? {
 view Preview(goal: Square) {
   live from = planner.draft.route().end()
 
-  <g class="preview" style.color={cast.role(planner.draft.active, false).color}>
+  <g class="preview" style.color={planner.role(planner.draft.active).color}>
     if hole_picked_by(goal) is some(hole) {
       <circle r="36" transform={geometry.placed(hole)}/>
     } else if draft.moves_between(session.kitchen, @from, goal) is some(moves) {

@@ -3,23 +3,23 @@ import icons { Icon }
 import ../rules/route { max_steps }
 import ../state/planner
 import ../state/session
-import ../state/stage
-import ./cast { Role }
+import ../rules/cast { Role }
 import ./figures { Runner }
 import ./narration
+import ./release { ReleaseButton }
 
 pub view PlanControls() {
   <div class="row toolbar">
     for index, route in planner.draft.routes key index {
-      <RouteButton index={index} role={cast.role(index, false)} steps={route.moves.size}/>
+      <RouteButton index={index} role={planner.role(index)} steps={route.moves.size}/>
     }
     if planner.draft.routes.size == 1 {
       <button
         class="ghost"
-        disabled={session.game.decoys_left() < 2}
+        disabled={session.game.decoys_left() <= planner.decoys_needed}
         on.click={planner.add_second()}
       >
-        <Icon name={icons.plus}/>"Second decoy"
+        <Icon name={icons.plus}/>if planner.is_real { "Spare decoy" } else { "Second decoy" }
       </button>
     } else {
       <button
@@ -50,9 +50,7 @@ pub view PlanControls() {
   </div>
   <div class="last-word">
     <p id="advice" role="status" class.danger={planner.snag is not none}>{advice()}</p>
-    <button class="primary" disabled={not stage.can_release} on.click={stage.release_decoys()}>
-      if planner.draft.routes.size == 1 { "Release the decoy" } else { "Release both decoys" }
-    </button>
+    <ReleaseButton/>
   </div>
 }
 
@@ -76,8 +74,13 @@ fn advice() -> Text {
     none => {}
   }
 
+  if release.obstacle() is some(obstacle) { return obstacle }
   route = planner.draft.route()
-  who = cast.role(planner.draft.active, false).name_in_text
+  who = planner.role(planner.draft.active).name_in_text
+  if route.moves.is_empty() and planner.role(planner.draft.active) == :real_mouse {
+    return "Plot a route onto her square from right behind her. The bell marks the way in."
+  }
+
   if route.moves.is_empty() {
     return "Click or drag on the floor to draw a path for {who}. Click a hole to start from there."
   }
@@ -86,7 +89,8 @@ fn advice() -> Text {
   forecast = planner.forecast else return whereabouts
   step = forecast.last_step_of(planner.draft.active)
   match forecast.fate(planner.draft.active) {
-    :loose => "{whereabouts} Your model {narration.model_move(forecast.scenes, step)}."
+    :loose =>
+      "{whereabouts} Your model {narration.model_move(forecast.scenes, step, planner.is_real)}."
     :caught => "Your model would catch {who} at step {step}."
     :at_collar => "If your model is right, {who} reaches her collar at step {step}."
   }

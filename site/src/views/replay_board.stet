@@ -2,7 +2,9 @@
 import ../rules/reel { Reel }
 import ../state/session
 import ./board { Board }
-import ./cast
+import ../rules/cast
+import ./figures { Bell }
+import ./geometry
 import ./senses_overlay { Senses }
 import ./tokens { CatToken, MouseToken }
 import ./trail { Trail }
@@ -19,14 +21,14 @@ pub view ReplayBoard(reel: Reel, step: Int) {
     // She notices before she moves, so these are the senses that decided this step.
     if step < reel.predicted.size { <Senses cat={reel.predicted[max(step - 1, 0)].frame.cat}/> }
     for index, route in reel.routes key index {
-      <Trail route={route} role={cast.role(index, false)}/>
+      <Trail route={route} role={cast.role(index, reel.is_real)}/>
     }
     <polyline class="paw-prints" points={trail.points(@poses.map(pose => pose.at))}/>
     for index, route in reel.routes key index {
       <MouseToken
         route={route}
         steps={reel.steps_lasted(index, step)}
-        role={cast.role(index, false)}
+        role={cast.role(index, reel.is_real)}
         fate={@frame.mice[index].fate}
       />
     }
@@ -39,5 +41,11 @@ pub view ReplayBoard(reel: Reel, step: Int) {
       />
     }
     <CatToken poses={@poses} coat={:fur} is_alert={@frame.is_alert}/>
+    if reel.is_real and @frame.mice[0].fate == :at_collar {
+      <g class="belled" transform={geometry.placed(@frame.cat.at)}>
+        for _ in 0..3 { <circle class="peal" r="60"/> }
+        <g class="swing"><g transform="scale(2)"><Bell/></g></g>
+      </g>
+    }
   </Board>
 }

@@ -2,7 +2,7 @@
 import ../rules/grid { Direction, Pose, Square }
 import ../rules/mouse { Fate }
 import ../rules/route { Route }
-import ./cast { Role }
+import ../rules/cast { Role }
 import ./figures { Cat, Coat, Runner }
 import ./geometry { center_x, center_y, total_degrees }
 

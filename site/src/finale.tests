@@ -1,0 +1,117 @@
+import test_tabs { BrowserTab, css, open_tab, wait }
+import ./player { cat_pose, choose, click_squares, open_act, rehearse, text_of }
+
+with test_tabs
+
+const safe_clicks = "h7 h6 g6 f6 e6 e5 f5 f6 e6"
+
+// One rehearsal, which can't tell her one ear from keen ones, and a model that matches it.
+fn ready_to_plot(hearing: Str, preference: Str = "Fickle") -> BrowserTab {
+  tab = open_tab("/")
+  rehearse(tab, "h7 h5")
+  choose(tab, ["Wide", hearing, "Blank", "Swerve", preference])
+  open_act(tab, "The real mouse")
+  tab
+}
+
+fn send(tab: BrowserTab) {
+  tab.click("Risk the mouse")
+  tab.click("Send the mouse")
+  wait(20s)
+}
+
+test "the mouse won't go without a rehearsal and a model that matches it" {
+  tab = open_tab("/")
+  open_act(tab, "The real mouse")
+  click_squares(tab, "b3")
+  expect text_of(tab, "#advice") == "No mouse will go before there has been a rehearsal."
+  rehearse(tab, "h7 h5")
+  open_act(tab, "The real mouse")
+  expect text_of(tab, "#advice") == "No mouse will go until your model has all five habits."
+  choose(tab, ["Wide", "Dull", "Blank", "Swerve", "Loyal"])
+  expect text_of(tab, "#advice") == "No mouse will go until your model matches every rehearsal."
+  expect tab.is_disabled("Risk the mouse") and tab.is_visible("Not ready")
+
+  tab.click("Keen")
+  expect not tab.is_disabled("Risk the mouse") and tab.is_visible("Ready")
+  expect text_of(tab, ".route") == "Mouse 1/18"
+}
+
+test "a true model bells the cat, and nothing is revealed until the mouse gets there" {
+  tab = ready_to_plot("One ear")
+  expect tab.attribute(css(".way-in"), "data-square") == "f3"
+  click_squares(tab, safe_clicks)
+  expect text_of(tab, "#advice")
+    == "If your model is right, the mouse reaches her collar at step 8."
+  tab.click("Risk the mouse")
+  expect tab.is_visible(
+    "Your model says that this route bells her. The rehearsals also fit 31 other cats."
+  )
+  tab.click("Send the mouse")
+  wait(3s)
+  expect tab.count(css(".ending, .hers, .belled")) == 0 and not tab.is_visible("A safe route")
+
+  wait(5s)
+  expect text_of(tab, ".ending h2") == "The cat is belled!" and tab.count(css(".belled")) == 1
+  expect text_of(tab, ".ending p")
+    == "It took 8 steps, with 4 decoys to spare. Your model had all five of her habits."
+  expect tab.count(css("[aria-pressed=true] .hers")) == 5
+  expect not tab.is_visible("New rehearsal") and tab.is_disabled("Keen")
+}
+
+test "Not yet keeps the mouse and its route" {
+  tab = ready_to_plot("One ear")
+  click_squares(tab, "h7 h5")
+  tab.click("Risk the mouse")
+  expect tab.has_text(css("dialog"), "Your model says that the mouse will be caught!")
+  tab.click("Not yet")
+  wait(10s)
+  expect text_of(tab, ".route") == "Mouse 2/18" and tab.is_visible("Ready")
+}
+
+test "a lost game shows the habits that were missed, and a safe route" {
+  tab = ready_to_plot("Keen", preference: "Loyal")
+  click_squares(tab, "h7 h5")
+  send(tab)
+  expect text_of(tab, ".ending h2") == "The cat has had her supper."
+  expect text_of(tab, ".ending p")
+    == "There was a safe route of 8 steps. Your model missed her hearing and preference."
+  expect text_of(tab, "[aria-pressed=false]:has(.hers) .title") == "One ear | Fickle"
+
+  open_act(tab, "A safe route")
+  tab.click("Step 8")
+  expect text_of(tab, "#caption") == "Step 8. The mouse reaches her collar! She keeps still."
+  expect cat_pose(tab).starts_with("e6")
+}
+
+test "a route that ends short of her loses the game" {
+  tab = ready_to_plot("One ear")
+  click_squares(tab, "a1")
+  send(tab)
+  expect text_of(tab, ".ending h2") == "The mouse lost its nerve." and tab.is_visible("Fell short")
+}
+
+test "a spare decoy can go along, and the game ends with the mouse's run and not the decoy's" {
+  tab = ready_to_plot("One ear")
+  click_squares(tab, safe_clicks)
+  tab.click("Spare decoy")
+  click_squares(tab, "a3 a1")
+  for _ in 0..10 { tab.click("Wait") }
+  send(tab)
+  expect text_of(tab, ".ending p").starts_with("It took 8 steps, with 3 decoys to spare.")
+  expect tab.count(css(".timeline button")) == 8
+}
+
+test "a spare decoy that's since been used in a rehearsal has to be taken back" {
+  set_time_limit(120s)
+  tab = ready_to_plot("One ear")
+  click_squares(tab, safe_clicks)
+  tab.click("Spare decoy")
+  tab.click("Wait")
+  for _ in 0..4 { rehearse(tab, "a2") }
+  open_act(tab, "The real mouse")
+  expect text_of(tab, "#advice") == "There's no decoy left to be the violet one, so take it back."
+  expect tab.is_disabled("Risk the mouse")
+  tab.click("Take back the violet decoy")
+  expect tab.is_disabled("Spare decoy") and not tab.is_disabled("Risk the mouse")
+}

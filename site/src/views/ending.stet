@@ -1,0 +1,36 @@
+// How the game ended, and what the cat's habits really were.
+import ../rules/deal { Deal }
+import ../rules/mouse { Fate }
+import ../state/session
+import ./figures { Bell }
+
+pub view Ending(outcome: Fate, answer: Deal) {
+  <section class="ending" class.won={outcome == :at_collar} role="status" aria-label="The ending">
+    <svg viewBox="-16 -16 32 32" aria-hidden="true"><Bell/></svg>
+    <div>
+      <h2>{headline(outcome)}</h2>
+      <p>"{story(outcome, answer)} {marks(answer)}"</p>
+    </div>
+  </section>
+}
+
+table headline(outcome: Fate) -> Str {
+  :at_collar => "The cat is belled!"
+  :caught    => "The cat has had her supper."
+  :loose     => "The mouse lost its nerve."
+}
+
+fn story(outcome: Fate, answer: Deal) -> Text {
+  shortest = answer.safe_route.moves.size
+  if outcome != :at_collar { return "There was a safe route of {shortest} steps." }
+  steps = session.performance?.last_step() else panic("the game is over")
+  spare = session.game.decoys_left().with_noun("decoy", "decoys")
+  comparison = if steps > shortest { ", where {shortest} would do," } else { "," }
+  "It took {steps} steps{comparison} with {spare} to spare."
+}
+
+fn marks(answer: Deal) -> Text {
+  missed = session.game.sketch.differences(answer.cat)
+  if missed.is_empty() { return "Your model had all five of her habits." }
+  "Your model missed her {missed.map(habit => habit.name).join(" and ")}."
+}
