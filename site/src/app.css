@@ -8,9 +8,6 @@
   padding: 0 20px 12px;
 }
 
-header { display: flex; flex-wrap: wrap; gap: 4px 16px; align-items: center; min-height: 56px }
-h1 { margin: 0; font-size: 1.6rem }
-
 main { display: grid; grid-template-columns: minmax(0, var(--stage-width)) minmax(380px, 1fr); gap: 28px; align-items: start }
 .stage { display: grid; padding: 0; grid-template-columns: minmax(0, 1fr); gap: 8px }
 aside { display: grid; gap: 10px }

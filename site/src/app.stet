@@ -5,6 +5,7 @@ import ./state/session
 import ./state/stage
 import ./views/acts { ActTabs }
 import ./views/ending { Ending }
+import ./views/masthead { Masthead }
 import ./views/model_panel { ModelPanel }
 import ./views/plan_board { PlanBoard }
 import ./views/plan_controls { PlanControls }
@@ -13,11 +14,11 @@ import ./views/replay_controls { ReplayControls }
 
 view Page() {
   <div class="page">
-    <header><h1>"Rehearsals for Belling the Cat"</h1></header>
+    <Masthead/>
     <main>
       <section class="stage" aria-label="The kitchen">
         <ActTabs/>
-        <tabs.Panel id="acts" class="stage"><Stage/></tabs.Panel>
+        <tabs.Panel id="acts" class="stage"><Stage key={session.number}/></tabs.Panel>
       </section>
       <aside>
         if stage.answer is some(answer) and session.game.outcome() is some(outcome) {

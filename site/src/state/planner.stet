@@ -43,6 +43,12 @@ pub fn reset() {
   @snag = none
 }
 
+// Clears away both drafts, as a new kitchen needs.
+pub fn reset_both() {
+  reset()
+  @set_aside = (Draft(session.kitchen), History<Draft>.new())
+}
+
 fn change(make_change: fn(edit Draft) fails Snag) {
   @snag = none
   @history.change(edit @draft, make_change) catch snag { @snag = snag }

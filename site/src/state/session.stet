@@ -1,13 +1,23 @@
-// The game that's being played.
-import ../rules/deal
+// The game that's being played, and the diary in which every kitchen's game is kept.
+import router
+import storage
+import ../rules/deal { Number }
+import ../rules/diary { Diary, Entry }
 import ../rules/game { Game }
 import ../rules/reel { Reel }
 import ../rules/rehearsal
 import ../rules/route { Route }
 import ../rules/sketch { Choice }
 
-pub var game = Game(deal.deal(1))
+live saved = storage.slot("belling-the-cat", Diary {}, on.outside_change: catch_up())
 
+pub var number: Number = number_in_address() else @saved.value.last_kitchen
+pub var game: Game = resume(@number)
+
+// How often another tab has moved this game on.
+pub var interruptions = 0
+
+pub live cats_belled = @saved.value.entries.count((_, entry) => entry.is_belled)
 pub live kitchen = @game.kitchen()
 pub live model = @game.sketch.model()
 live rehearsals = @game.rehearsals
@@ -24,15 +34,45 @@ pub live wrong_steps: List<Int?> = if @model is some(model) {
 
 pub live performance = @game.performance.map(run => Reel.of(run, @kitchen, @model).for_real())
 
+pub fn number_in_address() -> Number? { Number.of(try (try router.query("kitchen")).to_int()) }
+
+fn resume(number: Number) -> Game { @saved.value.entry(number).resume(deal.deal(number)) }
+
+pub fn enter(number: Number) {
+  @number = number
+  @game = resume(number)
+  @saved.change(it => it.last_kitchen = number)
+}
+
+fn catch_up() {
+  if @saved.value.entry(@number) == Entry.of(@game) { return }
+  @game = resume(@number)
+  @interruptions += 1
+}
+
+fn save() {
+  (current, entry) = (@number, Entry.of(@game))
+  @saved.change(it => {
+    it.last_kitchen = current
+    it.entries[current] = copy entry
+  })
+}
+
 // Returns false if the rules refuse.
 pub fn rehearse(routes: [Route]) -> Bool {
   @game.rehearse(routes) catch _ { return false }
+  save()
   true
 }
 
+// Returns false if the rules refuse.
 pub fn risk_mouse(routes: [Route]) -> Bool {
   @game.risk_mouse(routes) catch _ { return false }
+  save()
   true
 }
 
-pub fn choose(choice: Choice) { @game.choose(choice) }
+pub fn choose(choice: Choice) {
+  @game.choose(choice)
+  save()
+}

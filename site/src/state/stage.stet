@@ -1,4 +1,5 @@
 // What the board is showing, and the playing of replays.
+import router
 import ../rules/deal { Deal }
 import ../rules/reel { Reel }
 import ../rules/route { Route }
@@ -13,7 +14,8 @@ pub type Act = rehearsal(index: Int) | next_rehearsal | real_mouse | safe_route
 pub var act = Act.next_rehearsal
 
 // The step of the replay that's showing.
-pub var step = 0
+var wanted_step = 0
+pub live step = min(@wanted_step, @reel?.last_step() else 0)
 
 // A run that has only just been let go keeps its later steps to itself.
 pub var is_premiere = false
@@ -23,6 +25,32 @@ pub live reel = reel_for(@act)
 
 // Her habits stay hidden until the real mouse has been seen to the end of its run.
 pub live answer: Deal? = if @is_premiere { none } else { session.game.answer() }
+
+// The address always names the kitchen, so that it can be shared, and Back returns to the last one.
+task follow_address {
+  restart on router.url
+
+  kitchen = session.number_in_address() else {
+    router.replace("?kitchen={session.number}")
+    return
+  }
+
+  if kitchen == session.number { return }
+  session.enter(kitchen)
+  planner.reset_both()
+  open(usual_act())
+}
+
+// This also chooses what's showing when the page opens.
+task follow_other_tabs {
+  restart on session.interruptions
+
+  open(if @acts.has(@act) { @act } else { usual_act() })
+}
+
+fn usual_act() -> Act {
+  if @acts.has(:next_rehearsal) { :next_rehearsal } else { :real_mouse }
+}
 
 fn list_acts() -> List<Act> {
   var listed = List.filled_by(session.game.rehearsals.size, index => Act.rehearsal(index))
@@ -56,12 +84,12 @@ pub fn open(act: Act) {
 // Changes the model. A replay that's at rest moves to where the new model first goes wrong.
 pub fn choose(choice: Choice) {
   session.choose(choice)
-  if not play.running and @reel?.wrong_step is some(step) { @step = step }
+  if not play.running and @reel?.wrong_step is some(step) { @wanted_step = step }
 }
 
 pub fn go_to_step(step: Int) {
   pause()
-  @step = step.clamp(0, @reel?.last_step() else 0)
+  @wanted_step = max(step, 0)
 }
 
 pub fn play_or_pause() {
@@ -78,14 +106,14 @@ pub action play() {
   restart if running
 
   last = @reel?.last_step() else return
-  if @step >= last { @step = 0 }
-  while @step < last {
+  if @step >= last { @wanted_step = 0 }
+  while @wanted_step < last {
     await sleep(step_time)
-    @step += 1
+    @wanted_step += 1
   }
 
   await sleep(step_time)
-  if @is_premiere and @act != :real_mouse { @step = @reel?.wrong_step else @step }
+  if @is_premiere and @act != :real_mouse { @wanted_step = @reel?.wrong_step else @step }
   @is_premiere = false
 }
 
@@ -101,7 +129,7 @@ pub fn risk_mouse(routes: [Route]) {
 
 fn premiere(act: Act) {
   @act = act
-  @step = 0
+  @wanted_step = 0
   @is_premiere = true
   play()
 }

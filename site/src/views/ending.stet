@@ -11,6 +11,9 @@ pub view Ending(outcome: Fate, answer: Deal) {
       <h2>{headline(outcome)}</h2>
       <p>"{story(outcome, answer)} {marks(answer)}"</p>
     </div>
+    <a class="button primary" href="?kitchen={session.number % deal.last_number + 1}">
+      "Another cat"
+    </a>
   </section>
 }
 

@@ -54,14 +54,15 @@ table objection_in_words(refusal: Refusal) -> Str {
 }
 
 fn ask_and_risk() {
-  routes = copy planner.draft.routes
+  (kitchen, routes) = (session.number, copy planner.draft.routes)
   if await dialog.confirm(
     "Risk the only real mouse?",
     detail: prospects(),
     accept: "Send the mouse",
     decline: "Not yet",
   ) {
-    stage.risk_mouse(routes)
+    // Back may have led to another kitchen while the question was open.
+    if session.number == kitchen { stage.risk_mouse(routes) }
   }
 }
 

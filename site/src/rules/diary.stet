@@ -1,0 +1,47 @@
+// What's kept between visits. It has only the player's moves, and a game is rebuilt by making them
+// again, so nothing that's saved can get round the rules.
+import json { Json }
+import ./deal { Deal, Number }
+import ./game { Game }
+import ./route { Route }
+import ./sketch { Sketch }
+
+pub data Diary { last_kitchen: Number = 1, entries: Map<Int, Entry> = Map() }
+pub Diary is Json
+
+pub data Entry {
+  rehearsals: List<List<Route>> = [],
+  sketch: Sketch = Sketch {},
+  performance: List<Route>? = none,
+  // This is only for the tally, which would otherwise have to deal every kitchen again.
+  is_belled: Bool = false,
+}
+
+pub fn Diary.entry(self, kitchen: Number) -> Entry { @entries.get(kitchen) else Entry {} }
+
+pub fn Entry.of(game: Game) -> Entry {
+  Entry {
+    rehearsals: game.rehearsals.map(run => run.routes),
+    sketch: game.sketch,
+    performance: game.performance?.routes,
+    is_belled: game.outcome() == :at_collar,
+  }
+}
+
+// A move that the rules refuse can only have been written by hand, and is left out.
+pub fn Entry.resume(self, take deal: Deal) -> Game {
+  var game = Game(deal)
+  for routes in @rehearsals {
+    game.rehearse(copy routes) catch _ { continue }
+  }
+
+  for habit in sketch.Habit.all {
+    if @sketch.choice(habit) is some(choice) { game.choose(choice) }
+  }
+
+  if @performance is some(routes) {
+    game.risk_mouse(routes) catch _ { return game }
+  }
+
+  game
+}
