@@ -14,3 +14,4 @@
 html, body { background: var(--paper) }
 
 #board { display: block; width: 100%; border-radius: 16px; user-select: none }
+#board:focus:not(:focus-visible) { outline: none }

@@ -1,10 +1,13 @@
 import widgets/dialog
 import widgets/tabs
+import widgets/toasts
 import widgets/tooltips
+import ./state/keys
 import ./state/session
 import ./state/stage
 import ./views/acts { ActTabs }
 import ./views/ending { Ending }
+import ./views/help { Introduction, Legend }
 import ./views/masthead { Masthead }
 import ./views/model_panel { ModelPanel }
 import ./views/plan_board { PlanBoard }
@@ -13,7 +16,7 @@ import ./views/replay_board { ReplayBoard }
 import ./views/replay_controls { ReplayControls }
 
 view Page() {
-  <div class="page">
+  <div class="page" on.keydown={keys.press(event)}>
     <Masthead/>
     <main>
       <section class="stage" aria-label="The kitchen">
@@ -23,12 +26,16 @@ view Page() {
       <aside>
         if stage.answer is some(answer) and session.game.outcome() is some(outcome) {
           <Ending outcome={outcome} answer={answer}/>
+        } else if session.game.rehearsals.is_empty() {
+          <Introduction/>
         }
         <ModelPanel/>
+        <Legend/>
       </aside>
     </main>
     <tooltips.Tooltips/>
     <dialog.ConfirmDialog/>
+    <toasts.ToastList/>
   </div>
 }
 

@@ -9,7 +9,7 @@ test "the plan shows every rug, creaky board, hole and piece of furniture where 
   kitchen = deal.deal(1).kitchen
   for square in grid.all_squares {
     tile = kitchen.tile(square)
-    expect (tab.count(css("[data-rug={square.name()}]")) == 1) == (tile == :rug)
+    expect (tab.count(css("#board [data-rug={square.name()}]")) == 1) == (tile == :rug)
     expect (tab.count(css("[data-creaky={square.name()}]")) == 1) == (tile == :creaky)
     expect (tab.count(css("[data-hole={square.name()}]")) == 1) == kitchen.plan.holes.has(square)
   }

@@ -4,16 +4,28 @@ import ../state/session
 import ../state/stage { Act }
 
 pub view ActTabs() {
-  <tabs.Tabs
-    id="acts"
-    class="acts"
-    aria-label="Runs"
-    items={stage.acts}
-    selected={stage.act}
-    on.select={stage.open(value)}
+  // The tabs keep the arrow keys while they have the focus, so a click hands it on to the board.
+  <div
+    on.keydown={if event.key.starts_with("Arrow") { event.stop_propagation() }}
+    on.pointerup={await focus_board()}
   >
-    view label(act) { <ActLabel act={act}/> }
-  </tabs.Tabs>
+    <tabs.Tabs
+      id="acts"
+      class="acts"
+      aria-label="Runs"
+      items={stage.acts}
+      selected={stage.act}
+      on.select={stage.open(value)}
+    >
+      view label(act) { <ActLabel act={act}/> }
+    </tabs.Tabs>
+  </div>
+}
+
+// The tab takes the focus with the click that follows, so this has to wait for that.
+fn focus_board() {
+  await sleep(0ms)
+  Window.focus("board")
 }
 
 view ActLabel(act: Act) {

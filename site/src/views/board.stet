@@ -4,7 +4,7 @@ import ./floor_plan { FloorPlan }
 import ./geometry { wall }
 
 pub view Board(kitchen: Kitchen, children: view(), ...svg) {
-  <svg id="board" viewBox="{-wall} {-wall} {geometry.width} {geometry.height}" ...>
+  <svg id="board" tabindex="0" viewBox="{-wall} {-wall} {geometry.width} {geometry.height}" ...>
     <FloorPlan plan={kitchen.plan}/>
     children()
   </svg>

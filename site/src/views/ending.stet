@@ -3,6 +3,7 @@ import ../rules/deal { Deal }
 import ../rules/mouse { Fate }
 import ../state/session
 import ./figures { Bell }
+import ./narration
 
 pub view Ending(outcome: Fate, answer: Deal) {
   <section class="ending" class.won={outcome == :at_collar} role="status" aria-label="The ending">
@@ -35,5 +36,5 @@ fn story(outcome: Fate, answer: Deal) -> Text {
 fn marks(answer: Deal) -> Text {
   missed = session.game.sketch.differences(answer.cat)
   if missed.is_empty() { return "Your model had all five of her habits." }
-  "Your model missed her {missed.map(habit => habit.name).join(" and ")}."
+  "Your model missed her {narration.list_habits(missed)}."
 }

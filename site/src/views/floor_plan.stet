@@ -47,7 +47,7 @@ view Room() {
 
 fn moved_to(corner: Square) -> Text { "translate({geometry.left(corner)} {geometry.top(corner)})" }
 
-view Rug(area: Area) {
+pub view Rug(area: Area) {
   live width = area.width * side
   live height = area.height * side
 
@@ -66,7 +66,7 @@ view Rug(area: Area) {
   </g>
 }
 
-view CreakyBoard() {
+pub view CreakyBoard() {
   <g class="creaky">
     for y in [-45, -14, 17] { <rect x="-45" y={y} width="90" height="28" rx="3"/> }
     <path class="crack" d="M -30 -2 l 14 6 l 10 -9 l 12 10 l 10 -8 l 16 4"/>

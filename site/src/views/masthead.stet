@@ -3,8 +3,11 @@ import icons { Icon }
 import ../rules/deal { Number }
 import ../state/session
 import ../state/stage
+import ./help { Help }
 
 pub view Masthead() {
+  var shows_help = false
+
   <header>
     <h1>"Rehearsals for Belling the Cat"</h1>
     // The tally would give away the ending of a run that's still playing.
@@ -26,7 +29,11 @@ pub view Masthead() {
         icon={icons.chevron_right}
       />
     </nav>
+    <button class="ghost" on.click={@shows_help = true}>
+      <Icon name={icons.book_open}/>"How to play"
+    </button>
   </header>
+  if @shows_help { <Help on.close={@shows_help = false}/> }
 }
 
 view KitchenLink(number: Number?, label: Str, icon: icons.Drawing) {

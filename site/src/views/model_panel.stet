@@ -13,7 +13,7 @@ pub view ModelPanel() {
       if not stage.is_premiere { <p id="suspects">{suspects_in_words()}</p> }
     </header>
     for habit in Habit.all { <HabitRow habit={habit}/> }
-    if stage.answer is none { <Verdict/> }
+    if stage.answer is none and not session.game.rehearsals.is_empty() { <Verdict/> }
   </section>
 }
 

@@ -2,6 +2,7 @@
 import ../rules/cat { Reason }
 import ../rules/reel { Reel, deed }
 import ../rules/scene { Scene }
+import ../rules/sketch { Habit }
 import ../rules/cast
 
 pub fn what_happened(reel: Reel, step: Int) -> Text {
@@ -55,4 +56,14 @@ fn reason_in_words(reason: Reason, is_real: Bool) -> Text {
   }
 }
 
-pub fn capitalized(words: Str) -> Text { words[..1].upper_ascii() + words[1..] }
+// Such as "sight, memory and turning".
+pub fn list_habits(habits: [Habit]) -> Text {
+  names = habits.map(habit => habit.name)
+  if names.size < 2 { return names.join("") }
+  "{names[..names.size - 1].join(", ")} and {names[names.size - 1]}"
+}
+
+expect list_habits([:sight]) == "sight"
+expect list_habits([:sight, :memory, :turning]) == "sight, memory and turning"
+
+fn capitalized(words: Str) -> Text { words[..1].upper_ascii() + words[1..] }

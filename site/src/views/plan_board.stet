@@ -51,7 +51,6 @@ pub view PlanBoard() {
     class="drawable"
     role="application"
     aria-label="The plan of the kitchen"
-    tabindex="0"
     on.pointerdown={press(event)}
     on.pointermove={glide(event)}
     on.pointerup={let_go()}

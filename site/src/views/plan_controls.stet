@@ -5,6 +5,7 @@ import ../state/planner
 import ../state/session
 import ../rules/cast { Role }
 import ./figures { Runner }
+import ./hint_buttons { RouteHint }
 import ./narration
 import ./release { ReleaseButton }
 
@@ -31,6 +32,7 @@ pub view PlanControls() {
       </button>
     }
     <div class="row end tools">
+      if planner.is_real { <RouteHint/> }
       <button class="ghost" on.click={planner.add_move(:wait)}>
         <Icon name={icons.hourglass}/>"Wait"
       </button>

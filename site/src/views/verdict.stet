@@ -1,6 +1,7 @@
 // How the model stands against all of the rehearsals.
 import ../state/session
 import ../state/stage
+import ./hint_buttons { ModelHint }
 
 pub view Verdict() {
   live first_wrong = session.wrong_steps.find_where(step => step is not none)
@@ -10,13 +11,13 @@ pub view Verdict() {
     if not stage.is_premiere and @first_wrong is some(index) {
       <button class="small" on.click={stage.open(:rehearsal(index))}>"Show me"</button>
     }
+    if not stage.is_premiere and session.model is not none { <ModelHint class="small"/> }
   </div>
 }
 
 fn verdict() -> Text {
   if stage.is_premiere { return "Watch closely…" }
   total = session.game.rehearsals.size
-  if total == 0 { return "Release a decoy first, and watch what she does." }
   if session.model is none {
     return "Choose all five habits, and the model is checked against every rehearsal."
   }
