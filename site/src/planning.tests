@@ -74,3 +74,26 @@ test "a whole model acts out the path as it's drawn, and the real cat gives noth
   expect text_of(tab, "#advice") == "Your model would catch the red decoy at step 4."
   expect mouse_square(tab, "red_decoy") == "g6"
 }
+
+test "a drag that begins on the decoy adds no wait, and goes round furniture in its way" {
+  tab = open_tab("/")
+  point_at_square(tab, "a3")
+  tab.pointer_down()
+  for name in ["a4", "a5", "b5", "c5", "c4"] { point_at_square(tab, name) }
+  tab.pointer_up()
+  expect tab.attribute(css(".trail polyline"), "points")
+    == "50,250 50,350 50,450 50,350 150,350 250,350"
+}
+
+test "a finger draws too" {
+  tab = test_tabs.open_blank_tab()
+  tab.add_touch_screen()
+  tab.visit("/")
+  tab.finger_down(css("#board"), 50.0, 250.0)
+  tab.finger_move(css("#board"), 250.0, 250.0)
+  tab.finger_up()
+  tab.finger_down(css("#board"), 250.0, 250.0)
+  tab.finger_up()
+  expect text_of(tab, "#advice") == "After step 3, the red decoy is on c3."
+  expect tab.count(css(".preview")) == 0
+}

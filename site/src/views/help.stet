@@ -27,7 +27,7 @@ pub view Legend() {
     </Entry>
     <Entry words="Your model would see a mouse"><SeenMark/></Entry>
     <Entry words="Any cat hears a creaky board"><CreakyBoard/></Entry>
-    <Entry words="Your model would hear a step"><g transform="scale(1.6)"><HeardMark/></g></Entry>
+    <Entry words="Your model would hear a step"><g transform="scale(2.2)"><HeardMark/></g></Entry>
   </ul>
 }
 

@@ -11,38 +11,48 @@ import ./senses_overlay { Senses }
 import ./tokens { CatToken, MouseToken }
 import ./trail { Trail }
 
+// The pointer that's held down. A click on the route's end is a wait, but a drag from there isn't,
+// so that isn't known until it's let go.
+data Grip { pointer: Int, may_be_wait: Bool }
+
 pub view PlanBoard() {
-  // The square that the pointer is over, and which pointer is held down, if any.
   var hovered: Square? = none
-  var dragging: Int? = none
+  var grip: Grip? = none
 
   live cat = planner.forecast?.latest().frame.cat else session.kitchen.plan.cushion
 
   fn press(event: PointerEvent) {
-    if event.button != 0 { return }
+    if event.button != 0 or @grip is not none { return }
     square = geometry.square_under(event)
+    is_on_end = square == planner.draft.route().end()
     @hovered = square
-    @dragging = event.id
+    @grip = Grip { pointer: event.id, may_be_wait: is_on_end }
     if hole_picked_by(square) is some(hole) {
       planner.start_at(hole)
-    } else {
+    } else if not is_on_end {
       planner.walk_to(square)
     }
   }
 
   fn glide(event: PointerEvent) {
     square = geometry.square_under(event)
-    if square == @hovered { return }
+    if square == @hovered or (@grip is not none and @grip?.pointer != event.id) { return }
     @hovered = square
-    if @dragging == event.id
-        and session.kitchen.is_open(square)
-        and square != planner.draft.route().end() {
+    if @grip is none { return }
+    @grip = Grip { pointer: event.id, may_be_wait: false }
+    if session.kitchen.is_open(square) and square != planner.draft.route().end() {
       planner.walk_to(square)
     }
   }
 
-  fn let_go() {
-    @dragging = none
+  fn lift(event: PointerEvent) {
+    if @grip == Grip { pointer: event.id, may_be_wait: true } { planner.add_move(:wait) }
+    let_go(event)
+  }
+
+  fn let_go(event: PointerEvent) {
+    if @grip is some(grip) and grip.pointer != event.id { return }
+    @grip = none
     @hovered = none
   }
 
@@ -53,9 +63,9 @@ pub view PlanBoard() {
     aria-label="The plan of the kitchen"
     on.pointerdown={press(event)}
     on.pointermove={glide(event)}
-    on.pointerup={let_go()}
-    on.pointercancel={let_go()}
-    on.pointerleave={let_go()}
+    on.pointerup={lift(event)}
+    on.pointercancel={let_go(event)}
+    on.pointerleave={let_go(event)}
   >
     <Senses cat={@cat}/>
     if planner.is_real and session.kitchen.is_open(@cat.behind()) {
@@ -68,7 +78,7 @@ pub view PlanBoard() {
         <g transform="scale(1.9)"><Bell/></g>
       </g>
     }
-    if @dragging is none and @hovered is some(square) { <Preview goal={square}/> }
+    if @grip is none and @hovered is some(square) { <Preview goal={square}/> }
     for index, route in planner.draft.routes key index {
       <Trail route={route} role={planner.role(index)}/>
     }

@@ -28,6 +28,6 @@ pub view SeenMark() {
 pub view HeardMark() {
   <path
     class="heard"
-    d="M -12 -9 q -7 9 0 18 M -21 -17 q -13 17 0 34 M 12 -9 q 7 9 0 18 M 21 -17 q 13 17 0 34"
+    d="M -7 -7 q -5 7 0 14 M -15 -12 q -9 12 0 24 M 7 -7 q 5 7 0 14 M 15 -12 q 9 12 0 24"
   />
 }
