@@ -44,3 +44,15 @@ test "the introduction gives way to the verdict after the first rehearsal" {
   expect not tab.is_visible("Who will bell the cat?")
     and text_of(tab, "#verdict") == "Watch closely…"
 }
+
+test "pausing a new run gives nothing away, and stepping to its end does" {
+  tab = open_tab("/")
+  for key in ["h", "up", "up"] { tab.press(key) }
+  tab.click("Release the decoy")
+  wait(700ms)
+  tab.click("Pause")
+  expect text_of(tab, ".timeline button") == "1" and tab.count(css("#suspects")) == 0
+  tab.press("right")
+  tab.press("right")
+  expect text_of(tab, ".timeline button") == "1 | 2 | 3" and tab.count(css("#suspects")) == 1
+}

@@ -13,9 +13,10 @@ pub type Act = rehearsal(index: Int) | next_rehearsal | real_mouse | safe_route
 
 pub var act = Act.next_rehearsal
 
-// The step of the replay that's showing.
+// The step of the replay that's showing. Another tab may swap the replay for a shorter one.
 var wanted_step = 0
-pub live step = min(@wanted_step, @reel?.last_step() else 0)
+live last_step = @reel?.last_step() else 0
+pub live step = min(@wanted_step, @last_step)
 
 // A run that has only just been let go keeps its later steps to itself.
 pub var is_premiere = false
@@ -77,42 +78,39 @@ fn reel_for(act: Act) -> Reel? {
 // A replay opens at the model's first wrong step, or else at its end.
 pub fn open(act: Act) {
   @act = act
+  @is_premiere = false
   planner.turn_to(act == :real_mouse)
-  go_to_step(if @reel is some(reel) { reel.wrong_step else reel.last_step() } else { 0 })
+  go_to_step(@reel?.wrong_step else @last_step)
 }
 
 // Changes the model. A replay that's at rest moves to where the new model first goes wrong.
 pub fn choose(choice: Choice) {
   session.choose(choice)
-  if not play.running and @reel?.wrong_step is some(step) { @wanted_step = step }
+  if not play.running and not @is_premiere { go_to_step(@reel?.wrong_step else @step) }
 }
 
 pub fn go_to_step(step: Int) {
-  pause()
-  @wanted_step = max(step, 0)
+  play.stop()
+  @wanted_step = step.clamp(0, @last_step)
+  if @step == @last_step { @is_premiere = false }
 }
 
 pub fn play_or_pause() {
-  if play.running { pause() } else { play() }
-}
-
-fn pause() {
-  play.stop()
-  @is_premiere = false
+  if play.running { go_to_step(@step) } else { play() }
 }
 
 // Plays on from the step that's showing, or from the start if that's the last.
 pub action play() {
   restart if running
 
-  last = @reel?.last_step() else return
-  if @step >= last { @wanted_step = 0 }
-  while @wanted_step < last {
+  if @step == @last_step { @wanted_step = 0 }
+  loop {
     await sleep(step_time)
+    if @step == @last_step { break }
     @wanted_step += 1
   }
 
-  await sleep(step_time)
+  // A new rehearsal comes to rest where there's something to learn.
   if @is_premiere and @act != :real_mouse { @wanted_step = @reel?.wrong_step else @step }
   @is_premiere = false
 }
