@@ -14,5 +14,6 @@ aside { display: grid; gap: 10px }
 
 @media (max-width: 1000px) {
   .page { max-width: 760px; padding-inline: 10px }
-  main { grid-template-columns: minmax(0, 1fr); gap: 16px }
+  main { grid-template-columns: minmax(0, 1fr); gap: 12px }
+  aside { display: contents }
 }

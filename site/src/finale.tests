@@ -80,7 +80,8 @@ test "a lost game shows the habits that were missed, and a safe route" {
 
   open_act(tab, "A safe route")
   tab.click("Step 8")
-  expect text_of(tab, "#caption") == "Step 8. The mouse reaches her collar! She keeps still."
+  expect text_of(tab, "#caption")
+    == "Step 8. The mouse reaches her collar! She is startled and keeps still."
   expect cat_pose(tab).starts_with("e6")
 }
 

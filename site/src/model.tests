@@ -74,7 +74,7 @@ test "the model is checked against every rehearsal, and not only the one that's 
   rehearse(tab, "a2 d2 d1")
   open_act(tab, "Rehearsal 1")
   expect text_of(tab, "[role=tab]:not(:last-child) small") == "✓ Matches | ✗ Step 5 | 3 decoys left"
-  expect text_of(tab, "#verdict") == "✗ It goes wrong in 1 of 2 rehearsals."
+  expect text_of(tab, "#verdict") == "✗ It goes wrong at step 5 of rehearsal 2."
   tab.click("Show me")
   expect text_of(tab, "[role=tab][aria-selected=true] b") == "Rehearsal 2"
   expect text_of(tab, ".column[aria-current].wrong") == "5"

@@ -50,7 +50,7 @@ test "a caught decoy stays where it was caught while the other runs on" {
   click_squares(tab, "h5 g5 g4")
   tab.click("Release both decoys")
   wait(20s)
-  expect text_of(tab, "#caption") == "Step 8. She keeps still."
+  expect text_of(tab, "#caption") == "Step 8. She notices nothing and keeps still."
   expect mouse_square(tab, "violet_decoy") == "g5" and mouse_square(tab, "red_decoy") == "a1"
   expect tab.is_visible("3 decoys left")
 }
@@ -64,7 +64,7 @@ test "leaving a replay stops it, and leaves the next path blank" {
   wait(700ms)
   open_act(tab, "Rehearsal 1")
   wait(10s)
-  expect text_of(tab, "#caption") == "Step 6. She keeps still."
+  expect text_of(tab, "#caption") == "Step 6. She notices nothing and keeps still."
   open_act(tab, "New rehearsal")
   expect text_of(tab, ".route") == "Red decoy 0/18" and tab.is_disabled("Undo")
 }

@@ -12,6 +12,11 @@ pub const extra_turns = 4
 // All that the mice can see from their holes. She's alert on a turn when she notices a mouse.
 pub data Frame { cat: Pose, is_alert: Bool = false, mice: List<Mouse> }
 
+// A touch on her collar costs her the rest of the turn.
+pub fn Frame.is_cat_startled(self) -> Bool {
+  @mice.any(mouse => mouse.has_moved and mouse.fate == :at_collar)
+}
+
 pub data Scene { frame: Frame, mind: Mind = Mind {} }
 
 pub fn opening(kitchen: Kitchen, routes: [Route]) -> Scene {
@@ -28,12 +33,9 @@ pub fn Scene.after(self, kitchen: Kitchen, habits: Habits, moves: [Move]) -> Sce
   before = @frame
   moved = List.filled_by(moves.size, i => before.mice[i].after(moves[i], kitchen, before.cat))
 
-  // A touch on her collar costs her the rest of the turn.
-  if moved.any(mouse => mouse.has_moved and mouse.fate == :at_collar) {
-    return Scene {
-      frame: Frame { cat: before.cat, mice: moved },
-      mind: Mind { ..@mind, reason: :startled },
-    }
+  halfway = Frame { cat: before.cat, mice: moved }
+  if halfway.is_cat_startled() {
+    return Scene { frame: halfway, mind: Mind { ..@mind, reason: :startled } }
   }
 
   mind = @mind.after(kitchen, habits, before.cat, moved)

@@ -12,3 +12,7 @@ h2 { margin: 0 0 2px; font-family: var(--font-heading); font-size: 1.35rem }
 .help :is(ol, ul) { margin: 4px 0; padding-left: 22px }
 .help li { margin: 3px 0 }
 .keys { display: grid; grid-template-columns: repeat(auto-fit, minmax(240px, 1fr)); gap: 0 32px }
+
+@media (max-width: 1000px) {
+  .introduction { order: -1 }
+}

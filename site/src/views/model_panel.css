@@ -16,7 +16,7 @@
 .blueprint :focus-visible { outline: 2px solid #ffd23f; outline-offset: 2px }
 
 header { display: flex; gap: 12px; align-items: baseline; justify-content: space-between }
-h2 { margin: 0; color: inherit; font-size: 1.3rem }
+h2 { margin: 0; color: inherit; font-family: var(--font-heading); font-size: 1.35rem }
 
 .habit p { margin: 0 0 4px; color: #c5d8f7; font-size: 0.84rem; line-height: 1.3 }
 .habit b { margin-right: 4px; color: white; font-size: 0.92rem }

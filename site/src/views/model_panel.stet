@@ -10,7 +10,9 @@ pub view ModelPanel() {
   <section class="blueprint" aria-labelledby="model-title">
     <header>
       <h2 id="model-title">"Your model cat"</h2>
-      if not stage.is_premiere { <p id="suspects">{suspects_in_words()}</p> }
+      if not stage.is_premiere and not session.game.is_over() {
+        <p id="suspects">{suspects_in_words()}</p>
+      }
     </header>
     for habit in Habit.all { <HabitRow habit={habit}/> }
     if stage.answer is none and not session.game.rehearsals.is_empty() { <Verdict/> }

@@ -1,15 +1,14 @@
 // Says in words what happens on a step of a replay.
 import ../rules/cat { Reason }
 import ../rules/reel { Reel, deed }
-import ../rules/scene { Scene }
+import ../rules/scene { Frame, Scene }
 import ../rules/sketch { Habit }
 import ../rules/cast
 
 pub fn what_happened(reel: Reel, step: Int) -> Text {
   if step == 0 { return "The cat is on her cushion." }
   (before, after) = (reel.frames[step - 1], reel.frames[step])
-  noticing = if after.is_alert { "notices something and " } else { "" }
-  var sentences: List<Text> = ["She {noticing}{deed(before.cat, after.cat).words}."]
+  var sentences: List<Text> = ["She {mood(after)} and {deed(before.cat, after.cat).words}."]
   for index, mouse in after.mice {
     if mouse.fate == before.mice[index].fate { continue }
     who = cast.role(index, reel.is_real).name_in_text
@@ -23,6 +22,11 @@ pub fn what_happened(reel: Reel, step: Int) -> Text {
   }
 
   sentences.join(" ")
+}
+
+fn mood(frame: Frame) -> Str {
+  if frame.is_alert { return "notices something" }
+  if frame.is_cat_startled() { "is startled" } else { "notices nothing" }
 }
 
 // The model keeps no secrets, so this says why it acts as well as what it does.

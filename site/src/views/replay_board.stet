@@ -11,6 +11,7 @@ import ./trail { Trail }
 
 pub view ReplayBoard(reel: Reel, step: Int) {
   live frame = reel.frames[step]
+  live is_belled = reel.is_real and @frame.mice[0].fate == :at_collar
   live poses = reel.frames[..step + 1].map(frame => frame.cat)
 
   <Board
@@ -19,7 +20,9 @@ pub view ReplayBoard(reel: Reel, step: Int) {
     aria-label="The kitchen at step {step}, with the cat on {@frame.cat.at.name()}, facing {@frame.cat.facing.word}"
   >
     // She notices before she moves, so these are the senses that decided this step.
-    if step < reel.predicted.size { <Senses cat={reel.predicted[max(step - 1, 0)].frame.cat}/> }
+    if step < reel.predicted.size and not @is_belled {
+      <Senses cat={reel.predicted[max(step - 1, 0)].frame.cat}/>
+    }
     for index, route in reel.routes key index {
       <Trail route={route} role={cast.role(index, reel.is_real)}/>
     }
@@ -32,7 +35,7 @@ pub view ReplayBoard(reel: Reel, step: Int) {
         fate={@frame.mice[index].fate}
       />
     }
-    if reel.predicted.get(step) is some(scene) {
+    if reel.predicted.get(step) is some(scene) and (reel.wrong_step == step or not @is_belled) {
       <CatToken
         poses={reel.predicted[..step + 1].map(it => it.frame.cat)}
         coat={:blueprint}
@@ -41,7 +44,7 @@ pub view ReplayBoard(reel: Reel, step: Int) {
       />
     }
     <CatToken poses={@poses} coat={:fur} is_alert={@frame.is_alert}/>
-    if reel.is_real and @frame.mice[0].fate == :at_collar {
+    if @is_belled {
       <g class="belled" transform={geometry.placed(@frame.cat.at)}>
         for _ in 0..3 { <circle class="peal" r="60"/> }
         <g class="swing"><g transform="scale(2)"><Bell/></g></g>
