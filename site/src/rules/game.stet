@@ -14,7 +14,7 @@ pub const max_mice = 2
 
 pub type Refusal = game_over | too_few_decoys | bad_route | no_rehearsal | no_model | wrong_model
 
-// The deal is private, so no view can show her habits before `answer` gives them.
+// The deal is private, and only `answer` gives out her habits.
 pub type Game {
   deal: Deal,
   pub readonly rehearsals: List<Rehearsal> = [],
@@ -96,6 +96,9 @@ pub fn Game.objection(self) -> Refusal? {
       and not @rehearsals.is_empty()
       and is_matched(@deal.kitchen, @rehearsals, @sketch))
 
+  // A player who has found her true habits is never turned away.
+  claim if @sketch.model() == @deal.cat { result != :wrong_model }
+
   if @is_over() { return :game_over }
   if @rehearsals.is_empty() { return :no_rehearsal }
   model = @sketch.model() else return :no_model
@@ -115,6 +118,9 @@ pub fn Game.risk_mouse(edit self, take routes: List<Route>) {
   claim if succeeds {
     identical(self, Game { ..old self, performance: record(@deal, routes) })
   }
+
+  // The route that the dealer found really does win.
+  claim if succeeds and routes == [@deal.safe_route] { @outcome() == :at_collar }
 
   if @objection() is some(refusal) { fail refusal }
   if not can_run(@deal.kitchen, routes) { fail Refusal.bad_route }

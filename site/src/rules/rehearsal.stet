@@ -42,5 +42,7 @@ pub fn fits(kitchen: Kitchen, rehearsals: [Rehearsal], model: Habits) -> Bool {
 
 // The cats that the rehearsals haven't ruled out.
 pub fn suspects(kitchen: Kitchen, rehearsals: [Rehearsal]) -> List<Habits> {
+  claim every cat in habits.all_cats { result.has(cat) == fits(kitchen, rehearsals, cat) }
+
   habits.all_cats.filter(cat => fits(kitchen, rehearsals, cat))
 }

@@ -30,6 +30,11 @@ pub fn Scene.after(self, kitchen: Kitchen, habits: Habits, moves: [Move]) -> Sce
   require moves.size == @frame.mice.size
   claim is_one_turn(kitchen, @frame, result.frame)
 
+  // She never catches a mouse from a distance, and her collar is only reached from behind.
+  claim every i in 0..moves.size {
+    is_fair_fate(@frame.cat, result.frame.cat, @frame.mice[i], result.frame.mice[i])
+  }
+
   before = @frame
   moved = List.filled_by(moves.size, i => before.mice[i].after(moves[i], kitchen, before.cat))
 
@@ -60,6 +65,16 @@ pub spec fn is_one_turn(kitchen: Kitchen, before: Frame, after: Frame) -> Bool {
 spec fn is_one_step(kitchen: Kitchen, before: Mouse, after: Mouse) -> Bool {
   if not before.is_loose() { return after.at == before.at and after.fate == before.fate }
   after.at == before.at or (before.at.distance(after.at) == 1 and kitchen.is_open(after.at))
+}
+
+spec fn is_fair_fate(cat_before: Pose, cat_after: Pose, before: Mouse, after: Mouse) -> Bool {
+  if not before.is_loose() { return true }
+  match after.fate {
+    :loose => true
+    :caught => after.at == cat_before.at or after.at == cat_after.at
+    :at_collar =>
+      before.at == cat_before.behind() and after.at == cat_before.at and cat_after == cat_before
+  }
 }
 
 // The opening scene, and then the scene after each turn.
