@@ -116,3 +116,29 @@ test "a spare decoy that's since been used in a rehearsal has to be taken back" 
   tab.click("Take back the violet decoy")
   expect tab.is_disabled("Spare decoy") and not tab.is_disabled("Risk the mouse")
 }
+
+test "a win by a longer route says how short it could have been" {
+  tab = ready_to_plot("One ear")
+  click_squares(tab, "h7 h7 h6 g6 f6 e6 e5 f5 f6 e6")
+  send(tab)
+  expect text_of(tab, ".ending p").starts_with("It took 9 steps, where 8 would do, with 4 decoys")
+}
+
+test "a yes that comes after Back has left the kitchen risks neither kitchen's mouse" {
+  set_time_limit(120s)
+  tab = ready_to_plot("One ear")
+
+  // Kitchen 2 also has a hole on a3, and a cat who takes no notice of a decoy that waits there.
+  tab.click("Next kitchen")
+  tab.click("Wait")
+  tab.click("Release the decoy")
+  choose(tab, ["Wide", "Keen", "Blank", "Spin", "Loyal"])
+  open_act(tab, "The real mouse")
+  tab.click("Wait")
+  tab.click("Risk the mouse")
+  tab.back()
+  if tab.is_visible("Send the mouse") { tab.click("Send the mouse") }
+  expect text_of(tab, "#kitchen-number") == "Kitchen 1" and tab.is_visible("Ready")
+  tab.forward()
+  expect text_of(tab, "#kitchen-number") == "Kitchen 2" and tab.is_visible("Ready")
+}

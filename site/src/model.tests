@@ -103,3 +103,13 @@ test "the count of cats that fit falls with the evidence" {
   choose(tab, ["Wide", "Keen", "Blank", "Swerve", "Loyal"])
   expect text_of(tab, "#verdict") == "✓ It matches every rehearsal, but so do 31 other cats."
 }
+
+test "on a later step, the shading is from where the model stood when the step began" {
+  tab = first_rehearsal()
+  choose(tab, ["Stare", "Keen", "Blank", "Swerve", "Loyal"])
+  tab.click("Step 2")
+
+  // It looked down from g4, and then stepped to g5.
+  expect cat_pose(tab, "blueprint") == "g5 south"
+  expect tab.count(css("[data-seen]")) == 3 and tab.count(css("[data-seen=g5]")) == 1
+}

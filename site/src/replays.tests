@@ -1,4 +1,4 @@
-import test_tabs { css, open_tab, wait }
+import test_tabs { BrowserTab, css, open_tab, wait }
 import ./player { cat_pose, click_squares, mouse_square, open_act, rehearse, text_of }
 
 with test_tabs
@@ -76,4 +76,35 @@ test "the last decoy can't be paired, and after it there are no more rehearsals"
   expect tab.is_visible("1 decoy left") and tab.is_disabled("Second decoy")
   rehearse(tab, "a2")
   expect tab.is_visible("Rehearsal 5") and not tab.is_visible("New rehearsal")
+}
+
+fn style_of(tab: BrowserTab, selector: Str) -> Text {
+  tab.attribute(css(selector), "style") else ""
+}
+
+test "the figures are drawn on their squares, facing their ways, and the cat leaves prints" {
+  tab = open_tab("/")
+  rehearse(tab, "h7 h5")
+  tab.click("Step 2")
+  expect style_of(tab, "[data-coat=fur]").contains("650px 450px")
+  expect style_of(tab, "[data-coat=fur] .turntable").contains(" 180deg")
+  expect style_of(tab, ".mouse-token").contains("750px 450px")
+  expect style_of(tab, ".mouse-token .turntable").contains(" 0deg")
+  expect tab.attribute(css(".paw-prints"), "points") == "650,250 650,350 650,450"
+}
+
+test "the timeline shows each of her moves, and marks the steps on which she notices" {
+  tab = open_tab("/")
+
+  // She hears the step onto c3 behind her, misses the one onto the rug, and sees the one onto e3.
+  // The decoy then goes up, comes back, and finds her in its way.
+  rehearse(tab, "e3 e2 e3")
+  deeds = List.filled_by(
+    6,
+    i => tab.attribute(css("[aria-label='Step {i + 1}'] .real"), "data-deed") else "",
+  )
+  expect deeds.join(" ") == "keep_still turn_right keep_still swerve_right step keep_still"
+  expect text_of(tab, ".column:has(.real.noticing)") == "2 | 4 | 5"
+  expect text_of(tab, "#caption")
+    == "Step 6. The red decoy runs into her paws! She notices nothing and keeps still."
 }
