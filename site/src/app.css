@@ -8,7 +8,13 @@
   padding: 0 20px 12px;
 }
 
-main { display: grid; grid-template-columns: minmax(0, var(--stage-width)) minmax(380px, 1fr); gap: 28px; align-items: start }
+main {
+  display: grid;
+  grid-template-columns: minmax(0, var(--stage-width)) minmax(380px, 1fr);
+  gap: 28px;
+  align-items: start;
+}
+
 .stage { display: grid; padding: 0; grid-template-columns: minmax(0, 1fr); gap: 8px }
 aside { display: grid; gap: 10px }
 

@@ -124,11 +124,11 @@ test "a win by a longer route says how short it could have been" {
   expect text_of(tab, ".ending p").starts_with("It took 9 steps, where 8 would do, with 4 decoys")
 }
 
-test "a yes that comes after Back has left the kitchen risks neither kitchen's mouse" {
+test "Back, while the question is open, risks neither kitchen's mouse" {
   set_time_limit(120s)
   tab = ready_to_plot("One ear")
 
-  // Kitchen 2 also has a hole on a3, and a cat who takes no notice of a decoy that waits there.
+  // Kitchen 2's cat takes no notice of a decoy that waits at its hole.
   tab.click("Next kitchen")
   tab.click("Wait")
   tab.click("Release the decoy")
@@ -136,8 +136,9 @@ test "a yes that comes after Back has left the kitchen risks neither kitchen's m
   open_act(tab, "The real mouse")
   tab.click("Wait")
   tab.click("Risk the mouse")
+  expect tab.is_visible("Send the mouse")
   tab.back()
-  if tab.is_visible("Send the mouse") { tab.click("Send the mouse") }
+  expect not tab.is_visible("Send the mouse")
   expect text_of(tab, "#kitchen-number") == "Kitchen 1" and tab.is_visible("Ready")
   tab.forward()
   expect text_of(tab, "#kitchen-number") == "Kitchen 2" and tab.is_visible("Ready")

@@ -11,7 +11,7 @@ pub table Hearing | title: Str | detail: Str {
   dull            | "Dull"     | "She hears nothing but creaky boards."
   close           | "Close"    | "She hears steps up to two squares away."
   keen            | "Keen"     | "She hears steps up to four squares away."
-  one_ear         | "One ear"  | "She hears steps four squares away, but none to her left."
+  one_ear         | "One ear"  | "She hears steps within four squares, but not to her left."
 }
 
 pub table Memory | title: Str | detail: Str {

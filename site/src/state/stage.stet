@@ -2,7 +2,6 @@
 import router
 import ../rules/deal { Deal }
 import ../rules/reel { Reel }
-import ../rules/route { Route }
 import ../rules/sketch { Choice }
 import ./planner
 import ./session
@@ -67,11 +66,10 @@ fn reel_for(act: Act) -> Reel? {
       Reel.of(try session.game.rehearsals.get(index), session.kitchen, session.model)
     :next_rehearsal => none
     :real_mouse => session.performance
-    :safe_route => Reel.of(
-      (try session.game.answer()).demonstration(),
-      session.kitchen,
-      session.model,
-    ).for_real()
+    :safe_route => {
+      run = (try session.game.answer()).demonstration()
+      Reel.of(run, session.kitchen, session.model).for_real()
+    }
   }
 }
 
@@ -121,8 +119,8 @@ pub fn release_decoys() {
   premiere(:rehearsal(session.game.rehearsals.size - 1))
 }
 
-pub fn risk_mouse(routes: [Route]) {
-  if session.risk_mouse(routes) { premiere(:real_mouse) }
+pub fn risk_mouse() {
+  if session.risk_mouse(planner.draft.routes) { premiere(:real_mouse) }
 }
 
 fn premiere(act: Act) {

@@ -1,4 +1,13 @@
-.ending { display: flex; gap: 14px; align-items: center; padding: 14px 16px; border: 2px solid var(--line); border-radius: 16px; background: var(--card) }
+.ending {
+  display: flex;
+  gap: 14px;
+  align-items: center;
+  padding: 14px 16px;
+  border: 2px solid var(--line);
+  border-radius: 16px;
+  background: var(--card);
+}
+
 .won { border-color: #d9a514; background: light-dark(#fff3c4, #43340d) }
 
 div { flex: 1 }

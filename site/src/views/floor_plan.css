@@ -16,9 +16,21 @@
 .cushion .seam { fill: none; stroke: #fdf0f5; stroke-width: 2.5; stroke-dasharray: 6 6 }
 
 .hole path { fill: #1c110a }
-.hole .arrow { fill: none; stroke: #f3d58b; stroke-width: 5; stroke-linecap: round; stroke-linejoin: round }
 
-.furniture { filter: drop-shadow(2px 5px 2px rgb(50 28 10 / 0.4)); stroke-linecap: round; stroke-linejoin: round }
+.hole .arrow {
+  fill: none;
+  stroke: #f3d58b;
+  stroke-width: 5;
+  stroke-linecap: round;
+  stroke-linejoin: round;
+}
+
+.furniture {
+  filter: drop-shadow(2px 5px 2px rgb(50 28 10 / 0.4));
+  stroke-linecap: round;
+  stroke-linejoin: round;
+}
+
 .wood { fill: #99663b; stroke: #5b3d2a; stroke-width: 3 }
 .grain { stroke: #80522d; stroke-width: 2.5 }
 .hoop { fill: none; stroke: #48413c; stroke-width: 6 }

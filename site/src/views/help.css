@@ -2,7 +2,17 @@
 h2 { margin: 0 0 2px; font-family: var(--font-heading); font-size: 1.35rem }
 .introduction p { margin: 0; line-height: 1.4 }
 
-.legend { display: grid; grid-template-columns: 1fr 1fr; gap: 5px 10px; margin: 0; padding: 0 4px; list-style: none; font-size: 0.84rem; line-height: 1.2 }
+.legend {
+  display: grid;
+  grid-template-columns: 1fr 1fr;
+  gap: 5px 10px;
+  margin: 0;
+  padding: 0 4px;
+  list-style: none;
+  font-size: 0.84rem;
+  line-height: 1.2;
+}
+
 .legend li { display: flex; gap: 7px; align-items: center; margin: 0 }
 .legend svg { flex: none; width: 24px; border-radius: 4px; background: #fbf3df }
 

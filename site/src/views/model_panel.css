@@ -23,7 +23,20 @@ h2 { margin: 0; color: inherit; font-family: var(--font-heading); font-size: 1.3
 
 .choices { display: grid; grid-template-columns: repeat(4, minmax(0, 1fr)); gap: 6px }
 
-.choice { position: relative; display: grid; gap: 0; justify-items: center; padding: 3px 2px; border: 1px solid rgb(255 255 255 / 0.3); border-radius: 8px; background: var(--ground); color: inherit; font-size: 0.8rem; line-height: 1.3 }
+.choice {
+  position: relative;
+  display: grid;
+  gap: 0;
+  justify-items: center;
+  padding: 3px 2px;
+  border: 1px solid rgb(255 255 255 / 0.3);
+  border-radius: 8px;
+  background: var(--ground);
+  color: inherit;
+  font-size: 0.8rem;
+  line-height: 1.3;
+}
+
 .choice:disabled { opacity: 1 }
 .choice:enabled:hover { --ground: #2a549b }
 .choices .choice[aria-pressed="true"] { --ground: #f2f7ff; color: #16356a; font-weight: 700 }
@@ -31,4 +44,15 @@ h2 { margin: 0; color: inherit; font-family: var(--font-heading); font-size: 1.3
 #suspects { margin: 0; color: #ffd23f; font-size: 0.9rem; font-weight: 600 }
 
 .choice:has(.hers) { border-color: #ffab52; box-shadow: 0 0 0 2px #ffab52 }
-.hers { position: absolute; top: -1px; right: -1px; padding: 0 5px; border-radius: 0 7px; background: #ffab52; color: #3d1c00; font-size: 0.7rem; font-weight: 700 }
+
+.hers {
+  position: absolute;
+  top: -1px;
+  right: -1px;
+  padding: 0 5px;
+  border-radius: 0 7px;
+  background: #ffab52;
+  color: #3d1c00;
+  font-size: 0.7rem;
+  font-weight: 700;
+}

@@ -1,9 +1,9 @@
 // Says in words what happens on a step of a replay.
+import ../rules/cast
 import ../rules/cat { Reason }
 import ../rules/reel { Reel, deed }
 import ../rules/scene { Frame, Scene }
 import ../rules/sketch { Habit }
-import ../rules/cast
 
 pub fn what_happened(reel: Reel, step: Int) -> Text {
   if step == 0 { return "The cat is on her cushion." }

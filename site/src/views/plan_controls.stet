@@ -1,9 +1,9 @@
 // The buttons and the advice below the board, while routes are drawn.
 import icons { Icon }
+import ../rules/cast { Role }
 import ../rules/route { max_steps }
 import ../state/planner
 import ../state/session
-import ../rules/cast { Role }
 import ./figures { Runner }
 import ./hint_buttons { RouteHint }
 import ./narration
@@ -14,45 +14,46 @@ pub view PlanControls() {
     for index, route in planner.draft.routes key index {
       <RouteButton index={index} role={planner.role(index)} steps={route.moves.size}/>
     }
-    if planner.draft.routes.size == 1 {
-      <button
-        class="ghost"
-        disabled={session.game.decoys_left() <= planner.decoys_needed}
-        on.click={planner.add_second()}
-      >
-        <Icon name={icons.plus}/>if planner.is_real { "Spare decoy" } else { "Second decoy" }
-      </button>
-    } else {
-      <button
-        class="ghost icon"
-        aria-label="Take back the violet decoy"
-        on.click={planner.remove_second()}
-      >
-        <Icon name={icons.x}/>
-      </button>
-    }
-    <div class="row end tools">
-      if planner.is_real { <RouteHint/> }
-      <button class="ghost" on.click={planner.add_move(:wait)}>
-        <Icon name={icons.hourglass}/>"Wait"
-      </button>
-      <button class="ghost" disabled={not planner.can_undo} on.click={planner.undo()}>
-        <Icon name={icons.undo_2}/>
-        "Undo"
-      </button>
-      <button
-        class="ghost"
-        disabled={planner.draft.route().moves.is_empty()}
-        on.click={planner.clear()}
-      >
-        <Icon name={icons.eraser}/>
-        "Clear"
-      </button>
-    </div>
+    <SecondDecoyButton/>
+    <Tools/>
   </div>
   <div class="last-word">
     <p id="advice" role="status" class.danger={planner.snag is not none}>{advice()}</p>
     <ReleaseButton/>
+  </div>
+}
+
+view SecondDecoyButton() {
+  live has_spare = session.game.decoys_left() > planner.decoys_needed
+
+  if planner.draft.routes.size == 1 {
+    <button class="ghost" disabled={not @has_spare} on.click={planner.add_second()}>
+      <Icon name={icons.plus}/>
+      if planner.is_real { "Spare decoy" } else { "Second decoy" }
+    </button>
+  } else {
+    <button
+      class="ghost icon"
+      aria-label="Take back the violet decoy"
+      on.click={planner.remove_second()}
+    >
+      <Icon name={icons.x}/>
+    </button>
+  }
+}
+
+view Tools() {
+  <div class="row end tools">
+    if planner.is_real { <RouteHint/> }
+    <button class="ghost" on.click={planner.add_move(:wait)}>
+      <Icon name={icons.hourglass}/>"Wait"
+    </button>
+    <button class="ghost" disabled={not planner.can_undo} on.click={planner.undo()}>
+      <Icon name={icons.undo_2}/>"Undo"
+    </button>
+    <button class="ghost" disabled={planner.steps == 0} on.click={planner.clear()}>
+      <Icon name={icons.eraser}/>"Clear"
+    </button>
   </div>
 }
 
@@ -77,17 +78,20 @@ fn advice() -> Text {
   }
 
   if release.obstacle() is some(obstacle) { return obstacle }
-  route = planner.draft.route()
-  who = planner.role(planner.draft.active).name_in_text
-  if route.moves.is_empty() and planner.role(planner.draft.active) == :real_mouse {
+  role = planner.role(planner.draft.active)
+  if planner.steps == 0 { instruction(role) } else { outlook(role.name_in_text) }
+}
+
+fn instruction(role: Role) -> Text {
+  if role == :real_mouse {
     return "Plot a route onto her square from right behind her. The bell marks the way in."
   }
 
-  if route.moves.is_empty() {
-    return "Click or drag on the floor to draw a path for {who}. Click a hole to start from there."
-  }
+  "Click or drag on the floor to draw a path for {role.name_in_text}. Click a hole to start from there."
+}
 
-  whereabouts = "After step {planner.steps}, {who} is on {route.end().name()}."
+fn outlook(who: Str) -> Text {
+  whereabouts = "After step {planner.steps}, {who} is on {planner.draft.route().end().name()}."
   forecast = planner.forecast else return whereabouts
   step = forecast.last_step_of(planner.draft.active)
   match forecast.fate(planner.draft.active) {

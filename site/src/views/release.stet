@@ -9,27 +9,21 @@ import ../state/stage
 pub view ReleaseButton() {
   live is_drawn = planner.draft.routes.all(route => route.is_legal(session.kitchen))
 
-  if planner.is_real {
-    <button
-      class="primary"
-      disabled={not @is_drawn or obstacle() is not none}
-      on.click={await ask_and_risk()}
-    >
-      "Risk the mouse"
-    </button>
-  } else {
-    <button
-      class="primary"
-      disabled={not @is_drawn or obstacle() is not none}
-      on.click={stage.release_decoys()}
-    >
-      if planner.draft.routes.size == 1 { "Release the decoy" } else { "Release both decoys" }
-    </button>
-  }
+  <button
+    class="primary"
+    disabled={not @is_drawn or obstacle() is not none}
+    on.click={if planner.is_real { await ask_and_risk() } else { stage.release_decoys() }}
+  >
+    {label()}
+  </button>
 }
 
-// What stops the draft from being let go, apart from an empty route of the mouse that's being
-// drawn.
+fn label() -> Str {
+  if planner.is_real { return "Risk the mouse" }
+  if planner.draft.routes.size == 1 { "Release the decoy" } else { "Release both decoys" }
+}
+
+// What stops the mice from going, apart from the active route's being empty.
 pub fn obstacle() -> Text? {
   if planner.is_real and session.game.objection() is some(refusal) {
     return objection_in_words(refusal)
@@ -54,16 +48,13 @@ table objection_in_words(refusal: Refusal) -> Str {
 }
 
 fn ask_and_risk() {
-  (kitchen, routes) = (session.number, copy planner.draft.routes)
-  if await dialog.confirm(
+  is_sure = await dialog.confirm(
     "Risk the only real mouse?",
     detail: prospects(),
     accept: "Send the mouse",
     decline: "Not yet",
-  ) {
-    // Back may have led to another kitchen while the question was open.
-    if session.number == kitchen { stage.risk_mouse(routes) }
-  }
+  )
+  if is_sure { stage.risk_mouse() }
 }
 
 fn prospects() -> Text {

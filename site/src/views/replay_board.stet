@@ -1,8 +1,8 @@
 // The board while it shows a step of a replay.
+import ../rules/cast
 import ../rules/reel { Reel }
 import ../state/session
 import ./board { Board }
-import ../rules/cast
 import ./figures { Bell }
 import ./geometry
 import ./senses_overlay { Senses }

@@ -1,8 +1,8 @@
 // Figures in their places on the board. They glide when they're given a new place.
+import ../rules/cast { Role }
 import ../rules/grid { Direction, Pose, Square }
 import ../rules/mouse { Fate }
 import ../rules/route { Route }
-import ../rules/cast { Role }
 import ./figures { Cat, Coat, Runner }
 import ./geometry { center_x, center_y, total_degrees }
 

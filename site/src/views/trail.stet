@@ -1,7 +1,7 @@
 // A route as it's drawn on the board: a line, with the number of each step beside it.
+import ../rules/cast { Role }
 import ../rules/grid { Square }
 import ../rules/route { Route }
-import ../rules/cast { Role }
 import ./geometry { center_x, center_y }
 
 pub view Trail(route: Route, role: Role) {
