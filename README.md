@@ -54,7 +54,7 @@ These hold for any call that returns.
   decoys tell her from every other cat.
 - The count of cats that still fit, the hints, and saving.
 - All that the page draws and says. Page tests read back the board, the timeline, the captions and
-  the ending, and compare them with answers that were worked out by hand.
+  the ending.
 
 ## Decisions that the brief left open
 

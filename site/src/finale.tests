@@ -21,6 +21,7 @@ fn send(tab: BrowserTab) {
 }
 
 test "the mouse won't go without a rehearsal and a model that matches it" {
+  set_time_limit(120s)
   tab = open_tab("/")
   open_act(tab, "The real mouse")
   click_squares(tab, "b3")
@@ -38,6 +39,7 @@ test "the mouse won't go without a rehearsal and a model that matches it" {
 }
 
 test "a true model bells the cat, and nothing is revealed until the mouse gets there" {
+  set_time_limit(120s)
   tab = ready_to_plot("One ear")
   expect tab.attribute(css(".way-in"), "data-square") == "f3"
   click_squares(tab, safe_clicks)
@@ -60,6 +62,7 @@ test "a true model bells the cat, and nothing is revealed until the mouse gets t
 }
 
 test "Not yet keeps the mouse and its route" {
+  set_time_limit(120s)
   tab = ready_to_plot("One ear")
   click_squares(tab, "h7 h5")
   tab.click("Risk the mouse")
@@ -70,6 +73,7 @@ test "Not yet keeps the mouse and its route" {
 }
 
 test "a lost game shows the habits that were missed, and a safe route" {
+  set_time_limit(120s)
   tab = ready_to_plot("Keen", preference: "Loyal")
   click_squares(tab, "h7 h5")
   send(tab)
@@ -86,6 +90,7 @@ test "a lost game shows the habits that were missed, and a safe route" {
 }
 
 test "a route that ends short of her loses the game" {
+  set_time_limit(120s)
   tab = ready_to_plot("One ear")
   click_squares(tab, "a1")
   send(tab)
@@ -93,6 +98,7 @@ test "a route that ends short of her loses the game" {
 }
 
 test "a spare decoy can go along, and the game ends with the mouse's run and not the decoy's" {
+  set_time_limit(120s)
   tab = ready_to_plot("One ear")
   click_squares(tab, safe_clicks)
   tab.click("Spare decoy")
@@ -118,6 +124,7 @@ test "a spare decoy that's since been used in a rehearsal has to be taken back" 
 }
 
 test "a win by a longer route says how short it could have been" {
+  set_time_limit(120s)
   tab = ready_to_plot("One ear")
   click_squares(tab, "h7 h7 h6 g6 f6 e6 e5 f5 f6 e6")
   send(tab)

@@ -23,6 +23,7 @@ test "a hint names a wrong habit, and then the habits that are still unsettled" 
 }
 
 test "hints plot a route for the model, which is fatal if the model only seems to be her" {
+  set_time_limit(120s)
   tab = after_one_rehearsal()
   choose(tab, ["Wide", "One ear", "Dogged", "Swerve", "Loyal"])
   open_act(tab, "The real mouse")

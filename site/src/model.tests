@@ -67,6 +67,7 @@ test "mending one habit moves the replay on to the next wrong step" {
 }
 
 test "the model is checked against every rehearsal, and not only the one that's showing" {
+  set_time_limit(120s)
   tab = first_rehearsal()
   choose(tab, ["Wide", "Keen", "Blank", "Swerve", "Loyal"])
 

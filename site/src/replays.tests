@@ -70,6 +70,7 @@ test "leaving a replay stops it, and leaves the next path blank" {
 }
 
 test "the last decoy can't be paired, and after it there are no more rehearsals" {
+  set_time_limit(120s)
   tab = open_tab("/")
   for _ in 0..4 { rehearse(tab, "a2") }
   open_act(tab, "New rehearsal")

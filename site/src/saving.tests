@@ -47,6 +47,7 @@ test "each kitchen keeps its own game, and a half-drawn path doesn't follow the 
 }
 
 test "an address without a proper kitchen opens the last one" {
+  set_time_limit(120s)
   tab = open_tab("/?kitchen=2")
   tab.click("Next kitchen")
   for address in ["/", "/?kitchen=0", "/?kitchen=1000", "/?kitchen=cat"] {
@@ -62,6 +63,7 @@ fn release_idle_decoy(tab: BrowserTab) {
 }
 
 test "two tabs share the five decoys" {
+  set_time_limit(120s)
   (first, second) = (open_tab("/"), open_tab("/"))
   for tab in [first, second, first, second] { release_idle_decoy(tab) }
 

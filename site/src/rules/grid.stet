@@ -60,7 +60,11 @@ pub data Pose { at: Square, facing: Direction }
 
 pub fn Pose.ahead(self) -> Square { @at.next(@facing) }
 
-pub fn Pose.behind(self) -> Square { @at.next(@facing.opposite()) }
+pub fn Pose.behind(self) -> Square {
+  claim result.next(@facing) == @at
+
+  @at.next(@facing.opposite())
+}
 
 // Where a square is from her point of view. Behind her and to her left are negative.
 pub data Bearing { forward: Int, rightward: Int }

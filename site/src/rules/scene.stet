@@ -98,5 +98,7 @@ pub fn play(kitchen: Kitchen, habits: Habits, routes: [Route]) -> List<Scene> {
 
 // The same run, as the mice see it.
 pub fn film(kitchen: Kitchen, habits: Habits, routes: [Route]) -> List<Frame> {
+  claim every i in 1..result.size { is_one_turn(kitchen, result[i - 1], result[i]) }
+
   play(kitchen, habits, routes).map(scene => scene.frame)
 }
