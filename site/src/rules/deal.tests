@@ -1,4 +1,5 @@
 import ./draft
+import ./game { Game }
 import ./grid
 import ./helpers { draw_kitchen, plain_cat, route_from }
 
@@ -12,17 +13,7 @@ test "a number always deals the same kitchen, and the next deals another" {
   expect deal(7).kitchen != deal(8).kitchen
 }
 
-test "the safe route is long, and would fail against nine cats in ten" {
-  for number in 1..=12 {
-    dealt = deal(number)
-    fooled = all_cats.count(
-      cat => solver.fate_of_first(dealt.kitchen, cat, [dealt.safe_route]) == :at_collar
-    )
-    expect 4 <= fooled <= 100 and dealt.safe_route.moves.size >= 7
-  }
-}
-
-// Saved games and shared links name a kitchen by its number alone.
+// Saved games and shared links name a kitchen by its number alone. pinned.tests has all the rest.
 test "the kitchens stay as they were first dealt" {
   expect deal(1).cat == Habits {
     sight: :wide,
@@ -51,26 +42,59 @@ fn wander(kitchen: Kitchen, edit rng: random.Rng) -> Route {
   plan.route()
 }
 
-// Of some random rehearsals with this many decoys, the one that rules out most cats is kept.
-fn narrow(dealt: Deal, suspects: [Habits], decoys: Int, edit rng: random.Rng) -> List<Habits> {
-  var fewest: List<Habits> = suspects
-  for _ in 0..100 {
-    routes = List.filled_by(decoys, _ => wander(dealt.kitchen, edit rng))
-    seen = scene.film(dealt.kitchen, dealt.cat, routes)
-    left = suspects.filter(cat => scene.film(dealt.kitchen, cat, routes) == seen)
-    if left.size < fewest.size { fewest = left }
-  }
+// The routes of a rehearsal, and the cats that it leaves.
+data Trial { routes: List<Route>, suspects: List<Habits> }
 
-  fewest
+fn random_trial(dealt: Deal, suspects: [Habits], decoys: Int, edit rng: random.Rng) -> Trial {
+  routes = List.filled_by(decoys, _ => wander(dealt.kitchen, edit rng))
+  seen = scene.film(dealt.kitchen, dealt.cat, routes)
+  left = suspects.filter(cat => scene.film(dealt.kitchen, cat, routes) == seen)
+  Trial { routes, suspects: left }
 }
 
-test "five well-chosen decoys tell her from every other cat" {
-  set_time_limit(120s)
-  var rng = random.new(1)
-  for number in 1..=20 {
-    dealt = deal(number)
-    var suspects = copy all_cats
-    for decoys in [1, 2, 2] { suspects = narrow(dealt, suspects, decoys, edit rng) }
-    expect suspects == [dealt.cat]
+// Looks for one decoy and then two pairs that leave only her. Each rehearsal is the best of some
+// random ones, and there are more of those as the suspects get fewer and quicker to run.
+fn telling_rehearsals(dealt: Deal, effort: Int, edit rng: random.Rng) -> List<List<Route>>? {
+  var rehearsals = List<List<Route>>(), suspects = copy all_cats
+  for (decoys, tries) in [(1, 5), (2, 30), (2, 300)] {
+    var best = random_trial(dealt, suspects, decoys, edit rng)
+    for _ in 1..tries * effort {
+      if best.suspects.size == 1 { break }
+      trial = random_trial(dealt, suspects, decoys, edit rng)
+      if trial.suspects.size < best.suspects.size { best = trial }
+    }
+
+    rehearsals.push(best.routes)
+    suspects = best.suspects
   }
+
+  if suspects.size == 1 { rehearsals } else { none }
+}
+
+fn choose_decoys(dealt: Deal, seed: Int) -> List<List<Route>>? {
+  var rng = random.new(seed)
+  for effort in 1..=10 {
+    if telling_rehearsals(dealt, effort, edit rng) is some(rehearsals) { return rehearsals }
+  }
+
+  none
+}
+
+// Dealing is most of the work, so one test asks both questions.
+test "in every kitchen, luck seldom wins, and five well-chosen decoys tell her from every other cat" {
+  set_time_limit(600s)
+  number = each(1..=last_number)
+  dealt = deal(number)
+  fooled = all_cats.count(
+    cat => solver.fate_of_first(dealt.kitchen, cat, [dealt.safe_route]) == :at_collar
+  )
+  expect 4 <= fooled <= 100 and dealt.safe_route.moves.size >= 7
+
+  // A game refuses an illegal route or a sixth decoy, so a player could really do this.
+  var played = Game(copy dealt)
+  for routes in choose_decoys(dealt, number) else panic("no five decoys were found") {
+    played.rehearse(routes)
+  }
+
+  expect rehearsal.suspects(dealt.kitchen, played.rehearsals) == [dealt.cat]
 }
