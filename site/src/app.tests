@@ -1,4 +1,4 @@
-import test_tabs { css, open_tab, wait }
+import test_tabs { BoundingBox, css, open_tab, wait }
 import ./rules/deal
 import ./rules/grid
 
@@ -19,6 +19,42 @@ test "the plan shows every rug, creaky board, hole and piece of furniture where 
     expect tab.attribute(css("[data-corner={corner.name()}]"), "transform")
       == "translate({corner.column * 100} {corner.row * 100})"
   }
+}
+
+fn is_under(tile: BoundingBox, things: [BoundingBox]) -> Bool {
+  middle = BoundingBox {
+    x: tile.x + tile.width / 4.0,
+    y: tile.y + tile.height / 4.0,
+    width: tile.width / 2.0,
+    height: tile.height / 2.0,
+  }
+
+  things.any(thing => thing.overlaps(middle))
+}
+
+// Between them, these kitchens have both sizes of worktable.
+test "as the browser lays it out, furniture covers just the squares that are closed" {
+  set_time_limit(120s)
+  var table_depths = Set<Int>()
+  for number in [1, 5] {
+    tab = open_tab("/?kitchen={number}")
+    kitchen = deal.deal(number).kitchen
+    tiles = tab.bounding_boxes(css("#board .tile"))
+    furniture = tab.bounding_boxes(css("#board .furniture"))
+    rugs = tab.bounding_boxes(css("#board .rug"))
+    cushions = tab.bounding_boxes(css("#board .cushion"))
+    for index, square in grid.all_squares {
+      expect is_under(tiles[index], furniture) == not kitchen.is_open(square)
+      expect is_under(tiles[index], rugs) == (kitchen.tile(square) == :rug)
+      expect is_under(tiles[index], cushions) == (square == kitchen.plan.cushion.at)
+    }
+
+    for piece in kitchen.plan.pieces {
+      if piece.kind == :worktable { _ = table_depths.add(piece.area.height) }
+    }
+  }
+
+  expect table_depths.size == 2
 }
 
 test "the page fits a phone, both while drawing and in a long replay" {

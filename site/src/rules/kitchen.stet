@@ -5,7 +5,14 @@ pub type Tile = bare | rug | creaky | furniture
 
 pub data Area { corner: Square, width: Int, height: Int }
 
+spec fn covers(area: Area, square: Square) -> Bool {
+  area.corner.column <= square.column < area.corner.column + area.width
+    and area.corner.row <= square.row < area.corner.row + area.height
+}
+
 pub fn Area.has(self, square: Square) -> Bool {
+  claim result == covers(self, square)
+
   0 <= square.column - @corner.column < @width and 0 <= square.row - @corner.row < @height
 }
 
@@ -22,7 +29,23 @@ pub data Plan {
   cushion: Pose,
 }
 
+// Whether a square is inside the walls, with no piece of furniture on it. The page draws this plan.
+pub spec fn Plan.is_floor(self, square: Square) -> Bool {
+  0 <= square.column < 9
+    and 0 <= square.row < 7
+    and every piece in @pieces { not covers(piece.area, square) }
+}
+
+// What the player sees on a square. A rug would hide a creaky board.
+spec fn Plan.drawn_tile(self, square: Square) -> Tile {
+  if not @is_floor(square) { return :furniture }
+  if any rug in @rugs { covers(rug, square) } { return :rug }
+  if @creaky_boards.has(square) { :creaky } else { :bare }
+}
+
 fn Plan.tile(self, square: Square) -> Tile {
+  claim if square.is_in_room() { result == @drawn_tile(square) }
+
   if @pieces.any(piece => piece.area.has(square)) { return :furniture }
   if @rugs.any(rug => rug.has(square)) { return :rug }
   if @creaky_boards.has(square) { :creaky } else { :bare }
@@ -30,8 +53,11 @@ fn Plan.tile(self, square: Square) -> Tile {
 
 // A plan, with the tables that make questions about it quick to answer.
 pub type Kitchen { pub readonly plan: Plan, tiles: List<Tile>, walks: List<List<Int?>> }
+  claim @tiles == all_squares.map(square => @plan.drawn_tile(square))
 
 pub fn Kitchen.new(take plan: Plan) -> Kitchen {
+  claim result.plan == old plan
+
   tiles = all_squares.map(square => plan.tile(square))
   walks = all_squares.map(square => walks_from(tiles, square))
   Kitchen { plan, tiles, walks }
@@ -60,10 +86,16 @@ fn walks_from(tiles: [Tile], start: Square) -> List<Int?> {
   lengths
 }
 
-pub fn Kitchen.tile(self, square: Square) -> Tile { tile_at(@tiles, square) }
+pub fn Kitchen.tile(self, square: Square) -> Tile {
+  claim result == @plan.drawn_tile(square)
+
+  prove if square.is_in_room() { all_squares[square.index()] == square }
+  tile_at(@tiles, square)
+}
 
 pub fn Kitchen.is_open(self, square: Square) -> Bool {
   claim if result { square.is_in_room() }
+  claim result == @plan.is_floor(square)
 
   @tile(square) != :furniture
 }

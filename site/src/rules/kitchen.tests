@@ -44,3 +44,53 @@ test "a view is clear both ways or neither" {
     }
   }
 }
+
+// A kitchen with a barrel on each of these squares, which may wall parts of it off.
+fn cluttered(barrels: [u8]) -> Kitchen {
+  pieces = barrels.map(index => Piece {
+    kind: :barrel,
+    area: Area { corner: all_squares[index % all_squares.size], width: 1, height: 1 },
+  })
+
+  Kitchen(Plan { ..pantry().plan, pieces })
+}
+
+test "a walk is one longer than the shortest from a neighbor" (barrels: List<u8>, index: u8) {
+  (kitchen, goal) = (cluttered(barrels), all_squares[index % all_squares.size])
+  for from in all_squares {
+    nearest = Direction.all.filter_map(way => kitchen.walk(from.next(way), goal)).min()
+    expected: Int? = if not kitchen.is_open(from) {
+      none
+    } else if from == goal {
+      0
+    } else {
+      nearest.map(length => length + 1)
+    }
+
+    expect kitchen.walk(from, goal) == expected
+  }
+}
+
+// Goes along the line between two centers in steps that are too fine to skip a square.
+fn is_clear_slowly(kitchen: Kitchen, from: Square, to: Square) -> Bool {
+  side = 256
+  for step in 0..=side {
+    x = from.column * side + side / 2 + (to.column - from.column) * step
+    y = from.row * side + side / 2 + (to.row - from.row) * step
+    if x % side == 0 or y % side == 0 { continue }
+    if not kitchen.is_open(Square { column: x / side, row: y / side }) { return false }
+  }
+
+  true
+}
+
+test "a view is clear just when no point on the line is inside furniture" (
+  barrels: List<u8>,
+  index: u8,
+) {
+  (kitchen, from) = (cluttered(barrels), all_squares[index % all_squares.size])
+  for to in all_squares {
+    if to == from { continue }
+    expect kitchen.has_clear_view(from, to) == is_clear_slowly(kitchen, from, to)
+  }
+}

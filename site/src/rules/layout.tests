@@ -15,4 +15,19 @@ test "nothing in a kitchen lies on anything else, and all of its floor can be re
   expect all_squares.count(square => kitchen.tile(square) == :creaky) == 3
 }
 
+// Only the worktable's picture stretches to fit its area.
+test "each piece of furniture is in the room, and is the size of its picture" (seed: u16) {
+  kitchen = furnish(seed) else return
+  for piece in kitchen.plan.pieces {
+    size = (piece.area.width, piece.area.height)
+    expect all_squares.count(square => piece.area.has(square)) == size.0 * size.1
+    expect match piece.kind {
+      :stove => size == (2, 1)
+      :sink => size == (3, 1)
+      :barrel | :sack => size == (1, 1)
+      :worktable => size == (2, 1) or size == (2, 2)
+    }
+  }
+}
+
 expect List.filled_by(100, seed => furnish(seed)).count(kitchen => kitchen is not none) >= 80
