@@ -21,10 +21,44 @@ pub data Trail { square: Square, age: Int = 0 }
 
 const brief_memory_turns = 2
 
+// Whether a cat in this pose sees the mouse where it stands, or has just heard it step there.
+pub spec fn is_noticed(kitchen: Kitchen, habits: Habits, cat: Pose, mouse: Mouse) -> Bool {
+  if mouse.fate != :loose { return false }
+  if senses.sees(kitchen, habits.sight, cat, mouse.at, mouse.has_moved) { return true }
+  mouse.has_moved and senses.hears(kitchen, habits.hearing, cat, mouse.at)
+}
+
+// The mouse that she's after, if she notices any.
+pub spec fn Mind.quarry(self) -> Int? {
+  match @reason {
+    :saw(number) | :heard(number) => number
+    else => none
+  }
+}
+
 // What she has in mind once the mice have moved.
 pub fn Mind.after(self, kitchen: Kitchen, habits: Habits, cat: Pose, mice: [Mouse]) -> Mind {
+  claim every number in result.noticed { 0 <= number < mice.size }
+  claim every number in 0..mice.size {
+    result.noticed.has(number) == is_noticed(kitchen, habits, cat, mice[number])
+  }
+
+  // She goes for a mouse whenever she notices one, and for the square that it's on now.
+  claim (result.quarry() is none) == result.noticed.is_empty()
+  claim if result.quarry() is some(number) {
+    result.noticed.has(number) and result.trail == Trail { square: mice[number].at }
+  }
+
   var noticed = @noticed.filter(number => notices(kitchen, habits, cat, mice[number]))
   for number, mouse in mice {
+    invariant every other in noticed {
+      0 <= other < mice.size and is_noticed(kitchen, habits, cat, mice[other])
+    }
+
+    invariant every earlier in 0..number {
+      if is_noticed(kitchen, habits, cat, mice[earlier]) { noticed.has(earlier) }
+    }
+
     if not noticed.has(number) and notices(kitchen, habits, cat, mouse) { noticed.push(number) }
   }
 
@@ -37,6 +71,8 @@ pub fn Mind.after(self, kitchen: Kitchen, habits: Habits, cat: Pose, mice: [Mous
 }
 
 fn notices(kitchen: Kitchen, habits: Habits, cat: Pose, mouse: Mouse) -> Bool {
+  claim result == is_noticed(kitchen, habits, cat, mouse)
+
   if not mouse.is_loose() { return false }
   senses.sees(kitchen, habits.sight, cat, mouse.at, mouse.has_moved)
     or (mouse.has_moved and senses.hears(kitchen, habits.hearing, cat, mouse.at))
@@ -72,9 +108,19 @@ pub spec fn is_one_move(kitchen: Kitchen, before: Pose, after: Pose) -> Bool {
   after.at == before.at or (after.at == before.at.next(after.facing) and kitchen.is_open(after.at))
 }
 
+// She steps forward if that brings her closer to the goal, and never takes a step that doesn't.
+pub spec fn is_chase(kitchen: Kitchen, before: Pose, after: Pose, goal: Square) -> Bool {
+  if kitchen.leads_toward(before.at, before.facing, goal) {
+    return after.at == before.ahead() and after.facing == before.facing
+  }
+
+  after.at == before.at or kitchen.leads_toward(before.at, after.facing, goal)
+}
+
 // Where she is once she has acted on what she has in mind.
 pub fn Mind.move(self, kitchen: Kitchen, turning: Turning, cat: Pose) -> Pose {
   claim is_one_move(kitchen, cat, result)
+  claim if @trail is some(trail) { is_chase(kitchen, cat, result, trail.square) }
   claim if turning == :left {
     result.facing == cat.facing or result == Pose { at: cat.at, facing: cat.facing.left() }
   }

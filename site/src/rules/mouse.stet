@@ -12,6 +12,7 @@ pub fn Mouse.is_loose(self) -> Bool { @fate == :loose }
 // The mouse after its move.
 pub fn Mouse.after(self, move: Move, kitchen: Kitchen, cat: Pose) -> Mouse {
   claim result.at == @at or (@at.distance(result.at) == 1 and kitchen.is_open(result.at))
+  claim result.has_moved == (result.at != @at)
   claim if not @is_loose() { result.at == @at and result.fate == @fate }
 
   // The only way to her collar is onto her square from the one behind it.

@@ -1,5 +1,5 @@
 // The order of a turn, and a whole run of turns.
-import ./cat { Mind, is_one_move }
+import ./cat { Mind, is_chase, is_noticed, is_one_move }
 import ./grid { Pose }
 import ./habits { Habits }
 import ./kitchen { Kitchen }
@@ -29,6 +29,8 @@ pub fn opening(kitchen: Kitchen, routes: [Route]) -> Scene {
 pub fn Scene.after(self, kitchen: Kitchen, habits: Habits, moves: [Move]) -> Scene {
   require moves.size == @frame.mice.size
   claim is_one_turn(kitchen, @frame, result.frame)
+  claim mice_go_first(kitchen, @frame, moves, result.frame)
+  claim cat_answers(kitchen, habits, @frame, result)
 
   // She never catches a mouse from a distance, and her collar is only reached from behind.
   claim every i in 0..moves.size {
@@ -37,6 +39,10 @@ pub fn Scene.after(self, kitchen: Kitchen, habits: Habits, moves: [Move]) -> Sce
 
   before = @frame
   moved = List.filled_by(moves.size, i => before.mice[i].after(moves[i], kitchen, before.cat))
+  prove every i in 0..moves.size {
+    touches_collar(before.cat, before.mice[i], moved[i])
+      == (moved[i].has_moved and moved[i].fate == :at_collar)
+  }
 
   halfway = Frame { cat: before.cat, mice: moved }
   if halfway.is_cat_startled() {
@@ -52,6 +58,57 @@ pub fn Scene.after(self, kitchen: Kitchen, habits: Habits, moves: [Move]) -> Sce
   })
 
   Scene { frame: Frame { cat, is_alert: not mind.noticed.is_empty(), mice }, mind }
+}
+
+// Each loose mouse makes its move, if there's floor there, whatever the cat does on that turn.
+spec fn mice_go_first(kitchen: Kitchen, before: Frame, moves: [Move], after: Frame) -> Bool {
+  every i in 0..before.mice.size { makes_move(kitchen, before.mice[i], moves[i], after.mice[i]) }
+}
+
+spec fn makes_move(kitchen: Kitchen, before: Mouse, move: Move, after: Mouse) -> Bool {
+  goal = move.from(before.at)
+  can_go = before.is_loose() and kitchen.plan.is_floor(goal)
+  after.at == (if can_go { goal } else { before.at }) and after.has_moved == (after.at != before.at)
+}
+
+// The cat goes second. From where she stood, she notices the mice on their new squares, and her
+// move is part of a chase to one of those squares.
+spec fn cat_answers(kitchen: Kitchen, habits: Habits, before: Frame, after: Scene) -> Bool {
+  (cat, now) = (before.cat, after.frame)
+  if any i in 0..now.mice.size { touches_collar(cat, before.mice[i], now.mice[i]) } {
+    return now.cat == cat and not now.is_alert
+  }
+
+  number = after.mind.quarry()
+    else return not now.is_alert and every i in 0..now.mice.size {
+      not draws_her(kitchen, habits, cat, before.mice[i], now.mice[i])
+    }
+
+  now.is_alert
+    and 0 <= number < now.mice.size
+    and draws_her(kitchen, habits, cat, before.mice[number], now.mice[number])
+    and is_chase(kitchen, cat, now.cat, now.mice[number].at)
+}
+
+// Whether a mouse steps onto her square in the direction that she faces, which is from behind.
+spec fn touches_collar(cat: Pose, before: Mouse, after: Mouse) -> Bool {
+  before.is_loose()
+    and before.at.column + cat.facing.across == cat.at.column
+    and before.at.row + cat.facing.down == cat.at.row
+    and after.at == cat.at
+}
+
+// Whether she notices a mouse that has made its move, and hasn't walked into her.
+spec fn draws_her(
+  kitchen: Kitchen,
+  habits: Habits,
+  cat: Pose,
+  before: Mouse,
+  after: Mouse,
+) -> Bool {
+  before.is_loose()
+    and not (after.has_moved and after.at == cat.at)
+    and is_noticed(kitchen, habits, cat, Mouse { at: after.at, has_moved: after.has_moved })
 }
 
 // Nothing moves more than one square in a turn, or into furniture or a wall. A mouse that has been
@@ -77,6 +134,38 @@ spec fn is_fair_fate(cat_before: Pose, cat_after: Pose, before: Mouse, after: Mo
   }
 }
 
+// The order of every turn in a run: each mouse makes its route's move for that turn, or waits if
+// there's none, and then she answers.
+spec fn is_in_order(
+  kitchen: Kitchen,
+  habits: Habits,
+  routes: [Route],
+  turn: Int,
+  before: Scene,
+  after: Scene,
+) -> Bool {
+  (was, now) = (before.frame.mice, after.frame.mice)
+  was.size == routes.size
+    and now.size == routes.size
+    and cat_answers(kitchen, habits, before.frame, after)
+    and every i in 0..routes.size {
+      makes_move(kitchen, was[i], routes[i].moves.get(turn) else :wait, now[i])
+    }
+}
+
+fn Scene.on_turn(self, kitchen: Kitchen, habits: Habits, routes: [Route], turn: Int) -> Scene {
+  claim is_one_turn(kitchen, @frame, result.frame)
+  claim is_in_order(kitchen, habits, routes, turn, self, result)
+
+  @after(kitchen, habits, routes.map(route => route.move_on(turn)))
+}
+
+// Whether a run has another turn, once it has had this many and come to this frame.
+pub spec fn goes_on(routes: [Route], turns: Int, frame: Frame) -> Bool {
+  (any mouse in frame.mice { mouse.fate == :loose })
+    and any route in routes { turns < route.moves.size + 4 }
+}
+
 // The opening scene, and then the scene after each turn.
 pub fn play(kitchen: Kitchen, habits: Habits, routes: [Route]) -> List<Scene> {
   // The cat rolls no dice and reads no clock, so the same routes always give the same run.
@@ -85,12 +174,21 @@ pub fn play(kitchen: Kitchen, habits: Habits, routes: [Route]) -> List<Scene> {
   claim result.size >= 1 and result[0] == opening(kitchen, routes)
   claim every i in 1..result.size { is_one_turn(kitchen, result[i - 1].frame, result[i].frame) }
 
+  // No turn is skipped or played twice, and each keeps the order that `on_turn` claims.
+  claim every i in 1..result.size {
+    result[i] == result[i - 1].on_turn(kitchen, habits, routes, i - 1)
+  }
+
+  // It goes on until no mouse is loose, or until four turns after the longest route.
+  claim every i in 1..result.size { goes_on(routes, i - 1, result[i - 1].frame) }
+  claim not goes_on(routes, result.size - 1, result[result.size - 1].frame)
+
   longest = routes.map(route => route.moves.size).max() else 0
   var scenes: List<Scene> = [opening(kitchen, routes)]
   for turn in 0..longest + extra_turns {
     scene = scenes[turn]
     if not scene.frame.mice.any(mouse => mouse.is_loose()) { break }
-    scenes.push(scene.after(kitchen, habits, routes.map(route => route.move_on(turn))))
+    scenes.push(scene.on_turn(kitchen, habits, routes, turn))
   }
 
   scenes
@@ -98,6 +196,8 @@ pub fn play(kitchen: Kitchen, habits: Habits, routes: [Route]) -> List<Scene> {
 
 // The same run, as the mice see it.
 pub fn film(kitchen: Kitchen, habits: Habits, routes: [Route]) -> List<Frame> {
+  spec scenes = play(kitchen, habits, routes)
+  claim result.size == scenes.size and every i, frame in result { frame == scenes[i].frame }
   claim every i in 1..result.size { is_one_turn(kitchen, result[i - 1], result[i]) }
 
   play(kitchen, habits, routes).map(scene => scene.frame)
