@@ -28,9 +28,14 @@ pub type Deal {
 }
   claim @safe_route.is_legal(@kitchen)
   claim solver.fate_of_first(@kitchen, @cat, [@safe_route]) == :at_collar
+  // She starts on the floor, and no mouse starts on top of her.
+  claim @kitchen.plan.is_floor(@kitchen.plan.cushion.at)
+  claim not @kitchen.plan.holes.has(@kitchen.plan.cushion.at)
 
-// Returns none if no safe route is found.
+// Returns none if her cushion is misplaced, or no safe route is found.
 pub fn Deal.of(take kitchen: Kitchen, cat: Habits) -> Deal? {
+  cushion = kitchen.plan.cushion.at
+  if not kitchen.is_open(cushion) or kitchen.plan.holes.has(cushion) { return none }
   safe_route = try solver.shortest_route(kitchen, cat)
   if not safe_route.is_legal(kitchen) { return none }
   if solver.fate_of_first(kitchen, cat, [safe_route]) != :at_collar { return none }
@@ -39,6 +44,9 @@ pub fn Deal.of(take kitchen: Kitchen, cat: Habits) -> Deal? {
 
 // The run in which a mouse takes the safe route.
 pub fn Deal.demonstration(self) -> Rehearsal {
+  claim result.routes == [@safe_route] and result.is_explained_by(@kitchen, @cat)
+  claim scene.is_fair_film(@kitchen, result.frames)
+
   routes: List<Route> = [@safe_route]
   Rehearsal { routes, frames: scene.film(@kitchen, @cat, routes) }
 }

@@ -8,6 +8,12 @@ test "a kitchen with no safe route isn't dealt" {
   expect Deal.of(draw_kitchen("o.>"), plain_cat)?.safe_route.moves.size == 2
 }
 
+test "a kitchen isn't dealt if a mouse could start on her cushion" {
+  plan = draw_kitchen("o.>").plan
+  expect Deal.of(Kitchen(kitchen.Plan { ..plan, holes: plan.holes + [plan.cushion.at] }), plain_cat)
+    is none
+}
+
 test "a number always deals the same kitchen, and the next deals another" {
   expect deal(7) == deal(7)
   expect deal(7).kitchen != deal(8).kitchen

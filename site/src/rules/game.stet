@@ -27,6 +27,9 @@ pub type Game {
   // Every replay is of the one hidden cat, so a model that has her habits is never marked wrong.
   claim every run in @rehearsals { run.is_explained_by(@deal.kitchen, @deal.cat) }
   claim if @performance is some(run) { run.is_explained_by(@deal.kitchen, @deal.cat) }
+  // In every replay, everyone keeps to the floor, and each mouse meets just the fate that's due.
+  claim every run in @rehearsals { scene.is_fair_film(@deal.kitchen, run.frames) }
+  claim if @performance is some(run) { scene.is_fair_film(@deal.kitchen, run.frames) }
   // The real mouse is only risked on a model that matches every rehearsal.
   claim if @performance is not none {
     not @rehearsals.is_empty() and is_matched(@deal.kitchen, @rehearsals, @sketch)
@@ -133,5 +136,7 @@ fn can_run(kitchen: Kitchen, routes: [Route]) -> Bool {
 }
 
 fn record(deal: Deal, routes: [Route]) -> Rehearsal {
+  claim if can_run(deal.kitchen, routes) { scene.is_fair_film(deal.kitchen, result.frames) }
+
   Rehearsal { routes, frames: scene.film(deal.kitchen, deal.cat, routes) }
 }

@@ -23,6 +23,8 @@ pub fn Route.move_on(self, turn: Int) -> Move { @moves.get(turn) else :wait }
 
 // The hole, and then where the mouse is after each move.
 pub fn Route.squares(self) -> List<Square> {
+  claim result.size == @moves.size + 1 and result[0] == @hole
+
   var squares: List<Square> = [@hole], square = @hole
   for move in @moves {
     square = move.from(square)
@@ -40,6 +42,12 @@ pub fn Route.up_to(self, steps: Int) -> Route {
 
 // Whether a mouse could be sent along it in this kitchen.
 pub fn Route.is_legal(self, kitchen: Kitchen) -> Bool {
+  claim if result {
+    kitchen.plan.holes.has(@hole) and kitchen.plan.is_floor(@hole)
+  }
+
+  claim if result { 1 <= @moves.size <= 18 }
+
   kitchen.plan.holes.has(@hole)
     and 1 <= @moves.size <= max_steps
     and @squares().all(square => kitchen.is_open(square))

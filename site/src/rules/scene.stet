@@ -3,7 +3,7 @@ import ./cat { Mind, is_chase, is_noticed, is_one_move }
 import ./grid { Pose }
 import ./habits { Habits }
 import ./kitchen { Kitchen }
-import ./mouse { Mouse }
+import ./mouse { Fate, Mouse }
 import ./route { Move, Route }
 
 // A run goes on this long after the last route has run out, so that her memory can be seen.
@@ -17,9 +17,19 @@ pub fn Frame.is_cat_startled(self) -> Bool {
   @mice.any(mouse => mouse.has_moved and mouse.fate == :at_collar)
 }
 
+// Everyone is on the floor, and no mouse is loose on her square.
+pub spec fn Frame.is_sound(self, kitchen: Kitchen) -> Bool {
+  kitchen.plan.is_floor(@cat.at) and every mouse in @mice {
+    kitchen.plan.is_floor(mouse.at) and (mouse.fate != :loose or mouse.at != @cat.at)
+  }
+}
+
 pub data Scene { frame: Frame, mind: Mind = Mind {} }
 
 pub fn opening(kitchen: Kitchen, routes: [Route]) -> Scene {
+  claim result.frame.cat == kitchen.plan.cushion and result.frame.mice.size == routes.size
+  claim every i, mouse in result.frame.mice { mouse.at == routes[i].hole and mouse.fate == :loose }
+
   Scene {
     frame: Frame { cat: kitchen.plan.cushion, mice: routes.map(route => Mouse { at: route.hole }) },
   }
@@ -35,6 +45,11 @@ pub fn Scene.after(self, kitchen: Kitchen, habits: Habits, moves: [Move]) -> Sce
   // She never catches a mouse from a distance, and her collar is only reached from behind.
   claim every i in 0..moves.size {
     is_fair_fate(@frame.cat, result.frame.cat, @frame.mice[i], result.frame.mice[i])
+  }
+
+  // Nor does she ever miss one, and a mouse that earns her collar always gets it.
+  claim if @frame.is_sound(kitchen) {
+    result.frame.is_sound(kitchen) and has_due_fates(@frame, result.frame)
   }
 
   before = @frame
@@ -92,7 +107,7 @@ spec fn cat_answers(kitchen: Kitchen, habits: Habits, before: Frame, after: Scen
 
 // Whether a mouse steps onto her square in the direction that she faces, which is from behind.
 spec fn touches_collar(cat: Pose, before: Mouse, after: Mouse) -> Bool {
-  before.is_loose()
+  before.fate == :loose
     and before.at.column + cat.facing.across == cat.at.column
     and before.at.row + cat.facing.down == cat.at.row
     and after.at == cat.at
@@ -134,6 +149,25 @@ spec fn is_fair_fate(cat_before: Pose, cat_after: Pose, before: Mouse, after: Mo
   }
 }
 
+spec fn has_due_fates(before: Frame, after: Frame) -> Bool {
+  after.mice.size == before.mice.size and every i in 0..before.mice.size {
+    after.mice[i].fate == due_fate(before.cat, after.cat, before.mice[i], after.mice[i])
+  }
+}
+
+// What has to become of a mouse, given only where it and the cat were before and after a turn.
+spec fn due_fate(cat_before: Pose, cat_after: Pose, before: Mouse, after: Mouse) -> Fate {
+  if before.fate != :loose { return before.fate }
+  if touches_collar(cat_before, before, after) { return :at_collar }
+  if after.at == cat_before.at or after.at == cat_after.at { :caught } else { :loose }
+}
+
+// Every frame is sound, and every catch and belling that should happen does, and no other.
+pub spec fn is_fair_film(kitchen: Kitchen, frames: [Frame]) -> Bool {
+  (every frame in frames { frame.is_sound(kitchen) })
+    and every i in 1..frames.size { has_due_fates(frames[i - 1], frames[i]) }
+}
+
 // The order of every turn in a run: each mouse makes its route's move for that turn, or waits if
 // there's none, and then she answers.
 spec fn is_in_order(
@@ -156,6 +190,9 @@ spec fn is_in_order(
 fn Scene.on_turn(self, kitchen: Kitchen, habits: Habits, routes: [Route], turn: Int) -> Scene {
   claim is_one_turn(kitchen, @frame, result.frame)
   claim is_in_order(kitchen, habits, routes, turn, self, result)
+  claim if @frame.is_sound(kitchen) {
+    result.frame.is_sound(kitchen) and has_due_fates(@frame, result.frame)
+  }
 
   @after(kitchen, habits, routes.map(route => route.move_on(turn)))
 }
@@ -173,6 +210,12 @@ pub fn play(kitchen: Kitchen, habits: Habits, routes: [Route]) -> List<Scene> {
   claim never uses Clock
   claim result.size >= 1 and result[0] == opening(kitchen, routes)
   claim every i in 1..result.size { is_one_turn(kitchen, result[i - 1].frame, result[i].frame) }
+
+  claim if result[0].frame.is_sound(kitchen) {
+    every i in 1..result.size {
+      result[i].frame.is_sound(kitchen) and has_due_fates(result[i - 1].frame, result[i].frame)
+    }
+  }
 
   // No turn is skipped or played twice, and each keeps the order that `on_turn` claims.
   claim every i in 1..result.size {
@@ -194,11 +237,18 @@ pub fn play(kitchen: Kitchen, habits: Habits, routes: [Route]) -> List<Scene> {
   scenes
 }
 
+pub spec fn is_sound_start(kitchen: Kitchen, routes: [Route]) -> Bool {
+  cushion = kitchen.plan.cushion.at
+  kitchen.plan.is_floor(cushion)
+    and every route in routes { kitchen.plan.is_floor(route.hole) and route.hole != cushion }
+}
+
 // The same run, as the mice see it.
 pub fn film(kitchen: Kitchen, habits: Habits, routes: [Route]) -> List<Frame> {
   spec scenes = play(kitchen, habits, routes)
   claim result.size == scenes.size and every i, frame in result { frame == scenes[i].frame }
   claim every i in 1..result.size { is_one_turn(kitchen, result[i - 1], result[i]) }
+  claim if is_sound_start(kitchen, routes) { is_fair_film(kitchen, result) }
 
   play(kitchen, habits, routes).map(scene => scene.frame)
 }
