@@ -47,8 +47,7 @@ pub fn Deal.demonstration(self) -> Rehearsal {
   claim result.routes == [@safe_route] and result.is_explained_by(@kitchen, @cat)
   claim scene.is_fair_film(@kitchen, result.frames)
 
-  routes: List<Route> = [@safe_route]
-  Rehearsal { routes, frames: scene.film(@kitchen, @cat, routes) }
+  Rehearsal(@kitchen, @cat, [@safe_route])
 }
 
 pub fn deal(number: Number) -> Deal {

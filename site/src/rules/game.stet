@@ -138,5 +138,5 @@ fn can_run(kitchen: Kitchen, routes: [Route]) -> Bool {
 fn record(deal: Deal, routes: [Route]) -> Rehearsal {
   claim if can_run(deal.kitchen, routes) { scene.is_fair_film(deal.kitchen, result.frames) }
 
-  Rehearsal { routes, frames: scene.film(deal.kitchen, deal.cat, routes) }
+  Rehearsal(deal.kitchen, deal.cat, routes)
 }

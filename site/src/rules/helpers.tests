@@ -45,6 +45,17 @@ pub fn route_from(hole: Str, marks: Str) -> Route {
 
 fn move_of(mark: u8) -> Move { :step(direction_of(mark) else return :wait) }
 
+// A route made from generated moves. Any that would leave the floor is a wait.
+pub fn legal_route(kitchen: Kitchen, hole: Square, moves: [Move]) -> Route {
+  var made = Route { hole }
+  for move in moves[..min(moves.size, route.max_steps)] {
+    made.moves.push(if kitchen.is_open(move.from(made.end())) { move } else { :wait })
+  }
+
+  if made.moves.is_empty() { made.moves.push(:wait) }
+  made
+}
+
 // The cat who does least, for tests to vary one habit at a time.
 pub const plain_cat = Habits {
   sight: :stare,

@@ -6,18 +6,34 @@ import ./rehearsal { Rehearsal }
 import ./route { Route }
 import ./scene { Frame, Scene }
 
-pub data Reel {
-  routes: List<Route>,
-  frames: List<Frame>,
+pub type Reel {
+  pub readonly routes: List<Route>,
+  pub readonly frames: List<Frame>,
   // The model's scenes, up to and including its first wrong step. What it would do after that
   // would tell the player nothing. It's empty if there's no model.
-  predicted: List<Scene> = [],
-  wrong_step: Int? = none,
+  pub readonly predicted: List<Scene> = [],
+  pub readonly wrong_step: Int? = none,
   // Whether the first route is the real mouse's.
-  is_real: Bool = false,
+  pub readonly is_real: Bool = false,
 }
+  claim @frames.size >= 1 and @predicted.size <= @frames.size
+  // Wherever the model is shown, it differs from her on the marked step and on no other.
+  claim every step, scene in @predicted { (scene.frame != @frames[step]) == (@wrong_step == step) }
+  // A model is shown as far as the mark, or to the end if there's none.
+  claim if @wrong_step is some(step) {
+    step >= 0 and @predicted.size == step + 1
+  } else {
+    @predicted.is_empty() or @predicted.size == @frames.size
+  }
 
 pub fn Reel.of(run: Rehearsal, kitchen: Kitchen, model: Habits?) -> Reel {
+  claim result.routes == run.routes and result.frames == run.frames and not result.is_real
+  claim result.predicted.is_empty() == (model is none)
+  claim if model is some(habits) {
+    result.wrong_step == run.first_wrong_step(kitchen, habits)
+      and scene.play(kitchen, habits, run.routes).starts_with(result.predicted)
+  }
+
   habits = model else return Reel { routes: run.routes, frames: run.frames }
   wrong_step = run.first_wrong_step(kitchen, habits)
   var predicted = scene.play(kitchen, habits, run.routes)
@@ -28,13 +44,33 @@ pub fn Reel.of(run: Rehearsal, kitchen: Kitchen, model: Habits?) -> Reel {
 // The real thing is over as soon as the mouse is caught or has the collar, whatever a decoy does
 // next.
 pub fn Reel.for_real(self) -> Reel {
-  last = @steps_lasted(0, @last_step())
+  spec end = result.frames.size - 1
+  claim result.is_real and result.routes == @routes
+  claim end < @frames.size and result.frames == @frames[..end + 1]
+  claim every step in 0..end { @frames[step].mice[0].fate == :loose }
+  claim end == @frames.size - 1 or @frames[end].mice[0].fate != :loose
+
+  // The model is cut off at the same step, so its mark stays unless it came later than that.
+  claim result.predicted == @predicted[..min(end + 1, @predicted.size)]
+
+  last = @frames.find_where(frame => not frame.mice[0].is_loose()) else @last_step()
   Reel {
     routes: @routes,
     frames: @frames[..last + 1],
     predicted: @predicted[..min(last + 1, @predicted.size)],
     wrong_step: if @wrong_step is some(step) and step <= last { step } else { none },
     is_real: true,
+  }
+}
+
+// Cutting the run short never changes its ending, so the board agrees with `Game.outcome`.
+pub proof fn ends_as_the_run_does(whole: Reel, cut: Reel, kitchen: Kitchen) {
+  require scene.is_fair_film(kitchen, whole.frames) and cut == whole.for_real()
+  require every frame in whole.frames { not frame.mice.is_empty() }
+  claim cut.frames[cut.last_step()].mice[0].fate == whole.frames[whole.last_step()].mice[0].fate
+
+  if cut.last_step() < whole.last_step() {
+    scene.fate_is_final(kitchen, whole.frames, 0, cut.last_step(), whole.last_step())
   }
 }
 

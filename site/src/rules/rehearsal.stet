@@ -5,7 +5,14 @@ import ./route { Route }
 import ./scene { Frame }
 
 // The frames start with the opening, so frame 3 is the kitchen after step 3.
-pub data Rehearsal { routes: List<Route>, frames: List<Frame> }
+pub type Rehearsal { pub readonly routes: List<Route>, pub readonly frames: List<Frame> }
+  claim scene.is_whole_film(@routes, @frames)
+
+pub fn Rehearsal.new(kitchen: Kitchen, cat: Habits, routes: [Route]) -> Rehearsal {
+  claim result.routes == routes and result.is_explained_by(kitchen, cat)
+
+  Rehearsal { routes, frames: scene.film(kitchen, cat, routes) }
+}
 
 // Whether a cat with these habits would have done just what the real one did.
 pub spec fn Rehearsal.is_explained_by(self, kitchen: Kitchen, habits: Habits) -> Bool {
@@ -20,6 +27,10 @@ pub fn Rehearsal.first_wrong_step(self, kitchen: Kitchen, model: Habits) -> Int?
     predicted.get(step) != @frames.get(step)
       and every earlier in 0..step { predicted.get(earlier) == @frames.get(earlier) }
   }
+
+  // Both replays have that step, so there's something to mark. It's never the opening.
+  claim if result is some(step) { 0 <= step < @frames.size and step < predicted.size }
+  claim if @frames[0] == scene.opening(kitchen, @routes).frame { result != 0 }
 
   first_difference(scene.film(kitchen, model, @routes), @frames)
 }

@@ -168,6 +168,16 @@ pub spec fn is_fair_film(kitchen: Kitchen, frames: [Frame]) -> Bool {
     and every i in 1..frames.size { has_due_fates(frames[i - 1], frames[i]) }
 }
 
+// Once a mouse is caught or has the collar, it keeps that fate.
+pub proof fn fate_is_final(kitchen: Kitchen, frames: [Frame], mouse: Int, from: Int, to: Int) {
+  require is_fair_film(kitchen, frames) and 0 <= from <= to < frames.size
+  require 0 <= mouse < frames[from].mice.size and frames[from].mice[mouse].fate != :loose
+  claim mouse < frames[to].mice.size
+    and frames[to].mice[mouse].fate == frames[from].mice[mouse].fate
+
+  if from < to { fate_is_final(kitchen, frames, mouse, from, to - 1) }
+}
+
 // The order of every turn in a run: each mouse makes its route's move for that turn, or waits if
 // there's none, and then she answers.
 spec fn is_in_order(
@@ -198,9 +208,16 @@ fn Scene.on_turn(self, kitchen: Kitchen, habits: Habits, routes: [Route], turn: 
 }
 
 // Whether a run has another turn, once it has had this many and come to this frame.
-pub spec fn goes_on(routes: [Route], turns: Int, frame: Frame) -> Bool {
+spec fn goes_on(routes: [Route], turns: Int, frame: Frame) -> Bool {
   (any mouse in frame.mice { mouse.fate == :loose })
     and any route in routes { turns < route.moves.size + 4 }
+}
+
+// Whether these frames stop just where a run does.
+pub spec fn is_whole_film(routes: [Route], frames: [Frame]) -> Bool {
+  frames.size >= 1
+    and (every i in 0..frames.size - 1 { goes_on(routes, i, frames[i]) })
+    and not goes_on(routes, frames.size - 1, frames[frames.size - 1])
 }
 
 // The opening scene, and then the scene after each turn.
@@ -248,6 +265,7 @@ pub fn film(kitchen: Kitchen, habits: Habits, routes: [Route]) -> List<Frame> {
   spec scenes = play(kitchen, habits, routes)
   claim result.size == scenes.size and every i, frame in result { frame == scenes[i].frame }
   claim every i in 1..result.size { is_one_turn(kitchen, result[i - 1], result[i]) }
+  claim is_whole_film(routes, result)
   claim if is_sound_start(kitchen, routes) { is_fair_film(kitchen, result) }
 
   play(kitchen, habits, routes).map(scene => scene.frame)
