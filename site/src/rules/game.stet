@@ -140,3 +140,50 @@ fn record(deal: Deal, routes: [Route]) -> Rehearsal {
 
   Rehearsal(deal.kitchen, deal.cat, routes)
 }
+
+// Whether two games are still on, and the player has seen and done the same in both. Their cats,
+// and so their safe routes, may differ in any way.
+spec fn look_alike(one: Game, other: Game) -> Bool {
+  one.performance is none
+    and other.performance is none
+    and one.deal.kitchen == other.deal.kitchen
+    and one.rehearsals == other.rehearsals
+    and one.sketch == other.sketch
+}
+
+// Nothing that can be asked of a game tells one such cat from the other. A new question belongs in
+// this list.
+pub proof fn questions_keep_her_secret(one: Game, other: Game) {
+  require look_alike(one, other)
+  claim one.kitchen() == other.kitchen()
+  claim one.is_over() == other.is_over()
+  claim one.decoys_left() == other.decoys_left()
+  claim one.answer() is none and other.answer() is none
+  claim one.outcome() == other.outcome()
+  claim one.objection() == other.objection()
+}
+
+// All that a player can do to a game.
+pub type Action = choose(Choice) | rehearse(List<Route>) | risk_mouse(List<Route>)
+
+fn Game.refusal_of(edit self, action: Action) -> Refusal? {
+  match action {
+    :choose(choice) => @choose(choice)
+    :rehearse(routes) => @rehearse(routes) catch refusal { return refusal }
+    :risk_mouse(routes) => @risk_mouse(routes) catch refusal { return refusal }
+  }
+
+  none
+}
+
+// Nor does anything that can be done to it. Both games refuse in the same words, and they go on
+// looking alike until a new replay differs or the real mouse goes. Only the prover uses this.
+pub fn actions_keep_her_secret(edit one: Game, edit other: Game, action: Action) -> Bool {
+  proved require look_alike(one, other)
+  claim result
+  claim look_alike(one, other)
+    or (action is :rehearse(_) and one.rehearsals.last()?.frames != other.rehearsals.last()?.frames)
+    or (action is :risk_mouse(_) and one.is_over() and other.is_over())
+
+  one.refusal_of(action) == other.refusal_of(action)
+}
