@@ -2,6 +2,7 @@ import widgets/dialog
 import widgets/tabs
 import widgets/toasts
 import widgets/tooltips
+import ./state/dealer { NoRigging, Rigging }
 import ./state/keys
 import ./state/session
 import ./state/stage
@@ -14,6 +15,8 @@ import ./views/plan_board { PlanBoard }
 import ./views/plan_controls { PlanControls }
 import ./views/replay_board { ReplayBoard }
 import ./views/replay_controls { ReplayControls }
+
+with Rigging = NoRigging {}
 
 view Page() {
   <div class="page" on.keydown={keys.press(event)}>

@@ -8,6 +8,7 @@ import ../rules/reel { Reel }
 import ../rules/rehearsal
 import ../rules/route { Route }
 import ../rules/sketch { Choice }
+import ./dealer
 
 live saved = storage.slot("belling-the-cat", Diary {}, on.outside_change: catch_up())
 
@@ -36,7 +37,9 @@ pub live performance = @game.performance.map(run => Reel.of(run, @kitchen, @mode
 
 pub fn number_in_address() -> Number? { Number.of(try (try router.query("kitchen")).to_int()) }
 
-fn resume(number: Number) -> Game { @saved.value.entry(number).resume(deal.deal(number)) }
+fn resume(number: Number) -> Game {
+  @saved.value.entry(number).resume(dealer.deal_kitchen(number))
+}
 
 pub fn enter(number: Number) {
   @number = number

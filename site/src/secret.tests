@@ -1,0 +1,153 @@
+// Plays the same game against cats who give the same replays, and compares the pages.
+import test_tabs { BrowserTab, css, open_tab, wait }
+import ./player { cat_pose, open_act, text_of }
+import ./rules/grid
+import ./rules/habits { Habits }
+import ./rules/sketch { Habit, Sketch }
+import ./state/dealer { Rigging }
+
+shared type Swap { cat: Habits? = none }
+
+Swap is Rigging {
+  fn other_cat(self) -> Habits? { @cat }
+}
+
+with test_tabs, Rigging = Swap {}
+
+// Kitchen 1's own cat.
+const her = Habits {
+  sight: :wide,
+  hearing: :one_ear,
+  memory: :blank,
+  turning: :swerve,
+  preference: :fickle,
+}
+
+// What the page marks without words.
+const marks: List<Text> = [
+  "*", "[disabled]", "[aria-pressed=true]", "[aria-current]", ".wrong", ".danger", ".success",
+  ".noticing", ".alarm", ".hers", "[data-fate=caught]", "[data-fate=at_collar]",
+]
+
+fn attribute_if_drawn(tab: BrowserTab, selector: Str, name: Str) -> Text {
+  if tab.count(css(selector)) == 0 { "" } else { tab.attribute(css(selector), name) else "" }
+}
+
+// The page's words, its marks, what's on the board, and what it has saved.
+fn look(tab: BrowserTab) -> Text {
+  var lines: List<Text> = [tab.title(), tab.screen()]
+  for mark in marks { lines.push("{mark}: {tab.count(css(mark))}") }
+  for coat in ["fur", "blueprint"] {
+    if tab.count(css("[data-coat={coat}]")) > 0 { lines.push(cat_pose(tab, coat)) }
+  }
+
+  for figure in [".way-in", ".mouse-token"] {
+    lines.push(attribute_if_drawn(tab, figure, "data-square"))
+  }
+
+  for square in grid.all_squares {
+    for sense in ["seen", "heard"] {
+      if tab.count(css("[data-{sense}={square.name()}]")) > 0 {
+        lines.push("{sense} {square.name()}")
+      }
+    }
+  }
+
+  for key in tab.stored_keys(:local) { lines.push(tab.stored(:local, key) else "") }
+  lines.join("\n")
+}
+
+fn titles(cat: Habits) -> List<Text> {
+  Habit.all.filter_map(habit => Sketch.of(cat).choice(habit)).map(choice => choice.words().0)
+}
+
+fn assemble(tab: BrowserTab, model: Habits) {
+  for title in titles(model) { tab.click(title) }
+}
+
+// Draws a decoy's path with these keys, watches it, and looks at the page along the way.
+fn rehearse(tab: BrowserTab, keys: [Str], edit looks: List<Text>) {
+  for key in keys { tab.press(key) }
+  looks.push(look(tab))
+  tab.click("Release the decoy")
+  for time in [700ms, 10s] {
+    wait(time)
+    looks.push(look(tab))
+  }
+}
+
+fn try_model(tab: BrowserTab, model: Habits, edit looks: List<Text>) {
+  assemble(tab, model)
+  tab.click("Hint for the model")
+  looks.push(look(tab))
+}
+
+// Follows the hints as far as they go, and stops at the last question.
+fn plot_route(tab: BrowserTab, edit looks: List<Text>) {
+  open_act(tab, "The real mouse")
+  for _ in 0..3 {
+    for _ in 0..3 { tab.click("Hint for the route") }
+    looks.push(look(tab))
+  }
+
+  tab.click("Risk the mouse")
+  looks.push(look(tab))
+}
+
+// How the page looked at each stage of a game, and then what its ending said of the model.
+fn play_against(cat: Habits, keys: [Str], first: Habits, last: Habits) -> (List<Text>, Text) {
+  Rigging.cat = cat
+  tab = open_tab("/", browser: titles(cat).join(" "))
+  var looks: List<Text> = [look(tab)]
+  assemble(tab, first)
+  rehearse(tab, keys, edit looks)
+  try_model(tab, first, edit looks)
+  try_model(tab, last, edit looks)
+  tab.reload()
+  looks.push(look(tab))
+  plot_route(tab, edit looks)
+  tab.click("Send the mouse")
+  wait(20s)
+  ending = text_of(tab, ".ending p")
+  tab.close()
+  (looks, ending)
+}
+
+// The player tries the model `first`, and settles on `her`, which is wrong about all the others.
+fn expect_same_page(others: [Habits], keys: [Str], first: Habits) {
+  (expected, her_ending) = play_against(her, keys, first, her)
+  expect her_ending.ends_with("Your model had all five of her habits.")
+  for other in others {
+    (looks, ending) = play_against(other, keys, first, her)
+    for index, seen in looks { expect seen == expected[index] }
+    expect ending.contains("Your model missed her")
+  }
+}
+
+// Between the four of them, they have every answer to every habit.
+const unlike_her: List<Habits> = [
+  Habits { sight: :stare, hearing: :dull, memory: :brief, turning: :left, preference: :nearest },
+  Habits {
+    sight: :wedge,
+    hearing: :close,
+    memory: :dogged,
+    turning: :right,
+    preference: :farthest,
+  },
+  Habits { sight: :motion, hearing: :keen, memory: :homebody, turning: :spin, preference: :loyal },
+]
+
+test "after a decoy that no cat notices, the page is the same whichever she is" {
+  set_time_limit(180s)
+  expect_same_page(unlike_her, ["up"], unlike_her[0])
+}
+
+test "after a chase, the page is the same for the cats who would have chased alike" {
+  set_time_limit(180s)
+  twins = [
+    Habits { ..her, hearing: :keen, memory: :brief, preference: :loyal },
+    Habits { ..her, memory: :dogged, preference: :nearest },
+  ]
+
+  expect_same_page(twins, ["h", "up", "up"], Habits { ..twins[0], sight: :stare })
+}
