@@ -1,4 +1,5 @@
 // How a cat notices, chooses and chases.
+import ./cards
 import ./grid { Direction, Pose, Square }
 import ./habits { Habits, Memory, Preference, Turning }
 import ./kitchen { Kitchen }
@@ -48,6 +49,10 @@ pub fn Mind.after(self, kitchen: Kitchen, habits: Habits, cat: Pose, mice: [Mous
   claim if result.quarry() is some(number) {
     result.noticed.has(number) and result.trail == Trail { square: mice[number].at }
   }
+
+  claim cards.keeps_seniority(self, result)
+  claim cards.keeps_preference(habits.preference, cat, mice, result)
+  claim cards.keeps_memory(habits.memory, cat, self, result)
 
   var noticed = @noticed.filter(number => notices(kitchen, habits, cat, mice[number]))
   for number, mouse in mice {
@@ -120,6 +125,7 @@ pub spec fn is_chase(kitchen: Kitchen, before: Pose, after: Pose, goal: Square) 
 // Where she is once she has acted on what she has in mind.
 pub fn Mind.move(self, kitchen: Kitchen, turning: Turning, cat: Pose) -> Pose {
   claim is_one_move(kitchen, cat, result)
+  claim cards.keeps_course(kitchen, turning, self, cat, result)
   claim if @trail is some(trail) { is_chase(kitchen, cat, result, trail.square) }
   claim if turning == :left {
     result.facing == cat.facing or result == Pose { at: cat.at, facing: cat.facing.left() }

@@ -14,6 +14,9 @@ pub table Direction | across: Int | down: Int | word: Str {
 }
 
 pub fn Direction.right(self) -> Direction {
+  // That's a quarter turn clockwise, since rows count downward.
+  claim result.across == -@down and result.down == @across
+
   match self {
     :north => :east
     :east => :south
@@ -22,9 +25,17 @@ pub fn Direction.right(self) -> Direction {
   }
 }
 
-pub fn Direction.opposite(self) -> Direction { @right().right() }
+pub fn Direction.opposite(self) -> Direction {
+  claim result.across == -@across and result.down == -@down
 
-pub fn Direction.left(self) -> Direction { @opposite().right() }
+  @right().right()
+}
+
+pub fn Direction.left(self) -> Direction {
+  claim result.right() == self
+
+  @opposite().right()
+}
 
 pub fn Square.is_in_room(self) -> Bool { 0 <= @column < columns and 0 <= @row < rows }
 

@@ -1,4 +1,5 @@
 // The order of a turn, and a whole run of turns.
+import ./cards
 import ./cat { Mind, is_chase, is_noticed, is_one_move }
 import ./grid { Pose }
 import ./habits { Habits }
@@ -41,6 +42,7 @@ pub fn Scene.after(self, kitchen: Kitchen, habits: Habits, moves: [Move]) -> Sce
   claim is_one_turn(kitchen, @frame, result.frame)
   claim mice_go_first(kitchen, @frame, moves, result.frame)
   claim cat_answers(kitchen, habits, @frame, result)
+  claim keeps_her_habits(kitchen, habits, self, result)
 
   // She never catches a mouse from a distance, and her collar is only reached from behind.
   claim every i in 0..moves.size {
@@ -103,6 +105,22 @@ spec fn cat_answers(kitchen: Kitchen, habits: Habits, before: Frame, after: Scen
     and 0 <= number < now.mice.size
     and draws_her(kitchen, habits, cat, before.mice[number], now.mice[number])
     and is_chase(kitchen, cat, now.cat, now.mice[number].at)
+}
+
+// Unless a touch on her collar costs her the turn, each habit does what its card says.
+spec fn keeps_her_habits(kitchen: Kitchen, habits: Habits, before: Scene, after: Scene) -> Bool {
+  (cat, was, now) = (before.frame.cat, before.frame.mice, after.frame.mice)
+  if any i in 0..now.size { touches_collar(cat, was[i], now[i]) } {
+    return after.mind.noticed == before.mind.noticed and after.mind.trail == before.mind.trail
+  }
+
+  (every i in 0..now.size {
+    after.mind.noticed.has(i) == draws_her(kitchen, habits, cat, was[i], now[i])
+  })
+    and cards.keeps_seniority(before.mind, after.mind)
+    and cards.keeps_preference(habits.preference, cat, now, after.mind)
+    and cards.keeps_memory(habits.memory, cat, before.mind, after.mind)
+    and cards.keeps_course(kitchen, habits.turning, after.mind, cat, after.frame.cat)
 }
 
 // Whether a mouse steps onto her square in the direction that she faces, which is from behind.
@@ -200,6 +218,7 @@ spec fn is_in_order(
 fn Scene.on_turn(self, kitchen: Kitchen, habits: Habits, routes: [Route], turn: Int) -> Scene {
   claim is_one_turn(kitchen, @frame, result.frame)
   claim is_in_order(kitchen, habits, routes, turn, self, result)
+  claim keeps_her_habits(kitchen, habits, self, result)
   claim if @frame.is_sound(kitchen) {
     result.frame.is_sound(kitchen) and has_due_fates(@frame, result.frame)
   }
