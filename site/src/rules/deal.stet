@@ -7,6 +7,7 @@ import ./rehearsal { Rehearsal }
 import ./route { Route }
 import ./scene
 import ./solver
+import ./laws
 
 pub const last_number = 999
 
@@ -45,7 +46,7 @@ pub fn Deal.of(take kitchen: Kitchen, cat: Habits) -> Deal? {
 // The run in which a mouse takes the safe route.
 pub fn Deal.demonstration(self) -> Rehearsal {
   claim result.routes == [@safe_route] and result.is_explained_by(@kitchen, @cat)
-  claim scene.is_fair_film(@kitchen, result.frames)
+  claim laws.is_fair_film(@kitchen, result.frames)
 
   Rehearsal(@kitchen, @cat, [@safe_route])
 }

@@ -6,6 +6,7 @@ import ./rehearsal { Rehearsal }
 import ./route { Route }
 import ./scene
 import ./sketch { Choice, Sketch }
+import ./laws
 
 pub const decoy_count = 5
 
@@ -28,8 +29,8 @@ pub type Game {
   claim every run in @rehearsals { run.is_explained_by(@deal.kitchen, @deal.cat) }
   claim if @performance is some(run) { run.is_explained_by(@deal.kitchen, @deal.cat) }
   // In every replay, everyone keeps to the floor, and each mouse meets just the fate that's due.
-  claim every run in @rehearsals { scene.is_fair_film(@deal.kitchen, run.frames) }
-  claim if @performance is some(run) { scene.is_fair_film(@deal.kitchen, run.frames) }
+  claim every run in @rehearsals { laws.is_fair_film(@deal.kitchen, run.frames) }
+  claim if @performance is some(run) { laws.is_fair_film(@deal.kitchen, run.frames) }
   // The real mouse is only risked on a model that matches every rehearsal.
   claim if @performance is not none {
     not @rehearsals.is_empty() and is_matched(@deal.kitchen, @rehearsals, @sketch)
@@ -136,7 +137,7 @@ fn can_run(kitchen: Kitchen, routes: [Route]) -> Bool {
 }
 
 fn record(deal: Deal, routes: [Route]) -> Rehearsal {
-  claim if can_run(deal.kitchen, routes) { scene.is_fair_film(deal.kitchen, result.frames) }
+  claim if can_run(deal.kitchen, routes) { laws.is_fair_film(deal.kitchen, result.frames) }
 
   Rehearsal(deal.kitchen, deal.cat, routes)
 }

@@ -5,6 +5,7 @@ import ./kitchen { Kitchen }
 import ./rehearsal { Rehearsal }
 import ./route { Route }
 import ./scene { Frame, Scene }
+import ./laws
 
 pub type Reel {
   pub readonly routes: List<Route>,
@@ -65,12 +66,12 @@ pub fn Reel.for_real(self) -> Reel {
 
 // Cutting the run short never changes its ending, so the board agrees with `Game.outcome`.
 pub proof fn ends_as_the_run_does(whole: Reel, cut: Reel, kitchen: Kitchen) {
-  require scene.is_fair_film(kitchen, whole.frames) and cut == whole.for_real()
+  require laws.is_fair_film(kitchen, whole.frames) and cut == whole.for_real()
   require every frame in whole.frames { not frame.mice.is_empty() }
   claim cut.frames[cut.last_step()].mice[0].fate == whole.frames[whole.last_step()].mice[0].fate
 
   if cut.last_step() < whole.last_step() {
-    scene.fate_is_final(kitchen, whole.frames, 0, cut.last_step(), whole.last_step())
+    laws.fate_is_final(kitchen, whole.frames, 0, cut.last_step(), whole.last_step())
   }
 }
 

@@ -3,10 +3,11 @@ import ./habits { Habits }
 import ./kitchen { Kitchen }
 import ./route { Route }
 import ./scene { Frame }
+import ./laws
 
 // The frames start with the opening, so frame 3 is the kitchen after step 3.
 pub type Rehearsal { pub readonly routes: List<Route>, pub readonly frames: List<Frame> }
-  claim scene.is_whole_film(@routes, @frames)
+  claim laws.is_whole_film(@routes, @frames)
 
 pub fn Rehearsal.new(kitchen: Kitchen, cat: Habits, routes: [Route]) -> Rehearsal {
   claim result.routes == routes and result.is_explained_by(kitchen, cat)

@@ -1,10 +1,10 @@
 // The order of a turn, and a whole run of turns.
-import ./cards
-import ./cat { Mind, is_chase, is_noticed, is_one_move }
+import ./cat { Mind }
 import ./grid { Pose }
 import ./habits { Habits }
 import ./kitchen { Kitchen }
-import ./mouse { Fate, Mouse }
+import ./laws
+import ./mouse { Mouse }
 import ./route { Move, Route }
 
 // A run goes on this long after the last route has run out, so that her memory can be seen.
@@ -18,17 +18,11 @@ pub fn Frame.is_cat_startled(self) -> Bool {
   @mice.any(mouse => mouse.has_moved and mouse.fate == :at_collar)
 }
 
-// Everyone is on the floor, and no mouse is loose on her square.
-pub spec fn Frame.is_sound(self, kitchen: Kitchen) -> Bool {
-  kitchen.plan.is_floor(@cat.at) and every mouse in @mice {
-    kitchen.plan.is_floor(mouse.at) and (mouse.fate != :loose or mouse.at != @cat.at)
-  }
-}
-
 pub data Scene { frame: Frame, mind: Mind = Mind {} }
 
 pub fn opening(kitchen: Kitchen, routes: [Route]) -> Scene {
-  claim result.frame.cat == kitchen.plan.cushion and result.frame.mice.size == routes.size
+  claim result.frame.cat == kitchen.plan.cushion and result.mind == Mind {}
+  claim result.frame.mice.size == routes.size
   claim every i, mouse in result.frame.mice { mouse.at == routes[i].hole and mouse.fate == :loose }
 
   Scene {
@@ -39,25 +33,25 @@ pub fn opening(kitchen: Kitchen, routes: [Route]) -> Scene {
 // One turn: the mice move, and then the cat notices, chooses and moves.
 pub fn Scene.after(self, kitchen: Kitchen, habits: Habits, moves: [Move]) -> Scene {
   require moves.size == @frame.mice.size
-  claim is_one_turn(kitchen, @frame, result.frame)
-  claim mice_go_first(kitchen, @frame, moves, result.frame)
-  claim cat_answers(kitchen, habits, @frame, result)
-  claim keeps_her_habits(kitchen, habits, self, result)
+  claim laws.is_one_turn(kitchen, @frame, result.frame)
+  claim laws.mice_go_first(kitchen, @frame, moves, result.frame)
+  claim laws.cat_answers(kitchen, habits, @frame, result)
+  claim laws.keeps_her_habits(kitchen, habits, self, result)
 
   // She never catches a mouse from a distance, and her collar is only reached from behind.
   claim every i in 0..moves.size {
-    is_fair_fate(@frame.cat, result.frame.cat, @frame.mice[i], result.frame.mice[i])
+    laws.is_fair_fate(@frame.cat, result.frame.cat, @frame.mice[i], result.frame.mice[i])
   }
 
   // Nor does she ever miss one, and a mouse that earns her collar always gets it.
-  claim if @frame.is_sound(kitchen) {
-    result.frame.is_sound(kitchen) and has_due_fates(@frame, result.frame)
+  claim if laws.is_sound(kitchen, @frame) {
+    laws.is_sound(kitchen, result.frame) and laws.has_due_fates(@frame, result.frame)
   }
 
   before = @frame
   moved = List.filled_by(moves.size, i => before.mice[i].after(moves[i], kitchen, before.cat))
   prove every i in 0..moves.size {
-    touches_collar(before.cat, before.mice[i], moved[i])
+    laws.touches_collar(before.cat, before.mice[i], moved[i])
       == (moved[i].has_moved and moved[i].fate == :at_collar)
   }
 
@@ -77,166 +71,16 @@ pub fn Scene.after(self, kitchen: Kitchen, habits: Habits, moves: [Move]) -> Sce
   Scene { frame: Frame { cat, is_alert: not mind.noticed.is_empty(), mice }, mind }
 }
 
-// Each loose mouse makes its move, if there's floor there, whatever the cat does on that turn.
-spec fn mice_go_first(kitchen: Kitchen, before: Frame, moves: [Move], after: Frame) -> Bool {
-  every i in 0..before.mice.size { makes_move(kitchen, before.mice[i], moves[i], after.mice[i]) }
-}
-
-spec fn makes_move(kitchen: Kitchen, before: Mouse, move: Move, after: Mouse) -> Bool {
-  goal = move.from(before.at)
-  can_go = before.is_loose() and kitchen.plan.is_floor(goal)
-  after.at == (if can_go { goal } else { before.at }) and after.has_moved == (after.at != before.at)
-}
-
-// The cat goes second. From where she stood, she notices the mice on their new squares, and her
-// move is part of a chase to one of those squares.
-spec fn cat_answers(kitchen: Kitchen, habits: Habits, before: Frame, after: Scene) -> Bool {
-  (cat, now) = (before.cat, after.frame)
-  if any i in 0..now.mice.size { touches_collar(cat, before.mice[i], now.mice[i]) } {
-    return now.cat == cat and not now.is_alert
-  }
-
-  number = after.mind.quarry()
-    else return not now.is_alert and every i in 0..now.mice.size {
-      not draws_her(kitchen, habits, cat, before.mice[i], now.mice[i])
-    }
-
-  now.is_alert
-    and 0 <= number < now.mice.size
-    and draws_her(kitchen, habits, cat, before.mice[number], now.mice[number])
-    and is_chase(kitchen, cat, now.cat, now.mice[number].at)
-}
-
-// Unless a touch on her collar costs her the turn, each habit does what its card says.
-spec fn keeps_her_habits(kitchen: Kitchen, habits: Habits, before: Scene, after: Scene) -> Bool {
-  (cat, was, now) = (before.frame.cat, before.frame.mice, after.frame.mice)
-  if any i in 0..now.size { touches_collar(cat, was[i], now[i]) } {
-    return after.mind.noticed == before.mind.noticed and after.mind.trail == before.mind.trail
-  }
-
-  (every i in 0..now.size {
-    after.mind.noticed.has(i) == draws_her(kitchen, habits, cat, was[i], now[i])
-  })
-    and cards.keeps_seniority(before.mind, after.mind)
-    and cards.keeps_preference(habits.preference, cat, now, after.mind)
-    and cards.keeps_memory(habits.memory, cat, before.mind, after.mind)
-    and cards.keeps_course(kitchen, habits.turning, after.mind, cat, after.frame.cat)
-}
-
-// Whether a mouse steps onto her square in the direction that she faces, which is from behind.
-spec fn touches_collar(cat: Pose, before: Mouse, after: Mouse) -> Bool {
-  before.fate == :loose
-    and before.at.column + cat.facing.across == cat.at.column
-    and before.at.row + cat.facing.down == cat.at.row
-    and after.at == cat.at
-}
-
-// Whether she notices a mouse that has made its move, and hasn't walked into her.
-spec fn draws_her(
-  kitchen: Kitchen,
-  habits: Habits,
-  cat: Pose,
-  before: Mouse,
-  after: Mouse,
-) -> Bool {
-  before.is_loose()
-    and not (after.has_moved and after.at == cat.at)
-    and is_noticed(kitchen, habits, cat, Mouse { at: after.at, has_moved: after.has_moved })
-}
-
-// Nothing moves more than one square in a turn, or into furniture or a wall. A mouse that has been
-// caught, or has reached the collar, stays as it is.
-pub spec fn is_one_turn(kitchen: Kitchen, before: Frame, after: Frame) -> Bool {
-  is_one_move(kitchen, before.cat, after.cat)
-    and after.mice.size == before.mice.size
-    and every i in 0..before.mice.size { is_one_step(kitchen, before.mice[i], after.mice[i]) }
-}
-
-spec fn is_one_step(kitchen: Kitchen, before: Mouse, after: Mouse) -> Bool {
-  if not before.is_loose() { return after.at == before.at and after.fate == before.fate }
-  after.at == before.at or (before.at.distance(after.at) == 1 and kitchen.is_open(after.at))
-}
-
-spec fn is_fair_fate(cat_before: Pose, cat_after: Pose, before: Mouse, after: Mouse) -> Bool {
-  if not before.is_loose() { return true }
-  match after.fate {
-    :loose => true
-    :caught => after.at == cat_before.at or after.at == cat_after.at
-    :at_collar =>
-      before.at == cat_before.behind() and after.at == cat_before.at and cat_after == cat_before
-  }
-}
-
-spec fn has_due_fates(before: Frame, after: Frame) -> Bool {
-  after.mice.size == before.mice.size and every i in 0..before.mice.size {
-    after.mice[i].fate == due_fate(before.cat, after.cat, before.mice[i], after.mice[i])
-  }
-}
-
-// What has to become of a mouse, given only where it and the cat were before and after a turn.
-spec fn due_fate(cat_before: Pose, cat_after: Pose, before: Mouse, after: Mouse) -> Fate {
-  if before.fate != :loose { return before.fate }
-  if touches_collar(cat_before, before, after) { return :at_collar }
-  if after.at == cat_before.at or after.at == cat_after.at { :caught } else { :loose }
-}
-
-// Every frame is sound, and every catch and belling that should happen does, and no other.
-pub spec fn is_fair_film(kitchen: Kitchen, frames: [Frame]) -> Bool {
-  (every frame in frames { frame.is_sound(kitchen) })
-    and every i in 1..frames.size { has_due_fates(frames[i - 1], frames[i]) }
-}
-
-// Once a mouse is caught or has the collar, it keeps that fate.
-pub proof fn fate_is_final(kitchen: Kitchen, frames: [Frame], mouse: Int, from: Int, to: Int) {
-  require is_fair_film(kitchen, frames) and 0 <= from <= to < frames.size
-  require 0 <= mouse < frames[from].mice.size and frames[from].mice[mouse].fate != :loose
-  claim mouse < frames[to].mice.size
-    and frames[to].mice[mouse].fate == frames[from].mice[mouse].fate
-
-  if from < to { fate_is_final(kitchen, frames, mouse, from, to - 1) }
-}
-
-// The order of every turn in a run: each mouse makes its route's move for that turn, or waits if
-// there's none, and then she answers.
-spec fn is_in_order(
-  kitchen: Kitchen,
-  habits: Habits,
-  routes: [Route],
-  turn: Int,
-  before: Scene,
-  after: Scene,
-) -> Bool {
-  (was, now) = (before.frame.mice, after.frame.mice)
-  was.size == routes.size
-    and now.size == routes.size
-    and cat_answers(kitchen, habits, before.frame, after)
-    and every i in 0..routes.size {
-      makes_move(kitchen, was[i], routes[i].moves.get(turn) else :wait, now[i])
-    }
-}
-
+// The turn with this number, counting from 0, in a run along these routes.
 fn Scene.on_turn(self, kitchen: Kitchen, habits: Habits, routes: [Route], turn: Int) -> Scene {
-  claim is_one_turn(kitchen, @frame, result.frame)
-  claim is_in_order(kitchen, habits, routes, turn, self, result)
-  claim keeps_her_habits(kitchen, habits, self, result)
-  claim if @frame.is_sound(kitchen) {
-    result.frame.is_sound(kitchen) and has_due_fates(@frame, result.frame)
+  claim laws.is_one_turn(kitchen, @frame, result.frame)
+  claim laws.is_in_order(kitchen, habits, routes, turn, self, result)
+  claim laws.keeps_her_habits(kitchen, habits, self, result)
+  claim if laws.is_sound(kitchen, @frame) {
+    laws.is_sound(kitchen, result.frame) and laws.has_due_fates(@frame, result.frame)
   }
 
   @after(kitchen, habits, routes.map(route => route.move_on(turn)))
-}
-
-// Whether a run has another turn, once it has had this many and come to this frame.
-spec fn goes_on(routes: [Route], turns: Int, frame: Frame) -> Bool {
-  (any mouse in frame.mice { mouse.fate == :loose })
-    and any route in routes { turns < route.moves.size + 4 }
-}
-
-// Whether these frames stop just where a run does.
-pub spec fn is_whole_film(routes: [Route], frames: [Frame]) -> Bool {
-  frames.size >= 1
-    and (every i in 0..frames.size - 1 { goes_on(routes, i, frames[i]) })
-    and not goes_on(routes, frames.size - 1, frames[frames.size - 1])
 }
 
 // The opening scene, and then the scene after each turn.
@@ -245,11 +89,14 @@ pub fn play(kitchen: Kitchen, habits: Habits, routes: [Route]) -> List<Scene> {
   claim never uses Random
   claim never uses Clock
   claim result.size >= 1 and result[0] == opening(kitchen, routes)
-  claim every i in 1..result.size { is_one_turn(kitchen, result[i - 1].frame, result[i].frame) }
+  claim every i in 1..result.size {
+    laws.is_one_turn(kitchen, result[i - 1].frame, result[i].frame)
+  }
 
-  claim if result[0].frame.is_sound(kitchen) {
+  claim if laws.is_sound(kitchen, result[0].frame) {
     every i in 1..result.size {
-      result[i].frame.is_sound(kitchen) and has_due_fates(result[i - 1].frame, result[i].frame)
+      laws.is_sound(kitchen, result[i].frame)
+        and laws.has_due_fates(result[i - 1].frame, result[i].frame)
     }
   }
 
@@ -259,8 +106,8 @@ pub fn play(kitchen: Kitchen, habits: Habits, routes: [Route]) -> List<Scene> {
   }
 
   // It goes on until no mouse is loose, or until four turns after the longest route.
-  claim every i in 1..result.size { goes_on(routes, i - 1, result[i - 1].frame) }
-  claim not goes_on(routes, result.size - 1, result[result.size - 1].frame)
+  claim every i in 1..result.size { laws.goes_on(routes, i - 1, result[i - 1].frame) }
+  claim not laws.goes_on(routes, result.size - 1, result[result.size - 1].frame)
 
   longest = routes.map(route => route.moves.size).max() else 0
   var scenes: List<Scene> = [opening(kitchen, routes)]
@@ -273,19 +120,13 @@ pub fn play(kitchen: Kitchen, habits: Habits, routes: [Route]) -> List<Scene> {
   scenes
 }
 
-pub spec fn is_sound_start(kitchen: Kitchen, routes: [Route]) -> Bool {
-  cushion = kitchen.plan.cushion.at
-  kitchen.plan.is_floor(cushion)
-    and every route in routes { kitchen.plan.is_floor(route.hole) and route.hole != cushion }
-}
-
 // The same run, as the mice see it.
 pub fn film(kitchen: Kitchen, habits: Habits, routes: [Route]) -> List<Frame> {
   spec scenes = play(kitchen, habits, routes)
   claim result.size == scenes.size and every i, frame in result { frame == scenes[i].frame }
-  claim every i in 1..result.size { is_one_turn(kitchen, result[i - 1], result[i]) }
-  claim is_whole_film(routes, result)
-  claim if is_sound_start(kitchen, routes) { is_fair_film(kitchen, result) }
+  claim every i in 1..result.size { laws.is_one_turn(kitchen, result[i - 1], result[i]) }
+  claim laws.is_whole_film(routes, result)
+  claim if laws.is_sound_start(kitchen, routes) { laws.is_fair_film(kitchen, result) }
 
   play(kitchen, habits, routes).map(scene => scene.frame)
 }
