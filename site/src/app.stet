@@ -18,6 +18,9 @@ import ./views/replay_controls { ReplayControls }
 
 with Rigging = NoRigging {}
 
+// The real mouse never goes unless the player has been asked, and has said yes.
+claim before session.risk_mouse(_) { dialog.confirm returned true }
+
 view Page() {
   <div class="page" on.keydown={keys.press(event)}>
     <Masthead/>

@@ -52,6 +52,10 @@ pub fn Deal.demonstration(self) -> Rehearsal {
 }
 
 pub fn deal(number: Number) -> Deal {
+  // Nothing but the number decides, so a save or a link always finds the same kitchen.
+  claim never uses Random
+  claim never uses Clock
+
   var rng = random.new(number)
   loop {
     cat = all_cats[rng.below(all_cats.size)]
