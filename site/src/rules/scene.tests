@@ -89,6 +89,12 @@ test "of two mice that are equally far, she takes the one that she noticed first
   expect quarry(:nearest, routes) == 1 and quarry(:farthest, routes) == 1
 }
 
+test "if she notices both at once, the second mouse counts as the later" {
+  routes = [route_from("e7", ".^"), route_from("h4", ".<")]
+  expect [Preference.nearest, :farthest, :loyal, :fickle].map(it => quarry(it, routes))
+    == [0, 0, 0, 1]
+}
+
 test "her collar is reached from behind, and any other side is fatal" {
   expect fates(plain_cat, [route_from("e6", "^^")]) == [:at_collar]
   expect fates(plain_cat, [route_from("g4", "<<")]) == [:caught]
