@@ -19,42 +19,72 @@ tests need Chromium and Node 22.15 or later.
     stet run --watch                  # serves it at http://127.0.0.1:8080
     stet prove --thorough
     stet test --thorough --scripts
-    slow/all_kitchens.sh              # deals all 999 kitchens
+    slow/all_kitchens.sh              # checks the 999 deals on the page's own JavaScript
     stet release                      # writes the site to site/dist
 
 ## The rules that it keeps
 
 ### Proved
 
-These hold for any call that returns.
+These hold for any call that returns. They're about the values that the page is given to draw, and
+no claim says what it draws.
 
-- **Everything moves on whole squares.** In one step, a mouse or the cat moves one square at most,
-  and never onto a square that the kitchen counts as furniture or wall. A mouse is caught only on a
-  square where the cat stood before or after her move. It reaches her collar only from right behind
-  her.
+- **Everything moves on whole squares.** In one step, a mouse or the cat moves one square at most.
+  In a game's replays, nobody is ever outside the walls or on a piece of the plan's furniture. The
+  squares that count as rugs and creaky boards are the plan's too.
+- **The turn order is fixed.** First each loose mouse makes its route's next move, whatever she goes
+  on to do. Then, from where she stood, she notices just the mice that she sees or hears on their
+  new squares, and chases one of those squares. A touch on her collar costs her that turn. A run
+  ends when no mouse is loose, or four steps after the longest route.
+- **A catch or a belling happens just when it should.** A mouse that steps onto her square from
+  right behind her has her collar. Any other loose mouse is caught if it's on a square where she
+  stood before or after her move, and otherwise stays loose. No replay in a game has a loose mouse
+  on her square.
+- **Her preference, memory and turning do what their cards say,** given which mice she sees or
+  hears and which ways are shortest. Working those out is only tested, except that no cat hears a
+  step on a rug and every cat hears a creaky board.
 - **The cat never acts randomly.** A run is worked out from the kitchen, her habits and the routes,
-  and uses neither random numbers nor the clock.
+  and a deal from its number. Neither draws on chance or the clock.
 - **Every replay is of the same hidden cat,** so a model that has her habits is never turned away.
-- **The first wrong step is the first.** The step that's found for a rehearsal is one where the
-  model's replay differs from hers, and they agree at every earlier one. None is found only if they
-  agree throughout.
+- **The first wrong step is the first.** In the reel that the board and the timeline are drawn from,
+  the model differs from her on the marked step and on no earlier one, and both replays have that
+  step. With no mark, it matches to the end. The real mouse's reel stops at the step that decides
+  its fate, has the same ending as the whole run, and loses a mark only if that came later.
+- **A game tells no more of her than its replays do.** Take two games that are still on, with the
+  same kitchen, replays and model, and any two cats. They answer each question alike and refuse the
+  same moves for the same reason, until a new replay differs or the real mouse goes. The proof
+  lists a game's methods by hand, so a new one has to be added to it. The compiler also stops a
+  view from dealing the kitchen again, or from playing on a copy of the game (package.stet).
 - **There are five decoys and one mouse.** A game accepts a legal rehearsal just when it isn't over
   and has the decoys for it. It lets the real mouse go only once, and only when there has been a
-  rehearsal and the model matches all of them. It gives out her habits only after that.
-- **A kitchen is dealt only with a safe route,** and a player who sends the mouse alone along that
-  route wins. This holds because the route is played out and checked on every deal, and a kitchen
-  that fails is thrown away. The search that finds the route is only tested.
+  rehearsal and the model matches all of them. It gives out her habits only after that. The page
+  sends the mouse only after the player has said yes to a question.
+
+### Checked on every deal
+
+- **A kitchen is dealt only with a safe route.** The route is played out, and a kitchen that fails
+  is thrown away, as is one whose cushion is under furniture or in front of a hole. It's proved that
+  no deal gets round this check, and that a player who sends the mouse alone along that route wins.
+  The search that finds the route is only tested.
 
 ### Only tested
 
-- The order of a step (the mice, and then the cat), and that each habit does what its card says.
-- Which squares the plan's furniture closes, lines of sight, and her shortest way round things.
-- That every number deals a kitchen, which `slow/all_kitchens.sh` tries. In the first 12, the safe
-  route has 7 steps or more and fails against nine cats in ten. In the first 20, five well-chosen
-  decoys tell her from every other cat.
-- The count of cats that still fit, the hints, and saving.
+- Which squares each sight and hearing covers, and which mouse she takes in a tie. Lines of sight
+  and shortest walks are compared with slow models.
+- In each of the 999 kitchens, the safe route has 7 steps or more and fails against nine cats in
+  ten, and there are five decoys that tell her from every other cat. The test chooses them knowing
+  her, so a player may not find them. The dealer doesn't look for them.
+- All 999 deals stay as they were, and so do three runs of each one's cat. A game comes back from
+  its save just as it was, for generated play.
+- That the page keeps her secret. Two games in kitchen 1 are played against four cats and three,
+  who give the same replays. The words, counts, hints, forecasts, marks, shading and save have to
+  be the same until the real mouse goes.
+- The count of cats that still fit, and the hints.
 - All that the page draws and says. Page tests read back the board, the timeline, the captions and
-  the ending.
+  the ending, and measure which squares the furniture covers in two kitchens.
+
+The secret is kept from a player, and not from someone who reads the page's code, since a kitchen's
+number decides its cat.
 
 ## Decisions that the brief left open
 
@@ -68,16 +98,16 @@ These hold for any call that returns.
 - Each kitchen's rehearsals, model and ending are saved in the browser, so a reload gives back
   neither a decoy nor the mouse. A route that's half drawn isn't saved.
 - A saved game names its kitchen only by number, so a change to the dealer or to the cat's behavior
-  changes games that are under way. A test pins the first two kitchens, to catch that.
+  changes games that are under way. rules/pinned.tests pins all 999 kitchens, to catch that.
 
 ## The code
 
 | In site/src | |
 |-|-|
-| rules/ | The game, with its claims and no views. Start at scene.stet for a step, and game.stet for a whole game |
-| state/ | The vars: the game and its saving, the routes being drawn, and what the board shows |
+| rules/ | The game, with its claims and no views. Start at scene.stet for a step, and game.stet for a whole game. laws.stet and cards.stet say what a step is proved to do |
+| state/ | The vars: the game and its saving, the routes being drawn, and what the board shows. dealer.stet lets a test seat another cat |
 | views/ | The HTML and SVG, each with its own style sheet |
-| *.tests | The page tests, which play kitchen 1 |
+| *.tests | The page tests, which mostly play kitchen 1 |
 
 It uses Stet's look, icons, tabs, dialog, toasts, tooltips, shortcuts and extra/undo. The timeline
 looks like a table, but extra/data_table was left out: it's a row of buttons for choosing a step,
