@@ -78,6 +78,22 @@ test "two tabs share the five decoys" {
   }
 }
 
+test "a tab that slept through the end of the game doesn't bring the mouse back" {
+  set_time_limit(120s)
+  (asleep, awake) = (open_tab("/"), open_tab("/", browser: "awake"))
+  release_idle_decoy(awake)
+  choose(awake, ["Wide", "Keen", "Blank", "Swerve", "Loyal"])
+  open_act(awake, "The real mouse")
+  awake.click("Wait")
+  awake.click("Risk the mouse")
+  awake.click("Send the mouse")
+  asleep.store(:local, "belling-the-cat", awake.stored(:local, "belling-the-cat"), is_heard: false)
+
+  asleep.click("Dull")
+  asleep.reload()
+  expect text_of(asleep, "[role=tab] small") == "✓ Matches | Fell short | The answer"
+}
+
 test "the game goes on when nothing can be saved, or what's saved is nonsense" {
   tab = open_tab("/")
   tab.store(:local, "belling-the-cat", "[1, 2")
