@@ -104,3 +104,15 @@ test "the game goes on when nothing can be saved, or what's saved is nonsense" {
   wait(10s)
   expect tab.is_visible("Rehearsal 1") and tab.is_visible("4 decoys left")
 }
+
+test "while nothing can be saved, the tab doesn't fall back to the last save" {
+  set_time_limit(120s)
+  tab = open_tab("/")
+  release_idle_decoy(tab)
+  tab.set_storage_full(true)
+  release_idle_decoy(tab)
+  tab.click("Next kitchen")
+  tab.back()
+  release_idle_decoy(tab)
+  expect tab.is_visible("Rehearsal 3") and tab.is_visible("2 decoys left")
+}

@@ -3,7 +3,7 @@ import router
 import storage
 import ../rules/deal { Number }
 import ../rules/diary { Diary, Entry }
-import ../rules/game { Game }
+import ../rules/game { Game, Refusal }
 import ../rules/reel { Reel }
 import ../rules/rehearsal
 import ../rules/route { Route }
@@ -53,29 +53,22 @@ fn catch_up() {
   @interruptions += 1
 }
 
-fn save() {
+// Makes a move and saves it, or returns false if the rules refuse.
+fn play(make_move: fn(edit Game) fails Refusal) -> Bool {
+  // A tab that was frozen may have missed another's moves. If so, this runs `catch_up`.
+  @saved.read_again()
+  make_move(edit @game) catch _ { return false }
   (current, entry) = (@number, Entry.of(@game))
   @saved.change(it => {
     it.last_kitchen = current
     it.entries[current] = copy entry
   })
-}
 
-// Returns false if the rules refuse.
-pub fn rehearse(routes: [Route]) -> Bool {
-  @game.rehearse(routes) catch _ { return false }
-  save()
   true
 }
 
-// Returns false if the rules refuse.
-pub fn risk_mouse(routes: [Route]) -> Bool {
-  @game.risk_mouse(routes) catch _ { return false }
-  save()
-  true
-}
+pub fn rehearse(routes: [Route]) -> Bool { play(it => it.rehearse(routes)) }
 
-pub fn choose(choice: Choice) {
-  @game.choose(choice)
-  save()
-}
+pub fn risk_mouse(routes: [Route]) -> Bool { play(it => it.risk_mouse(routes)) }
+
+pub fn choose(choice: Choice) { _ = play(it => it.choose(choice)) }
