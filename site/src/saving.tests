@@ -1,5 +1,5 @@
 import test_tabs { BrowserTab, css, open_tab, wait }
-import ./player { choose, click_squares, open_act, rehearse, text_of }
+import ./player { choose, click_squares, mouse_square, open_act, rehearse, text_of }
 
 with test_tabs
 
@@ -44,6 +44,19 @@ test "each kitchen keeps its own game, and a half-drawn path doesn't follow the 
   expect text_of(tab, ".route") == "Mouse 0/18" and tab.is_disabled("Undo")
   tab.back()
   expect text_of(tab, "#kitchen-number") == "Kitchen 1" and tab.is_visible("4 decoys left")
+}
+
+test "the real mouse's route is still there after a look at the next kitchen, and after a reload" {
+  tab = open_tab("/")
+  open_act(tab, "The real mouse")
+  for key in ["h", "up", "left", "left", "left", "up", "right", "down", "left"] { tab.press(key) }
+  tab.click("Next kitchen")
+  tab.back()
+  open_act(tab, "The real mouse")
+  expect text_of(tab, ".route") == "Mouse 8/18"
+  tab.reload()
+  open_act(tab, "The real mouse")
+  expect text_of(tab, ".route") == "Mouse 8/18" and mouse_square(tab, "real_mouse") == "e6"
 }
 
 test "an address without a proper kitchen opens the last one" {
