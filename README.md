@@ -96,7 +96,9 @@ number decides its cat.
 - A route that ends short of her collar loses. The page warns if the model expects that, or a catch.
 - Hints are worked out from the rehearsals and the model, and never from the real cat.
 - Each kitchen's rehearsals, model and ending are saved in the browser, so a reload gives back
-  neither a decoy nor the mouse. A route that's half drawn isn't saved.
+  neither a decoy nor the mouse. Tabs share that game, and a move is made on its newest save.
+- Routes are saved as they're drawn, but their Undo steps aren't. Each tab draws for itself, so if
+  two draw on the same board of one kitchen, the later drawing is the one that's saved.
 - A saved game names its kitchen only by number, so a change to the dealer or to the cat's behavior
   changes games that are under way. rules/pinned.tests pins all 999 kitchens, to catch that.
 

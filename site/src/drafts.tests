@@ -1,50 +1,30 @@
 // Nothing that's drawn is lost, however the player leaves the kitchen.
 import test_tabs { BrowserTab, css, open_tab }
 import ./player { open_act }
-import ./rules/grid { Direction }
 
 with test_tabs
 
-type Stroke =
-  | step(Direction)
-  | wait
-  | next_hole
-  | clear
-  | undo
-  | add_second
-  | remove_second
-  | select_first
-  | release
-  | switch_board
+type Stroke = step | wait | next_hole | clear | undo | add_second | remove_second | release
 
-type Strokes = List<Stroke> where it.size <= 12
-
-type Exit = reload | next_kitchen | new_tab
-
-fn click_if_offered(tab: BrowserTab, target: Str) {
-  if tab.is_visible(target) and tab.is_enabled(target) { tab.click(target) }
-}
-
-fn is_plotting_mouse(tab: BrowserTab) -> Bool { tab.is_visible("Risk the mouse") }
+type Exit = next_kitchen | reload | new_tab
 
 fn make(tab: BrowserTab, stroke: Stroke) {
+  is_real = tab.is_visible("Risk the mouse")
   match stroke {
-    :step(direction) => tab.press_in(css("#board"), direction.word)
-    :wait => tab.press("w")
+    :step => tab.press("up")
+    :wait => tab.click("Wait")
     :next_hole => tab.press("h")
-    :clear => click_if_offered(tab, "Clear")
-    :undo => click_if_offered(tab, "Undo")
-    :add_second => for label in ["Second decoy", "Spare decoy"] { click_if_offered(tab, label) }
-    :remove_second => click_if_offered(tab, "Take back the violet decoy")
-    :select_first => tab.click(css(".route:first-child"))
-    :release => {
-      // A third release might use the last decoy, and with it goes the board for rehearsals.
-      if tab.is_visible("Rehearsal 2") { return }
-      for label in ["Release the decoy", "Release both decoys"] { click_if_offered(tab, label) }
-      if not is_plotting_mouse(tab) { open_act(tab, "New rehearsal") }
+    :clear => tab.click("Clear")
+    :undo => tab.click("Undo")
+    :add_second => {
+      if tab.count(css(".route")) == 2 { make(tab, :remove_second) }
+      tab.click(if is_real { "Spare decoy" } else { "Second decoy" })
     }
-    :switch_board =>
-      open_act(tab, if is_plotting_mouse(tab) { "New rehearsal" } else { "The real mouse" })
+    :remove_second => tab.click("Take back the violet decoy")
+    :release => {
+      open_act(tab, "New rehearsal")
+      tab.click("Release both decoys")
+    }
   }
 }
 
@@ -64,11 +44,11 @@ fn drawn_routes(tab: BrowserTab) -> List<Text> {
   routes
 }
 
-// Draws in the other kitchen too, which mustn't disturb this one.
 fn leave_and_return(tab: BrowserTab, exit: Exit) -> BrowserTab {
   match exit {
     :reload => tab.reload()
     :next_kitchen => {
+      // What's drawn there mustn't disturb this kitchen.
       tab.click("Next kitchen")
       tab.press("w")
       tab.click("Previous kitchen")
@@ -82,10 +62,28 @@ fn leave_and_return(tab: BrowserTab, exit: Exit) -> BrowserTab {
   tab
 }
 
-test "whatever is drawn on either board is there on coming back" (strokes: Strokes, exit: Exit) {
-  set_time_limit(300s)
-  tab = open_tab("/")
-  for stroke in strokes { make(tab, stroke) }
+test "whatever was last done on either board, both boards are the same on coming back" {
+  set_time_limit(180s)
+  var tab = open_tab("/")
+  for act in each(["New rehearsal", "The real mouse"], ["The real mouse", "New rehearsal"]) {
+    open_act(tab, act)
+    for stroke in [Stroke.step, :add_second, :wait] { make(tab, stroke) }
+  }
+
+  make(tab, each(Stroke.all))
   before = drawn_routes(tab)
-  expect before.size >= 2 and drawn_routes(leave_and_return(tab, exit)) == before
+  expect before.size >= 3
+  for exit in Exit.all {
+    tab = leave_and_return(tab, exit)
+    expect drawn_routes(tab) == before
+  }
+}
+
+test "two tabs each draw for themselves, and neither saves over the other's board" {
+  (first, second) = (open_tab("/"), open_tab("/"))
+  open_act(first, "The real mouse")
+  first.press("up")
+  second.press("down")
+  expect drawn_routes(first) == ["red_decoy 50,250", "real_mouse 50,250 50,150"]
+  expect drawn_routes(open_tab("/")) == ["red_decoy 50,250 50,350", "real_mouse 50,250 50,150"]
 }

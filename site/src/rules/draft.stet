@@ -14,6 +14,17 @@ pub fn Draft.new(kitchen: Kitchen) -> Draft {
   Draft { routes: [Route { hole: kitchen.plan.holes[0] }] }
 }
 
+// The draft that has these routes, or none if they couldn't have been drawn in this kitchen.
+pub fn Draft.of(kitchen: Kitchen, routes: [Route]) -> Draft? {
+  claim if result is some(draft) { draft.routes == routes }
+
+  can_be_drawn = routes.all(
+    route => route.is_legal(kitchen)
+      or (route.moves.is_empty() and kitchen.plan.holes.has(route.hole))
+  )
+  if can_be_drawn and 1 <= routes.size <= 2 { Draft { routes } } else { none }
+}
+
 pub fn Draft.route(self) -> read Route { @routes[@active] }
 
 pub fn Draft.select(edit self, index: Int) {

@@ -49,3 +49,18 @@ test "whatever is clicked, a route that has any steps is legal" (clicks: List<u8
     expect draft.route().is_legal(kitchen) and draft.route().end() == square
   }
 }
+
+test "a draft comes back from its routes, but not from ones that couldn't be drawn here" {
+  routes = [route_from("a1", "v."), route_from("i1", "")]
+  expect Draft.of(room(), routes)?.routes == routes
+  expect Draft.of(room(), []) is none and Draft.of(room(), routes + routes[..1]) is none
+  for (hole, marks) in [("b1", ""), ("b1", "v"), ("a1", ">>"), ("a1", "...................")] {
+    expect Draft.of(room(), [route_from(hole, marks)]) is none
+  }
+}
+
+test "whatever routes were saved, drawing can go on" (routes: List<Route>) {
+  var draft = Draft.of(room(), routes) else Draft(room())
+  draft.add_second(room())
+  expect draft.route().end().is_in_room()
+}

@@ -1,19 +1,28 @@
-// The routes that are being drawn, and how to take back a change to them.
+// The routes that are being drawn, their saving, and how to take back a change to them.
+import json { Json }
+import storage
 import extra/undo { History }
 import ../rules/cast { Role }
 import ../rules/draft { Draft, Snag }
 import ../rules/forecast { Forecast }
 import ../rules/grid { Square }
-import ../rules/route { Move }
+import ../rules/route { Move, Route }
 import ./session
 
-pub var draft = Draft(session.kitchen)
+// The routes that were last drawn, by the kitchen's number. They're kept apart from the diary,
+// since two tabs share one game but each draws for itself.
+data Drawings { decoys: Map<Int, List<Route>> = Map(), real_mouse: Map<Int, List<Route>> = Map() }
+Drawings is Json
+
+live saved = storage.slot("belling-the-cat-drawings", Drawings {})
+
+pub var draft = load(false)
 var history = History<Draft>.new()
 
 // The real mouse's route is kept apart from the decoys' paths. Whichever isn't showing is set
 // aside.
 pub var is_real = false
-var set_aside = (Draft(session.kitchen), History<Draft>.new())
+var set_aside = (load(true), History<Draft>.new())
 
 // Why the last change was refused.
 pub var snag: Snag? = none
@@ -37,21 +46,38 @@ pub fn turn_to(is_real: Bool) {
   (@draft, @history) = replace(edit @set_aside, (@draft, @history))
 }
 
+fn load(is_real: Bool) -> Draft {
+  kitchens = if is_real { @saved.value.real_mouse } else { @saved.value.decoys }
+  Draft.of(session.kitchen, kitchens.get(session.number) else []) else Draft(session.kitchen)
+}
+
+fn save() {
+  (number, is_mouse, routes) = (session.number, @is_real, @draft.routes)
+  @saved.change(it => {
+    edit kitchens = if is_mouse { it.real_mouse } else { it.decoys }
+    kitchens[number] = copy routes
+  })
+}
+
 pub fn reset() {
   @draft = Draft(session.kitchen)
   @history.clear()
   @snag = none
+  save()
 }
 
-// Clears away both drafts, as a new kitchen needs.
-pub fn reset_both() {
-  reset()
-  @set_aside = (Draft(session.kitchen), History<Draft>.new())
+// Takes up both drafts of a kitchen that has just been entered.
+pub fn resume() {
+  @draft = load(@is_real)
+  @history.clear()
+  @set_aside = (load(not @is_real), History<Draft>.new())
+  @snag = none
 }
 
 fn change(make_change: fn(edit Draft) fails Snag) {
   @snag = none
   @history.change(edit @draft, make_change) catch snag { @snag = snag }
+  save()
 }
 
 pub fn walk_to(square: Square) { change(it => it.walk_to(session.kitchen, square)) }
@@ -78,4 +104,5 @@ pub fn select(index: Int) {
 pub fn undo() {
   @snag = none
   @history.undo(edit @draft)
+  save()
 }

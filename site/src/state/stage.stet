@@ -37,7 +37,7 @@ task follow_address {
 
   if kitchen == session.number { return }
   session.enter(kitchen)
-  planner.reset_both()
+  planner.resume()
   open(usual_act())
 }
 
