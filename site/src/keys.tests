@@ -1,5 +1,5 @@
-import test_tabs { css, open_tab, role, wait }
-import ./player { cat_pose, open_act, text_of }
+import test_tabs { BrowserTab, css, open_tab, role, wait }
+import ./player { cat_pose, choose, open_act, text_of }
 
 with test_tabs
 
@@ -55,4 +55,32 @@ test "pausing a new run gives nothing away, and stepping to its end does" {
   tab.press("right")
   tab.press("right")
   expect text_of(tab, ".timeline button") == "1 | 2 | 3" and tab.count(css("#suspects")) == 1
+}
+
+// Kitchen 1's cat takes no notice of a decoy or a mouse that waits at its hole.
+fn get_ready(tab: BrowserTab) {
+  tab.press("w")
+  tab.click("Release the decoy")
+  choose(tab, ["Wide", "Keen", "Blank", "Swerve", "Loyal"])
+  open_act(tab, "The real mouse")
+  tab.press("w")
+}
+
+fn lose(tab: BrowserTab) {
+  tab.click("Risk the mouse")
+  tab.click("Send the mouse")
+  wait(10s)
+}
+
+test "once the game is over, the keyboard can still find out what a habit means" {
+  tab = open_tab("/")
+  get_ready(tab)
+  lose(tab)
+  tab.press_in("Another cat", "tab")
+  wait(1s)
+  expect text_of(tab, "[role=tooltip]") == "She sees straight ahead, as far as the room goes."
+
+  // It can't change the model, though.
+  tab.press("enter")
+  expect text_of(tab, "[data-habit=sight] [aria-pressed=true] .title") == "Wide"
 }
