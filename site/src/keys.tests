@@ -84,3 +84,26 @@ test "once the game is over, the keyboard can still find out what a habit means"
   tab.press("enter")
   expect text_of(tab, "[data-habit=sight] [aria-pressed=true] .title") == "Wide"
 }
+
+// The tooltips that show as Tab goes once round the page.
+fn tips_by_keyboard(tab: BrowserTab) -> Set<Text> {
+  var tips = Set<Text>()
+  tab.focus("Next kitchen")
+  for _ in 0..tab.count(css("button, a, [tabindex]")) {
+    tab.press("tab")
+    wait(400ms)
+    for tip in tab.texts(css("[role=tooltip]")) { _ = tips.add(copy tip) }
+  }
+
+  tips
+}
+
+test "at each stage of a game, Tab reaches every tooltip" {
+  set_time_limit(120s)
+  stage = each("new", "ready", "over")
+  tab = open_tab("/")
+  if stage != "new" { get_ready(tab) }
+  if stage == "over" { lose(tab) }
+  expect tab.count(css("[data-tip]")) >= 20
+  expect tips_by_keyboard(tab).size == tab.count(css("[data-tip]"))
+}
