@@ -25,8 +25,9 @@ const her = Habits {
 
 // What the page marks without words.
 const marks: List<Text> = [
-  "*", "[disabled]", "[aria-pressed=true]", "[aria-current]", ".wrong", ".danger", ".success",
-  ".noticing", ".alarm", ".hers", "[data-fate=caught]", "[data-fate=at_collar]",
+  "*", "[disabled]", "[aria-disabled=true]", "[aria-pressed=true]", "[aria-current]", ".wrong",
+  ".danger", ".success", ".noticing", ".alarm", ".hers", "[data-fate=caught]",
+  "[data-fate=at_collar]",
 ]
 
 fn attribute_if_drawn(tab: BrowserTab, selector: Str, name: Str) -> Text {

@@ -37,8 +37,8 @@ h2 { margin: 0; color: inherit; font-family: var(--font-heading); font-size: 1.3
   line-height: 1.3;
 }
 
-.choice:disabled { opacity: 1 }
-.choice:enabled:hover { --ground: #2a549b }
+.choice[aria-disabled="true"] { opacity: 1 }
+.choice[aria-disabled="false"]:hover { --ground: #2a549b }
 .choices .choice[aria-pressed="true"] { --ground: #f2f7ff; color: #16356a; font-weight: 700 }
 
 #suspects { margin: 0; color: #ffd23f; font-size: 0.9rem; font-weight: 600 }

@@ -50,12 +50,13 @@ view HabitRow(habit: Habit) {
 view ChoiceCard(choice: Choice, is_chosen: Bool, is_hers: Bool) {
   (title, detail) = choice.words()
 
+  // A card that was really disabled would take no focus, so the keyboard couldn't read its tip.
   <button
     class="plain choice"
     aria-pressed={is_chosen}
-    disabled={session.game.is_over()}
+    aria-disabled={session.game.is_over()}
     data-tip={detail}
-    on.click={stage.choose(choice)}
+    on.click={if not session.game.is_over() { stage.choose(choice) }}
   >
     <Diagram choice={choice}/>
     <span class="title">{title}</span>
