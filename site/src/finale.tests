@@ -150,3 +150,16 @@ test "Back, while the question is open, risks neither kitchen's mouse" {
   tab.forward()
   expect text_of(tab, "#kitchen-number") == "Kitchen 2" and tab.is_visible("Ready")
 }
+
+test "the mouse goes by the route that the question was about, though a finger was still drawing" {
+  set_time_limit(120s)
+  tab = ready_to_plot("One ear")
+  click_squares(tab, "a1")
+
+  // Lifting a finger from the route's end adds a wait.
+  tab.finger_down(css("#board"), 50.0, 50.0)
+  tab.press_in("Risk the mouse", "enter")
+  tab.finger_up()
+  tab.click("Send the mouse")
+  expect tab.attribute(css(".trail polyline"), "points") == "50,250 50,150 50,50"
+}
