@@ -13,6 +13,7 @@ import ./views/masthead { Masthead }
 import ./views/model_panel { ModelPanel }
 import ./views/plan_board { PlanBoard }
 import ./views/plan_controls { PlanControls }
+import ./views/release
 import ./views/replay_board { ReplayBoard }
 import ./views/replay_controls { ReplayControls }
 
@@ -20,6 +21,9 @@ with Rigging = NoRigging {}
 
 // The real mouse never goes unless the player has been asked, and has said yes.
 claim before session.risk_mouse(_) { dialog.confirm returned true }
+
+// And it goes by the very routes that the question was about.
+claim before session.risk_mouse(routes) { release.agrees_to(routes) returned true }
 
 view Page() {
   <div class="page" on.keydown={keys.press(event)}>

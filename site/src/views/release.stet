@@ -1,6 +1,7 @@
 // The button that lets the mice go, and the question that's asked before the real one is risked.
 import widgets/dialog
 import ../rules/game { Refusal }
+import ../rules/route { Route }
 import ../rules/solver
 import ../state/planner
 import ../state/session
@@ -48,18 +49,22 @@ table objection_in_words(refusal: Refusal) -> Str {
 }
 
 fn ask_and_risk() {
-  is_sure = await dialog.confirm(
+  if await agrees_to(copy planner.draft.routes) { stage.risk_mouse() }
+}
+
+// Asks the player, and says what the model expects of these routes.
+pub fn agrees_to(routes: [Route]) -> Bool {
+  await dialog.confirm(
     "Risk the only real mouse?",
-    detail: prospects(),
+    detail: prospects(routes),
     accept: "Send the mouse",
     decline: "Not yet",
   )
-  if is_sure { stage.risk_mouse() }
 }
 
-fn prospects() -> Text {
+fn prospects(routes: [Route]) -> Text {
   model = session.model else panic("the mouse goes only when there's a model")
-  forecast = match solver.fate_of_first(session.kitchen, model, planner.draft.routes) {
+  forecast = match solver.fate_of_first(session.kitchen, model, routes) {
     :at_collar => "Your model says that this route bells her."
     :caught => "Your model says that the mouse will be caught!"
     :loose => "Your model says that this route ends short of her collar, which loses the game!"
