@@ -2,6 +2,7 @@
 import router
 import ../rules/deal { Deal }
 import ../rules/reel { Reel }
+import ../rules/route { Route }
 import ../rules/sketch { Choice }
 import ./planner
 import ./session
@@ -119,8 +120,8 @@ pub fn release_decoys() {
   premiere(:rehearsal(session.game.rehearsals.size - 1))
 }
 
-pub fn risk_mouse() {
-  if session.risk_mouse(planner.draft.routes) { premiere(:real_mouse) }
+pub fn risk_mouse(routes: [Route]) {
+  if session.risk_mouse(routes) { premiere(:real_mouse) }
 }
 
 fn premiere(act: Act) {

@@ -49,7 +49,8 @@ table objection_in_words(refusal: Refusal) -> Str {
 }
 
 fn ask_and_risk() {
-  if await agrees_to(copy planner.draft.routes) { stage.risk_mouse() }
+  routes = copy planner.draft.routes
+  if await agrees_to(routes) { stage.risk_mouse(routes) }
 }
 
 // Asks the player, and says what the model expects of these routes.
