@@ -61,7 +61,17 @@ pub spec fn keeps_course(
     return makes_for(kitchen, turning, before, after, cushion.at)
   }
 
-  after.at == before.at and after.facing != before.facing
+  after.at == before.at and settles(turning, before.facing, after.facing, cushion.facing)
+}
+
+// Back on her cushion, she turns in her usual manner to face the way that she began.
+spec fn settles(turning: Turning, before: Direction, after: Direction, home: Direction) -> Bool {
+  if turning == :left { return after == before.left() }
+  if turning == :right or (turning == :swerve and home == before.opposite()) {
+    return after == before.right()
+  }
+
+  after == home
 }
 
 spec fn makes_for(

@@ -67,6 +67,14 @@ test "each memory does its own thing once the mouse is lost" {
   expect chase(Habits { ..plain_cat, memory: :dogged }, far) == "e4<! d4< c4< b4< a4< a4v"
 }
 
+test "a homebody comes back, and turns in her own way to face as she began" {
+  routes = [route_from("d1", ">>.")]
+  cat = Habits { ..plain_cat, memory: :homebody }
+  expect chase(Habits { ..cat, turning: :left }, routes) == "e3^! e3< e3v e4v e4> e4^ e4^"
+  expect chase(Habits { ..cat, turning: :right }, routes) == "e3^! e3> e3v e4v e4< e4^ e4^"
+  expect chase(Habits { ..cat, turning: :swerve }, routes) == "e3^! e3> e4v e4< e4^ e4^ e4^"
+}
+
 // The mouse that she goes for on the second turn, when she first notices both.
 fn quarry(preference: Preference, routes: [Route]) -> Int? {
   scenes = play(room(), Habits { ..plain_cat, hearing: :keen, preference }, routes)
