@@ -24,9 +24,13 @@ pub fn Route.move_on(self, turn: Int) -> Move { @moves.get(turn) else :wait }
 // The hole, and then where the mouse is after each move.
 pub fn Route.squares(self) -> List<Square> {
   claim result.size == @moves.size + 1 and result[0] == @hole
+  claim every i, move in @moves { result[i + 1] == move.from(result[i]) }
 
   var squares: List<Square> = [@hole], square = @hole
-  for move in @moves {
+  for turn, move in @moves {
+    invariant squares.size == turn + 1 and squares[turn] == square
+    invariant every i in 0..turn { squares[i + 1] == @moves[i].from(squares[i]) }
+
     square = move.from(square)
     squares.push(square)
   }
@@ -42,11 +46,11 @@ pub fn Route.up_to(self, steps: Int) -> Route {
 
 // Whether a mouse could be sent along it in this kitchen.
 pub fn Route.is_legal(self, kitchen: Kitchen) -> Bool {
-  claim if result {
-    kitchen.plan.holes.has(@hole) and kitchen.plan.is_floor(@hole)
-  }
-
-  claim if result { 1 <= @moves.size <= 18 }
+  claim result
+    == (kitchen.plan.holes.has(@hole)
+      and 1 <= @moves.size <= 18
+      and every square in @squares() { kitchen.plan.is_floor(square) })
+  claim if result { kitchen.plan.is_floor(@hole) }
 
   kitchen.plan.holes.has(@hole)
     and 1 <= @moves.size <= max_steps
