@@ -6,6 +6,7 @@ import ./rehearsal { Rehearsal }
 import ./route { Route }
 import ./scene
 import ./sketch { Choice, Sketch }
+import ./solver
 import ./laws
 
 pub const decoy_count = 5
@@ -54,6 +55,8 @@ pub fn Game.kitchen(self) -> read Kitchen { @deal.kitchen }
 pub fn Game.is_over(self) -> Bool { @performance is not none }
 
 pub fn Game.decoys_left(self) -> Int {
+  claim result >= 0 and decoys_in(@rehearsals) + escorts_in(@performance) + result == 5
+
   decoy_count - decoys_in(@rehearsals) - escorts_in(@performance)
 }
 
@@ -73,6 +76,11 @@ pub fn Game.outcome(self) -> Fate? {
 // Changes one habit of the model, unless the game is over.
 pub fn Game.choose(edit self, choice: Choice) {
   claim identical(self, Game { ..old self, sketch: @sketch })
+  claim if @performance is none {
+    @sketch.follows(old @sketch, choice)
+  } else {
+    @sketch == old @sketch
+  }
 
   if not @is_over() { @sketch.choose(choice) }
 }
@@ -121,6 +129,11 @@ pub fn Game.risk_mouse(edit self, take routes: List<Route>) {
   claim if fails { identical(self, old self) }
   claim if succeeds {
     identical(self, Game { ..old self, performance: record(@deal, routes) })
+  }
+
+  // The ending is the real mouse's fate, just as a true model forecasts it, and never a decoy's.
+  claim if succeeds {
+    @outcome() == solver.fate_of_first(@deal.kitchen, @deal.cat, routes)
   }
 
   // The route that the dealer found really does win.

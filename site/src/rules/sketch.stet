@@ -79,7 +79,27 @@ pub fn Sketch.choice(self, habit: Habit) -> Choice? {
   }
 }
 
+// The habit whose question this answers.
+spec fn Choice.habit(self) -> Habit {
+  match self {
+    :sight(_) => :sight
+    :hearing(_) => :hearing
+    :memory(_) => :memory
+    :turning(_) => :turning
+    :preference(_) => :preference
+  }
+}
+
+// Whether this is the earlier sketch with that choice made, and every other habit left alone.
+pub spec fn Sketch.follows(self, earlier: Sketch, choice: Choice) -> Bool {
+  every habit: Habit {
+    @choice(habit) == if habit == choice.habit() { choice } else { earlier.choice(habit) }
+  }
+}
+
 pub fn Sketch.choose(edit self, choice: Choice) {
+  claim @follows(old self, choice)
+
   match choice {
     :sight(it) => @sight = it
     :hearing(it) => @hearing = it
