@@ -84,6 +84,10 @@ test "two tabs each draw for themselves, and neither saves over the other's boar
   open_act(first, "The real mouse")
   first.press("up")
   second.press("down")
+
+  // There's nothing to undo here, and there's a wall to the left, so these change nothing.
+  open_act(second, "The real mouse")
+  for key in ["backspace", "left"] { second.press(key) }
   expect drawn_routes(first) == ["red_decoy 50,250", "real_mouse 50,250 50,150"]
   expect drawn_routes(open_tab("/")) == ["red_decoy 50,250 50,350", "real_mouse 50,250 50,150"]
 }

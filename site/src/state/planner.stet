@@ -76,7 +76,11 @@ pub fn resume() {
 
 fn change(make_change: fn(edit Draft) fails Snag) {
   @snag = none
-  @history.change(edit @draft, make_change) catch snag { @snag = snag }
+  @history.change(edit @draft, make_change) catch snag {
+    @snag = snag
+    return
+  }
+
   save()
 }
 
@@ -103,6 +107,5 @@ pub fn select(index: Int) {
 
 pub fn undo() {
   @snag = none
-  @history.undo(edit @draft)
-  save()
+  if @history.undo(edit @draft) { save() }
 }
