@@ -56,9 +56,12 @@ no claim says what it draws.
   lists a game's methods by hand, so a new one has to be added to it. The compiler also stops a
   view from dealing the kitchen again, or from playing on a copy of the game (package.stet).
 - **There are five decoys and one mouse.** A game accepts a legal rehearsal just when it isn't over
-  and has the decoys for it. It lets the real mouse go only once, and only when there has been a
-  rehearsal and the model matches all of them. It gives out her habits only after that. The page
-  sends the mouse only after the player has said yes to a question.
+  and has the decoys for it. A legal route starts at a hole, has 1 to 18 steps and keeps to the
+  floor. A game lets the real mouse go only once, and only when there has been a rehearsal and the
+  model matches all of them. It gives out her habits only after that. The page sends the mouse only
+  after the player has said yes to a question, and by the routes that were asked about.
+- **The model and the ending are the player's own.** A choice changes that habit and no other, until
+  the game is over. The ending is the real mouse's fate, and never a spare decoy's.
 
 ### Checked on every deal
 
@@ -76,6 +79,8 @@ no claim says what it draws.
   her, so a player may not find them. The dealer doesn't look for them.
 - All 999 deals stay as they were, and so do three runs of each one's cat. A game comes back from
   its save just as it was, for generated play.
+- That each move and each change to a route is saved, and that a tab which has missed another's
+  moves doesn't save over them.
 - That the page keeps her secret. Two games in kitchen 1 are played against four cats and three,
   who give the same replays. The words, counts, hints, forecasts, marks, shading and save have to
   be the same until the real mouse goes.
@@ -102,12 +107,24 @@ number decides its cat.
 - A saved game names its kitchen only by number, so a change to the dealer or to the cat's behavior
   changes games that are under way. rules/pinned.tests pins all 999 kitchens, to catch that.
 
+## Questions for the owner
+
+- **Should the count of cats that fit leave out those who couldn't have been dealt?** It counts all
+  that match the replays, even one with no safe route in that kitchen. Leaving those out would take
+  a search for each cat, and would tell the player something that no replay showed.
+- **Should the secret be kept by a type?** A new method of Game that gives away her safe route's
+  length passes every proof, unless it's added to the list in game.stet. Only the page comparison
+  could catch its use. The alternative is to move the cat out of Game, behind one function.
+- **Should the deals be worked out ahead?** The dealer searches as a kitchen opens. Kitchens 126
+  and 975 are the slowest, and hold the page up for about two seconds on a desktop computer. A table
+  of each kitchen's seed would end that, and would have to be kept in step with the dealer.
+
 ## The code
 
 | In site/src | |
 |-|-|
 | rules/ | The game, with its claims and no views. Start at scene.stet for a step, and game.stet for a whole game. laws.stet and cards.stet say what a step is proved to do |
-| state/ | The vars: the game and its saving, the routes being drawn, and what the board shows. dealer.stet lets a test seat another cat |
+| state/ | The vars: the game and its saving, the routes being drawn and theirs, and what the board shows. dealer.stet lets a test seat another cat |
 | views/ | The HTML and SVG, each with its own style sheet |
 | *.tests | The page tests, which mostly play kitchen 1 |
 
