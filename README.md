@@ -10,8 +10,22 @@ and preference), which make her one of 1,024 cats. You have five wind-up decoys 
 3. **Bell her.** Once the model matches, plot the real mouse's route onto her square from behind.
    The model acts out the route as you draw it, but the real cat has the last word.
 
-"How to play" on the page has the rules in full. There are 999 kitchens, each at its own address,
+"How to play" on the page has the rules in full. There are 1,029 kitchens, each at its own address,
 such as `/?kitchen=12`.
+
+Kitchens 1 to 999 are ordinary, and a lone mouse will do. Kitchens 1000 to 1029 are **the cook's
+kitchens**, where it takes two:
+
+- The real mouse always goes with a decoy, so that one is kept back and rehearsals may use only
+  four. A rehearsal is otherwise the same, with up to 18 steps and no cook.
+- A plan is the two routes, of 1 to 6 steps each. The real run stops after step 6 at the latest,
+  and a mouse that's still loose loses. The forecast and the last question go by the same rule.
+- The route hint keeps what's drawn, and adds a step to the shorter route (the mouse's, in a tie).
+  The answer is a shortest safe plan.
+- Some plan bells her, but no lone mouse could in 6 steps, and no one plan suits all four
+  preferences. Four well-chosen decoys tell her from every other cat.
+- "Cook's kitchens" and "Ordinary kitchens" open the first unfinished kitchen of their set, or its
+  first if all are finished. The arrows run through both sets, and "Another cat" stays in its own.
 
 It's written in Stet, whose pages are experimental, and it has been tried only in Chromium. The
 tests need Chromium and Node 22.15 or later.
@@ -96,8 +110,7 @@ number decides its cat.
 - A decoy runs once, whether or not it's caught, so a pair uses two. Any route has 18 steps at most.
 - A replay shows when she notices something, but not how or which mouse. The model has to match
   that too.
-- A spare decoy may go along with the real mouse, which is when her preference matters. No kitchen
-  needs one.
+- In an ordinary kitchen, a spare decoy may go along with the real mouse, but none needs one.
 - A route that ends short of her collar loses. The page warns if the model expects that, or a catch.
 - Hints are worked out from the rehearsals and the model, and never from the real cat.
 - Each kitchen's rehearsals, model and ending are saved in the browser, so a reload gives back
@@ -107,17 +120,14 @@ number decides its cat.
 - A saved game names its kitchen only by number, so a change to the dealer or to the cat's behavior
   changes games that are under way. rules/pinned.tests pins all 999 kitchens, to catch that.
 
-## Questions for the owner
+## The owner's decisions
 
-- **Should the count of cats that fit leave out those who couldn't have been dealt?** It counts all
-  that match the replays, even one with no safe route in that kitchen. Leaving those out would take
-  a search for each cat, and would tell the player something that no replay showed.
-- **Should the secret be kept by a type?** A new method of Game that gives away her safe route's
-  length passes every proof, unless it's added to the list in game.stet. Only the page comparison
-  could catch its use. The alternative is to move the cat out of Game, behind one function.
-- **Should the deals be worked out ahead?** The dealer searches as a kitchen opens. Kitchens 126
-  and 975 are the slowest, and hold the page up for about two seconds on a desktop computer. A table
-  of each kitchen's seed would end that, and would have to be kept in step with the dealer.
+- Deals may be worked out ahead, and no kitchen should open noticeably slower than kitchen 1.
+- "Cats still fit" counts every cat that matches the replays, in any kitchen, even one who couldn't
+  have been dealt there.
+- The model hint stays as it is. It isn't told the real cat, so it may name a habit that's right.
+- The secret is kept as it is, by a proof that lists a game's methods and not by a type.
+- The dealer doesn't ask whether a player can find the best decoys.
 
 ## The code
 
