@@ -1,5 +1,7 @@
-import test_tabs { css, open_tab }
-import ./player { cat_pose, choose, click_squares, mouse_square, point_at_square, text_of }
+import test_tabs { BrowserTab, css, open_tab, wait }
+import ./player {
+  cat_pose, choose, click_squares, mouse_square, open_act, point_at_square, text_of,
+}
 
 with test_tabs
 
@@ -96,4 +98,23 @@ test "a finger draws too" {
   tab.finger_up()
   expect text_of(tab, "#advice") == "After step 3, the red decoy is on c3."
   expect tab.count(css(".preview")) == 0
+}
+
+// In SVG, what comes later is on top.
+fn number_over_the_cats(tab: BrowserTab, square: Str) -> Text {
+  text_of(tab, ".cat-token ~ .trail:not(:has(~ .token)) [data-square={square}]")
+}
+
+test "a step's number can be read where a cat stands, while drawing and in a replay" {
+  tab = open_tab("/")
+  choose(tab, ["Wide", "One ear", "Blank", "Swerve", "Fickle"])
+  open_act(tab, "The real mouse")
+  click_squares(tab, "h7 h6 g6 f6")
+  expect cat_pose(tab, "blueprint").starts_with("g6") and number_over_the_cats(tab, "g6") == "2"
+
+  open_act(tab, "New rehearsal")
+  click_squares(tab, "h7 h5")
+  tab.click("Release the decoy")
+  wait(10s)
+  expect cat_pose(tab).starts_with("h5") and number_over_the_cats(tab, "h5") == "2"
 }

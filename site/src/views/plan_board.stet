@@ -9,7 +9,7 @@ import ./figures { Bell }
 import ./geometry
 import ./senses_overlay { Senses }
 import ./tokens { CatToken, MouseToken }
-import ./trail { Trail }
+import ./trail { StepNumbers, Trail }
 
 // The pointer that's held down. A click on the route's end is a wait, but a drag from there isn't,
 // so that isn't known until it's let go.
@@ -83,6 +83,9 @@ pub view PlanBoard() {
       <Trail route={route} role={planner.role(index)}/>
     }
     <Figures/>
+    for index, route in planner.draft.routes key index {
+      <StepNumbers route={route} role={planner.role(index)}/>
+    }
   </Board>
 }
 

@@ -7,7 +7,7 @@ import ./figures { Bell }
 import ./geometry
 import ./senses_overlay { Senses }
 import ./tokens { CatToken, MouseToken }
-import ./trail { Trail }
+import ./trail { StepNumbers, Trail }
 
 pub view ReplayBoard(reel: Reel, step: Int) {
   live frame = reel.frames[step]
@@ -49,6 +49,9 @@ pub view ReplayBoard(reel: Reel, step: Int) {
         for _ in 0..3 { <circle class="peal" r="60"/> }
         <g class="swing"><g transform="scale(2)"><Bell/></g></g>
       </g>
+    }
+    for index, route in reel.routes key index {
+      <StepNumbers route={route} role={cast.role(index, reel.is_real)}/>
     }
   </Board>
 }

@@ -7,5 +7,5 @@ polyline {
   opacity: 0.6;
 }
 
-rect { fill: currentColor }
+rect { fill: currentColor; stroke: #fbf3df; stroke-width: 2 }
 text { fill: white; font: 700 20px var(--font-sans); text-anchor: middle }

@@ -4,12 +4,22 @@ import ../rules/grid { Square }
 import ../rules/route { Route }
 import ./geometry { center_x, center_y }
 
+// Two routes may cross the same squares, so each keeps to its own side.
+fn side_of(role: Role) -> Int { if role == :violet_decoy { 1 } else { -1 } }
+
 pub view Trail(route: Route, role: Role) {
-  // Two routes may cross the same squares, so each keeps to its own side.
-  live side = if role == :violet_decoy { 1 } else { -1 }
+  live side = side_of(role)
 
   <g class="trail" data-role={role.name} style.color={role.color}>
     <polyline points={points(route.squares())} transform="translate({5 * @side} {5 * @side})"/>
+  </g>
+}
+
+// A board draws these last, so that no figure hides them.
+pub view StepNumbers(route: Route, role: Role) {
+  live side = side_of(role)
+
+  <g class="trail" data-role={role.name} style.color={role.color}>
     for square, steps in steps_by_square(route) key square.index() {
       label = step_label(steps)
       width = 16 + 12 * label.char_count()
