@@ -1,6 +1,8 @@
+import random
 import ./draft
 import ./game { Game }
 import ./grid
+import ./habits { all_cats }
 import ./helpers { draw_kitchen, plain_cat, route_from }
 
 test "a kitchen with no safe route isn't dealt" {
@@ -12,6 +14,14 @@ test "a kitchen isn't dealt if a mouse could start on her cushion" {
   plan = draw_kitchen("o.>").plan
   expect Deal.of(Kitchen(kitchen.Plan { ..plan, holes: plan.holes + [plan.cushion.at] }), plain_cat)
     is none
+}
+
+test "a proposed route is played out, and isn't dealt unless it's legal and bells her" {
+  kitchen = draw_kitchen("o.>")
+  expect checked(kitchen, plain_cat, route_from("a1", ".>>")) is not none
+  for (hole, marks) in [("a1", ">"), ("a1", "v>>^"), ("b1", ">")] {
+    expect checked(kitchen, plain_cat, route_from(hole, marks)) is none
+  }
 }
 
 test "a number always deals the same kitchen, and the next deals another" {
@@ -86,7 +96,7 @@ fn choose_decoys(dealt: Deal, seed: Int) -> List<List<Route>>? {
   none
 }
 
-// Dealing is most of the work, so one test asks both questions.
+// If a shorter route would do, or one that suits more of the cats, a player could win by luck.
 test "in every kitchen, luck seldom wins, and five well-chosen decoys tell her from every other cat" {
   set_time_limit(600s)
   number = each(1..=last_number)
@@ -95,6 +105,7 @@ test "in every kitchen, luck seldom wins, and five well-chosen decoys tell her f
     cat => solver.fate_of_first(dealt.kitchen, cat, [dealt.safe_route]) == :at_collar
   )
   expect 4 <= fooled <= 100 and dealt.safe_route.moves.size >= 7
+  expect solver.shortest_route(dealt.kitchen, dealt.cat) == dealt.safe_route
 
   // A game refuses an illegal route or a sixth decoy, so a player could really do this.
   var played = Game(copy dealt)
