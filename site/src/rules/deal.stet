@@ -20,7 +20,7 @@ pub type Deal {
   pub readonly safe_route: Route,
 }
   claim @safe_route.is_legal(@kitchen)
-  claim solver.fate_of_first(@kitchen, @cat, [@safe_route]) == :at_collar
+  claim solver.fate_of_first(@kitchen, @cat, [@safe_route], :ordinary) == :at_collar
   // She starts on the floor, and no mouse starts on top of her.
   claim @kitchen.plan.is_floor(@kitchen.plan.cushion.at)
   claim not @kitchen.plan.holes.has(@kitchen.plan.cushion.at)
@@ -35,7 +35,7 @@ fn checked(take kitchen: Kitchen, cat: Habits, take safe_route: Route) -> Deal? 
   cushion = kitchen.plan.cushion.at
   if not kitchen.is_open(cushion) or kitchen.plan.holes.has(cushion) { return none }
   if not safe_route.is_legal(kitchen) { return none }
-  if solver.fate_of_first(kitchen, cat, [safe_route]) != :at_collar { return none }
+  if solver.fate_of_first(kitchen, cat, [safe_route], :ordinary) != :at_collar { return none }
   Deal { kitchen, cat, safe_route }
 }
 

@@ -102,7 +102,7 @@ test "in every kitchen, luck seldom wins, and five well-chosen decoys tell her f
   number = each(1..=last_number)
   dealt = deal(number)
   fooled = all_cats.count(
-    cat => solver.fate_of_first(dealt.kitchen, cat, [dealt.safe_route]) == :at_collar
+    cat => solver.fate_of_first(dealt.kitchen, cat, [dealt.safe_route], :ordinary) == :at_collar
   )
   expect 4 <= fooled <= 100 and dealt.safe_route.moves.size >= 7
   expect solver.shortest_route(dealt.kitchen, dealt.cat) == dealt.safe_route

@@ -133,7 +133,7 @@ pub fn Game.risk_mouse(edit self, take routes: List<Route>) {
 
   // The ending is the real mouse's fate, just as a true model forecasts it, and never a decoy's.
   claim if succeeds {
-    @outcome() == solver.fate_of_first(@deal.kitchen, @deal.cat, routes)
+    @outcome() == solver.fate_of_first(@deal.kitchen, @deal.cat, routes, :ordinary)
   }
 
   // The route that the dealer found really does win.

@@ -3,6 +3,7 @@ import ./grid { Direction, Pose, Square }
 import ./habits { Habits }
 import ./kitchen { Area, Kitchen, Piece, Plan }
 import ./route { Move, Route }
+import ./scene { Scene }
 
 // The square that has a name such as "c4".
 pub fn at(name: Str) -> Square {
@@ -63,4 +64,48 @@ pub const plain_cat = Habits {
   memory: :blank,
   turning: :spin,
   preference: :nearest,
+}
+
+// Where the routes have got to, and the run that they give with each cat.
+data Position { squares: List<Square>, scenes: List<Scene> }
+
+// The fewest steps, up to six, in which one plan bells each of these cats. It tries every pair of
+// holes and every pair of moves, and only gives up on a mouse that's caught.
+pub fn steps_to_bell_slowly(kitchen: Kitchen, cats: [Habits]) -> Int? {
+  var positions = Set<Position>()
+  for first in kitchen.plan.holes {
+    for second in kitchen.plan.holes {
+      start = scene.opening(kitchen, [Route { hole: first }, Route { hole: second }])
+      _ = positions.add(Position { squares: [first, second], scenes: cats.map(_ => copy start) })
+    }
+  }
+
+  for step in 1..=6 {
+    var later = Set<Position>()
+    for position in positions {
+      for next in position.successors(kitchen, cats) {
+        fates = next.scenes.map(it => it.frame.mice[0].fate)
+        if fates.all(fate => fate == :at_collar) { return step }
+        if step < 6 and not fates.has(:caught) { _ = later.add(next) }
+      }
+    }
+
+    positions = later
+  }
+
+  none
+}
+
+fn Position.successors(self, kitchen: Kitchen, cats: [Habits]) -> List<Position> {
+  var found = List<Position>()
+  for first in route.all_moves {
+    for second in route.all_moves {
+      squares: List<Square> = [first.from(@squares[0]), second.from(@squares[1])]
+      if not squares.all(square => kitchen.is_open(square)) { continue }
+      scenes = List.filled_by(cats.size, i => @scenes[i].after(kitchen, cats[i], [first, second]))
+      found.push(Position { squares, scenes })
+    }
+  }
+
+  found
 }

@@ -65,7 +65,7 @@ pub fn agrees_to(routes: [Route]) -> Bool {
 
 fn prospects(routes: [Route]) -> Text {
   model = session.model else panic("the mouse goes only when there's a model")
-  forecast = match solver.fate_of_first(session.kitchen, model, routes) {
+  forecast = match solver.fate_of_first(session.kitchen, model, routes, :ordinary) {
     :at_collar => "Your model says that this route bells her."
     :caught => "Your model says that the mouse will be caught!"
     :loose => "Your model says that this route ends short of her collar, which loses the game!"

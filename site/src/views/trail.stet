@@ -5,7 +5,9 @@ import ../rules/route { Route }
 import ./geometry { center_x, center_y }
 
 // Two routes may cross the same squares, so each keeps to its own side.
-fn side_of(role: Role) -> Int { if role == :violet_decoy { 1 } else { -1 } }
+fn side_of(role: Role) -> Int {
+  if role == :violet_decoy { 1 } else { -1 }
+}
 
 pub view Trail(route: Route, role: Role) {
   live side = side_of(role)
