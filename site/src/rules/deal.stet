@@ -7,44 +7,53 @@ import ./rehearsal { Rehearsal }
 import ./route { Route }
 import ./scene
 import ./solver
+import ./terms { Terms }
 import ./laws
 
 pub const last_number = 999
 
 pub type Number = Int where 1 <= it <= last_number
 
-// A recipe or a search only proposes a route. It's played out here before a kitchen is dealt.
+// A recipe or a search only proposes a plan. It's played out here before a kitchen is dealt.
 pub type Deal {
   pub readonly kitchen: Kitchen,
   pub readonly cat: Habits,
-  pub readonly safe_route: Route,
+  // These are the real run's.
+  pub readonly terms: Terms,
+  // The mouse's route, and then the decoy's in a cook's kitchen.
+  pub readonly safe_plan: List<Route>,
 }
-  claim @safe_route.is_legal(@kitchen)
-  claim solver.fate_of_first(@kitchen, @cat, [@safe_route], :ordinary) == :at_collar
+  claim @terms.allow(@kitchen, @safe_plan)
+    and @safe_plan.size == if @terms == :cooks { 2 } else { 1 }
+  claim solver.fate_of_first(@kitchen, @cat, @safe_plan, @terms) == :at_collar
   // She starts on the floor, and no mouse starts on top of her.
   claim @kitchen.plan.is_floor(@kitchen.plan.cushion.at)
   claim not @kitchen.plan.holes.has(@kitchen.plan.cushion.at)
 
-// Returns none if her cushion is misplaced, or no safe route is found.
-pub fn Deal.of(take kitchen: Kitchen, cat: Habits) -> Deal? {
-  safe_route = try solver.shortest_route(kitchen, cat)
-  checked(kitchen, cat, safe_route)
+// Returns none if her cushion is misplaced, or no safe plan is found.
+pub fn Deal.of(take kitchen: Kitchen, cat: Habits, terms: Terms = :ordinary) -> Deal? {
+  safe_plan: List<Route> = match terms {
+    :ordinary => [try solver.shortest_route(kitchen, cat)]
+    :cooks => try solver.shortest_plan(kitchen, cat)
+  }
+
+  checked(kitchen, cat, terms, safe_plan)
 }
 
-fn checked(take kitchen: Kitchen, cat: Habits, take safe_route: Route) -> Deal? {
+fn checked(take kitchen: Kitchen, cat: Habits, terms: Terms, take safe_plan: List<Route>) -> Deal? {
   cushion = kitchen.plan.cushion.at
   if not kitchen.is_open(cushion) or kitchen.plan.holes.has(cushion) { return none }
-  if not safe_route.is_legal(kitchen) { return none }
-  if solver.fate_of_first(kitchen, cat, [safe_route], :ordinary) != :at_collar { return none }
-  Deal { kitchen, cat, safe_route }
+  if not terms.allow(kitchen, safe_plan) or safe_plan.size > terms.min_mice { return none }
+  if solver.fate_of_first(kitchen, cat, safe_plan, terms) != :at_collar { return none }
+  Deal { kitchen, cat, terms, safe_plan }
 }
 
-// The run in which a mouse takes the safe route.
+// The run that follows the safe plan.
 pub fn Deal.demonstration(self) -> Rehearsal {
-  claim result.routes == [@safe_route] and result.is_explained_by(@kitchen, @cat)
+  claim result.routes == @safe_plan and result.is_explained_by(@kitchen, @cat)
   claim laws.is_fair_film(@kitchen, result.frames)
 
-  Rehearsal(@kitchen, @cat, [@safe_route])
+  Rehearsal(@kitchen, @cat, @safe_plan)
 }
 
 pub fn deal(number: Number) -> Deal {
@@ -54,5 +63,5 @@ pub fn deal(number: Number) -> Deal {
 
   recipe = recipes.recipe(number) else panic("every kitchen has a recipe")
   kitchen = layout.furnish(recipe.seed) else panic("a recipe's furniture fits")
-  checked(kitchen, recipe.cat, recipe.safe_route) else panic("a recipe's route is safe")
+  checked(kitchen, recipe.cat, :ordinary, [recipe.safe_route]) else panic("a recipe's plan is safe")
 }

@@ -7,7 +7,7 @@ import ./helpers { draw_kitchen, plain_cat, route_from }
 
 test "a kitchen with no safe route isn't dealt" {
   expect Deal.of(draw_kitchen(">#.o\n##"), plain_cat) is none
-  expect Deal.of(draw_kitchen("o.>"), plain_cat)?.safe_route.moves.size == 2
+  expect Deal.of(draw_kitchen("o.>"), plain_cat)?.safe_plan[0].moves.size == 2
 }
 
 test "a kitchen isn't dealt if a mouse could start on her cushion" {
@@ -18,10 +18,20 @@ test "a kitchen isn't dealt if a mouse could start on her cushion" {
 
 test "a proposed route is played out, and isn't dealt unless it's legal and bells her" {
   kitchen = draw_kitchen("o.>")
-  expect checked(kitchen, plain_cat, route_from("a1", ".>>")) is not none
+  expect checked(kitchen, plain_cat, :ordinary, [route_from("a1", ".>>")]) is not none
   for (hole, marks) in [("a1", ">"), ("a1", "v>>^"), ("b1", ">")] {
-    expect checked(kitchen, plain_cat, route_from(hole, marks)) is none
+    expect checked(kitchen, plain_cat, :ordinary, [route_from(hole, marks)]) is none
   }
+}
+
+test "a cook's kitchen is dealt only with a plan of two routes that bells her in time" {
+  kitchen = draw_kitchen("o.>")
+  (mouse, decoy) = (route_from("a1", "....>>"), route_from("a1", "."))
+  expect checked(kitchen, plain_cat, :cooks, [mouse, decoy]) is not none
+  expect checked(kitchen, plain_cat, :cooks, [mouse]) is none
+  expect checked(kitchen, plain_cat, :cooks, [decoy, mouse]) is none
+  expect checked(kitchen, plain_cat, :cooks, [route_from("a1", ".....>>"), decoy]) is none
+  expect Deal.of(draw_kitchen("o......>"), plain_cat, terms: :cooks) is none
 }
 
 test "a number always deals the same kitchen, and the next deals another" {
@@ -39,8 +49,8 @@ test "the kitchens stay as they were first dealt" {
     preference: :fickle,
   }
 
-  expect deal(1).safe_route == route_from("h7", "^<<<^>v<")
-  expect deal(2).safe_route == route_from("a3", ">^>^><v.v<")
+  expect deal(1).safe_plan[0] == route_from("h7", "^<<<^>v<")
+  expect deal(2).safe_plan[0] == route_from("a3", ">^>^><v.v<")
 }
 
 // A route through some random squares, as a player might click them. A dull cat who only looks
@@ -102,10 +112,10 @@ test "in every kitchen, luck seldom wins, and five well-chosen decoys tell her f
   number = each(1..=last_number)
   dealt = deal(number)
   fooled = all_cats.count(
-    cat => solver.fate_of_first(dealt.kitchen, cat, [dealt.safe_route], :ordinary) == :at_collar
+    cat => solver.fate_of_first(dealt.kitchen, cat, dealt.safe_plan, :ordinary) == :at_collar
   )
-  expect 4 <= fooled <= 100 and dealt.safe_route.moves.size >= 7
-  expect solver.shortest_route(dealt.kitchen, dealt.cat) == dealt.safe_route
+  expect 4 <= fooled <= 100 and dealt.safe_plan[0].moves.size >= 7
+  expect solver.shortest_route(dealt.kitchen, dealt.cat) == dealt.safe_plan[0]
 
   // A game refuses an illegal route or a sixth decoy, so a player could really do this.
   var played = Game(copy dealt)

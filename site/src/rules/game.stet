@@ -7,12 +7,10 @@ import ./route { Route }
 import ./scene
 import ./sketch { Choice, Sketch }
 import ./solver
+import ./terms { Terms }
 import ./laws
 
 pub const decoy_count = 5
-
-// How many mice, of either kind, can be on the floor at once.
-pub const max_mice = 2
 
 pub type Refusal = game_over | too_few_decoys | bad_route | no_rehearsal | no_model | wrong_model
 
@@ -21,11 +19,15 @@ pub type Game {
   deal: Deal,
   pub readonly rehearsals: List<Rehearsal> = [],
   pub readonly sketch: Sketch = Sketch {},
-  // The real thing. The mouse has the first route, and a spare decoy may have a second.
+  // The real thing. The mouse has the first route, and any decoy has the second. It's the
+  // whole run, as if no cook came, and `outcome` and the reel stop where the terms say.
   pub readonly performance: Rehearsal? = none,
 }
   // No more than five decoys are ever let go.
-  claim decoys_in(@rehearsals) + escorts_in(@performance) <= 5
+  claim decoys_in(@rehearsals) + escorts_in(@performance, @deal.terms) <= 5
+  // In a cook's kitchen, rehearsals never use the last one, and it goes with the mouse.
+  claim if @deal.terms == :cooks { decoys_in(@rehearsals) <= 4 }
+  claim if @performance is some(run) { @deal.terms.allow(@deal.kitchen, run.routes) }
   // Every replay is of the one hidden cat, so a model that has her habits is never marked wrong.
   claim every run in @rehearsals { run.is_explained_by(@deal.kitchen, @deal.cat) }
   claim if @performance is some(run) { run.is_explained_by(@deal.kitchen, @deal.cat) }
@@ -44,33 +46,38 @@ spec fn is_matched(kitchen: Kitchen, rehearsals: [Rehearsal], sketch: Sketch) ->
 
 fn decoys_in(rehearsals: [Rehearsal]) -> Int { rehearsals.sum(run => run.routes.size) }
 
-fn escorts_in(performance: Rehearsal?) -> Int {
-  if performance is some(run) { run.routes.size - 1 } else { 0 }
+// The decoys that went with the mouse, or that are kept back until it goes.
+fn escorts_in(performance: Rehearsal?, terms: Terms) -> Int {
+  if performance is some(run) { run.routes.size - 1 } else { terms.decoys_kept_back() }
 }
 
 pub fn Game.new(take deal: Deal) -> Game { Game { deal } }
 
 pub fn Game.kitchen(self) -> read Kitchen { @deal.kitchen }
 
+pub fn Game.terms(self) -> Terms { @deal.terms }
+
 pub fn Game.is_over(self) -> Bool { @performance is not none }
 
+// One that's kept back for the mouse doesn't count.
 pub fn Game.decoys_left(self) -> Int {
-  claim result >= 0 and decoys_in(@rehearsals) + escorts_in(@performance) + result == 5
+  claim result >= 0 and decoys_in(@rehearsals) + escorts_in(@performance, @deal.terms) + result == 5
 
-  decoy_count - decoys_in(@rehearsals) - escorts_in(@performance)
+  decoy_count - decoys_in(@rehearsals) - escorts_in(@performance, @deal.terms)
 }
 
-// Her habits and a safe route.
+// Her habits and a safe plan.
 pub fn Game.answer(self) -> read Deal? {
   claim (result is none) == (@performance is none)
 
   if @is_over() { @deal } else { none }
 }
 
-// What became of the real mouse, which is still loose if its route ran out. It's none until then.
+// What became of the real mouse, which is still loose if its route ran out or the cook came in.
+// It's none until then.
 pub fn Game.outcome(self) -> Fate? {
   run = try @performance
-  (try (try run.frames.last()).mice.first()).fate
+  (try run.frames[@deal.terms.last_step(run.frames.size - 1)].mice.first()).fate
 }
 
 // Changes one habit of the model, unless the game is over.
@@ -90,7 +97,7 @@ pub fn Game.rehearse(edit self, take routes: List<Route>) {
   claim succeeds
     == (old @performance is none
       and can_run(@deal.kitchen, routes)
-      and decoys_in(old @rehearsals) + routes.size <= 5)
+      and decoys_in(old @rehearsals) + routes.size <= if @deal.terms == :cooks { 4 } else { 5 })
   claim if fails { identical(self, old self) }
   claim identical(self, Game { ..old self, rehearsals: @rehearsals })
   claim if succeeds { @rehearsals == old @rehearsals + [record(@deal, routes)] }
@@ -117,11 +124,11 @@ pub fn Game.objection(self) -> Refusal? {
   if rehearsal.fits(@deal.kitchen, @rehearsals, model) { none } else { :wrong_model }
 }
 
-// Sends the real mouse along the first route, and a spare decoy along any second.
+// Sends the real mouse along the first route, and a decoy along any second.
 pub fn Game.risk_mouse(edit self, take routes: List<Route>) {
   claim succeeds
     == ((old self).objection() is none
-      and can_run(@deal.kitchen, routes)
+      and @deal.terms.allow(@deal.kitchen, routes)
       and decoys_in(@rehearsals) + routes.size - 1 <= 5)
 
   // There's only one real mouse.
@@ -133,21 +140,22 @@ pub fn Game.risk_mouse(edit self, take routes: List<Route>) {
 
   // The ending is the real mouse's fate, just as a true model forecasts it, and never a decoy's.
   claim if succeeds {
-    @outcome() == solver.fate_of_first(@deal.kitchen, @deal.cat, routes, :ordinary)
+    @outcome() == solver.fate_of_first(@deal.kitchen, @deal.cat, routes, @deal.terms)
   }
 
-  // The route that the dealer found really does win.
-  claim if succeeds and routes == [@deal.safe_route] { @outcome() == :at_collar }
+  // The dealer's plan really does win, and no rehearsing leaves a player without the decoy for it.
+  claim if (old self).objection() is none and routes == @deal.safe_plan {
+    succeeds and @outcome() == :at_collar
+  }
 
   if @objection() is some(refusal) { fail refusal }
-  if not can_run(@deal.kitchen, routes) { fail Refusal.bad_route }
-  if routes.size - 1 > @decoys_left() { fail Refusal.too_few_decoys }
+  if not @deal.terms.allow(@deal.kitchen, routes) { fail Refusal.bad_route }
+  if routes.size - @deal.terms.min_mice > @decoys_left() { fail Refusal.too_few_decoys }
   @performance = record(@deal, routes)
 }
 
-fn can_run(kitchen: Kitchen, routes: [Route]) -> Bool {
-  1 <= routes.size <= max_mice and routes.all(route => route.is_legal(kitchen))
-}
+// A rehearsal is on ordinary terms in every kitchen.
+fn can_run(kitchen: Kitchen, routes: [Route]) -> Bool { Terms.ordinary.allow(kitchen, routes) }
 
 fn record(deal: Deal, routes: [Route]) -> Rehearsal {
   claim if can_run(deal.kitchen, routes) { laws.is_fair_film(deal.kitchen, result.frames) }
@@ -156,11 +164,12 @@ fn record(deal: Deal, routes: [Route]) -> Rehearsal {
 }
 
 // Whether two games are still on, and the player has seen and done the same in both. Their cats,
-// and so their safe routes, may differ in any way.
+// and so their safe plans, may differ in any way.
 spec fn look_alike(one: Game, other: Game) -> Bool {
   one.performance is none
     and other.performance is none
     and one.deal.kitchen == other.deal.kitchen
+    and one.deal.terms == other.deal.terms
     and one.rehearsals == other.rehearsals
     and one.sketch == other.sketch
 }
@@ -170,6 +179,7 @@ spec fn look_alike(one: Game, other: Game) -> Bool {
 pub proof fn questions_keep_her_secret(one: Game, other: Game) {
   require look_alike(one, other)
   claim one.kitchen() == other.kitchen()
+  claim one.terms() == other.terms()
   claim one.is_over() == other.is_over()
   claim one.decoys_left() == other.decoys_left()
   claim one.answer() is none and other.answer() is none

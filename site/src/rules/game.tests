@@ -77,3 +77,43 @@ test "a spare decoy can go with the mouse, but can't tie the bell" {
   for _ in 0..4 { spent.rehearse([stroll()]) }
   expect spent.risk_mouse([stroll(), stroll()]) fails Refusal.too_few_decoys
 }
+
+fn cooks_game() -> Game {
+  dealt = Deal.of(draw_kitchen("o.>\n......o"), plain_cat, terms: :cooks)
+  var game = Game(dealt else panic("her back is to a hole"))
+  game.rehearse([route_from("a1", ".".repeat(18))])
+  copy_the_cat(edit game)
+  game
+}
+
+test "in a cook's kitchen, rehearsals may use four decoys, and the fifth goes with the mouse" {
+  var game = cooks_game()
+  game.rehearse([stroll(), stroll()])
+  expect game.decoys_left() == 1
+  expect game.rehearse([stroll(), stroll()]) fails Refusal.too_few_decoys
+  game.rehearse([stroll()])
+  expect game.rehearse([stroll()]) fails Refusal.too_few_decoys
+  game.risk_mouse([route_from("a1", ">>"), stroll()])
+  expect game.outcome() == :at_collar and game.decoys_left() == 0
+}
+
+test "the cook's plan is two routes of one to six steps" {
+  var game = cooks_game()
+  expect game.risk_mouse([stroll()]) fails Refusal.bad_route
+  for marks in ["", "......."] {
+    expect game.risk_mouse([stroll(), route_from("a1", marks)]) fails Refusal.bad_route
+    expect game.risk_mouse([route_from("a1", marks), stroll()]) fails Refusal.bad_route
+  }
+}
+
+test "what happens on step 6 counts, and then the cook comes in" {
+  for (hole, marks, fate) in [
+    ("a1", "....>>", Fate.at_collar),
+    ("g2", "..^", :caught),
+    ("g2", "...^", :loose),
+  ] {
+    var game = cooks_game()
+    game.risk_mouse([route_from(hole, marks), stroll()])
+    expect game.outcome() == fate
+  }
+}

@@ -24,7 +24,7 @@ fn deal_in_words(dealt: Deal) -> Text {
     squares_in_words(plan.holes),
     pose_in_words(plan.cushion),
     "{cat.sight.name} {cat.hearing.name} {cat.memory.name} {cat.turning.name} {cat.preference.name}",
-    squares_in_words(dealt.safe_route.squares()),
+    squares_in_words(dealt.safe_plan[0].squares()),
   ].join("; ")
 }
 
@@ -51,7 +51,7 @@ fn kitchen_in_words(number: Number) -> Text {
   dealt = deal.deal(number)
   var rng = random.new(number), words = deal_in_words(dealt)
   for hole in dealt.kitchen.plan.holes {
-    routes = [dealt.safe_route, stagger(dealt.kitchen, hole, edit rng)]
+    routes = [dealt.safe_plan[0], stagger(dealt.kitchen, hole, edit rng)]
     for frame in scene.film(dealt.kitchen, dealt.cat, routes) {
       words.add("\n{frame_in_words(frame)}")
     }

@@ -5,6 +5,7 @@ import ./kitchen { Kitchen }
 import ./rehearsal { Rehearsal }
 import ./route { Route }
 import ./scene { Frame, Scene }
+import ./terms { Terms }
 import ./laws
 
 pub type Reel {
@@ -43,18 +44,20 @@ pub fn Reel.of(run: Rehearsal, kitchen: Kitchen, model: Habits?) -> Reel {
 }
 
 // The real thing is over as soon as the mouse is caught or has the collar, whatever a decoy does
-// next.
-pub fn Reel.for_real(self) -> Reel {
+// next, or else when the cook comes in.
+pub fn Reel.for_real(self, terms: Terms) -> Reel {
   spec end = result.frames.size - 1
   claim result.is_real and result.routes == @routes
   claim end < @frames.size and result.frames == @frames[..end + 1]
   claim every step in 0..end { @frames[step].mice[0].fate == :loose }
-  claim end == @frames.size - 1 or @frames[end].mice[0].fate != :loose
+  claim end == terms.last_step(@frames.size - 1) or @frames[end].mice[0].fate != :loose
+  claim if terms == :cooks { end <= 6 }
 
   // The model is cut off at the same step, so its mark stays unless it came later than that.
   claim result.predicted == @predicted[..min(end + 1, @predicted.size)]
 
-  last = @frames.find_where(frame => not frame.mice[0].is_loose()) else @last_step()
+  latest = terms.last_step(@last_step())
+  last = @frames[..latest].find_where(frame => not frame.mice[0].is_loose()) else latest
   Reel {
     routes: @routes,
     frames: @frames[..last + 1],
@@ -65,13 +68,16 @@ pub fn Reel.for_real(self) -> Reel {
 }
 
 // Cutting the run short never changes its ending, so the board agrees with `Game.outcome`.
-pub proof fn ends_as_the_run_does(whole: Reel, cut: Reel, kitchen: Kitchen) {
-  require laws.is_fair_film(kitchen, whole.frames) and cut == whole.for_real()
-  require every frame in whole.frames { not frame.mice.is_empty() }
-  claim cut.frames[cut.last_step()].mice[0].fate == whole.frames[whole.last_step()].mice[0].fate
+pub proof fn ends_as_the_run_does(whole: Reel, cut: Reel, kitchen: Kitchen, terms: Terms) {
+  spec latest = terms.last_step(whole.last_step())
 
-  if cut.last_step() < whole.last_step() {
-    laws.fate_is_final(kitchen, whole.frames, 0, cut.last_step(), whole.last_step())
+  require laws.is_fair_film(kitchen, whole.frames) and cut == whole.for_real(terms)
+  require every frame in whole.frames { not frame.mice.is_empty() }
+
+  claim cut.frames[cut.last_step()].mice[0].fate == whole.frames[latest].mice[0].fate
+
+  if cut.last_step() < latest {
+    laws.fate_is_final(kitchen, whole.frames, 0, cut.last_step(), latest)
   }
 }
 

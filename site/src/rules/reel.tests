@@ -25,12 +25,12 @@ test "the real thing stops at the collar, and a mark that comes later goes with 
   whole = Reel.of(belling(), room(), Habits { ..plain_cat, sight: :motion })
   expect whole.last_step() == 4 and whole.wrong_step == 4 and whole.predicted.size == 5
 
-  real = whole.for_real()
+  real = whole.for_real(:ordinary)
   expect real.last_step() == 2 and real.wrong_step is none and real.predicted.size == 3
 }
 
 test "the real thing keeps a mark that comes in time" {
-  real = Reel.of(belling(), room(), Habits { ..plain_cat, hearing: :close }).for_real()
+  real = Reel.of(belling(), room(), Habits { ..plain_cat, hearing: :close }).for_real(:ordinary)
   expect real.last_step() == 2 and real.wrong_step == 1 and real.predicted.size == 2
 }
 
@@ -50,5 +50,16 @@ test "a mouse is drawn where the run has it, in a replay and in a forecast" (
       expect route.up_to(reel.steps_lasted(index, step)).end() == frame.mice[index].at
       expect route.up_to(forecast.last_step_of(index)).end() == frame.mice[index].at
     }
+  }
+}
+
+test "the real thing stops when the cook comes in, and a later mark goes with the rest" {
+  // The mouse steps into her sight and stops, so a model who sees only motion is wrong a step
+  // later.
+  model = Habits { ..plain_cat, sight: :motion }
+  for (marks, mark) in [("....>.", some(6)), (".....>", none)] {
+    run = Rehearsal(room(), plain_cat, [route_from("d1", marks), route_from("a7", ".")])
+    real = Reel.of(run, room(), model).for_real(:cooks)
+    expect run.frames.size > 7 and real.last_step() == 6 and real.wrong_step == mark
   }
 }

@@ -7,7 +7,7 @@ import ./route { Route }
 pub const cook_steps = 6
 
 // How many mice, of either kind, can be on the floor at once.
-pub const max_mice = 2
+const max_mice = 2
 
 pub table Terms | max_steps: Int  | min_mice: Int | noun: Str {
   ordinary      | route.max_steps | 1             | "route"
@@ -32,3 +32,6 @@ pub fn Terms.last_step(self, steps: Int) -> Int {
 
   if self == :cooks { min(steps, cook_steps) } else { steps }
 }
+
+// How many decoys have to go with the real mouse, and so can't be rehearsed.
+pub fn Terms.decoys_kept_back(self) -> Int { @min_mice - 1 }

@@ -20,6 +20,7 @@ pub var interruptions = 0
 
 pub live cats_belled = @saved.value.entries.count((_, entry) => entry.is_belled)
 pub live kitchen = @game.kitchen()
+pub live terms = @game.terms()
 pub live model = @game.sketch.model()
 live rehearsals = @game.rehearsals
 
@@ -33,7 +34,7 @@ pub live wrong_steps: List<Int?> = if @model is some(model) {
   []
 }
 
-pub live performance = @game.performance.map(run => Reel.of(run, @kitchen, @model).for_real())
+pub live performance = @game.performance.map(run => Reel.of(run, @kitchen, @model).for_real(@terms))
 
 pub fn number_in_address() -> Number? { Number.of(try (try router.query("kitchen")).to_int()) }
 

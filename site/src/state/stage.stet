@@ -69,7 +69,7 @@ fn reel_for(act: Act) -> Reel? {
     :real_mouse => session.performance
     :safe_route => {
       run = (try session.game.answer()).demonstration()
-      Reel.of(run, session.kitchen, session.model).for_real()
+      Reel.of(run, session.kitchen, session.model).for_real(session.terms)
     }
   }
 }

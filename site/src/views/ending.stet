@@ -25,7 +25,7 @@ table headline(outcome: Fate) -> Str {
 }
 
 fn story(outcome: Fate, answer: Deal) -> Text {
-  shortest = answer.safe_route.moves.size
+  shortest = answer.safe_plan[0].moves.size
   if outcome != :at_collar { return "There was a safe route of {shortest} steps." }
   steps = session.performance?.last_step() else panic("the game is over")
   spare = session.game.decoys_left().with_noun("decoy", "decoys")
