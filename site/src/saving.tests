@@ -63,7 +63,7 @@ test "an address without a proper kitchen opens the last one" {
   set_time_limit(120s)
   tab = open_tab("/?kitchen=2")
   tab.click("Next kitchen")
-  for address in ["/", "/?kitchen=0", "/?kitchen=1000", "/?kitchen=cat"] {
+  for address in ["/", "/?kitchen=0", "/?kitchen=1030", "/?kitchen=cat"] {
     tab.visit(address)
     expect tab.address() == "/?kitchen=3" and text_of(tab, "#kitchen-number") == "Kitchen 3"
   }

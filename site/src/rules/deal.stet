@@ -10,9 +10,16 @@ import ./solver
 import ./terms { Terms }
 import ./laws
 
-pub const last_number = 999
+// The cook's kitchens follow the ordinary ones.
+pub const last_ordinary = 999
+pub const last_number = 1029
 
 pub type Number = Int where 1 <= it <= last_number
+pub type OrdinaryNumber = Int where 1 <= it <= last_ordinary
+
+pub fn terms_of(number: Number) -> Terms {
+  if number <= last_ordinary { :ordinary } else { :cooks }
+}
 
 // A recipe or a search only proposes a plan. It's played out here before a kitchen is dealt.
 pub type Deal {
@@ -60,8 +67,10 @@ pub fn deal(number: Number) -> Deal {
   // Nothing but the number decides, so a save or a link always finds the same kitchen.
   claim never uses Random
   claim never uses Clock
+  claim (result.terms == :cooks) == (number >= 1000)
 
   recipe = recipes.recipe(number) else panic("every kitchen has a recipe")
   kitchen = layout.furnish(recipe.seed) else panic("a recipe's furniture fits")
-  checked(kitchen, recipe.cat, :ordinary, [recipe.safe_route]) else panic("a recipe's plan is safe")
+  checked(kitchen, recipe.cat, terms_of(number), recipe.safe_plan)
+    else panic("a recipe's plan is safe")
 }

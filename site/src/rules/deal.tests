@@ -2,8 +2,9 @@ import random
 import ./draft
 import ./game { Game }
 import ./grid
-import ./habits { all_cats }
-import ./helpers { draw_kitchen, plain_cat, route_from }
+import ./habits { Preference, all_cats }
+import ./helpers { draw_kitchen, plain_cat, route_from, steps_to_bell_slowly }
+import ./sketch { Habit, Sketch }
 
 test "a kitchen with no safe route isn't dealt" {
   expect Deal.of(draw_kitchen(">#.o\n##"), plain_cat) is none
@@ -78,11 +79,13 @@ fn random_trial(dealt: Deal, suspects: [Habits], decoys: Int, edit rng: random.R
   Trial { routes, suspects: left }
 }
 
-// Looks for one decoy and then two pairs that leave only her. Each rehearsal is the best of some
-// random ones, and there are more of those as the suspects get fewer and quicker to run.
+// Looks for one decoy and then two pairs that leave only her, or just the pairs for the cook. Each
+// rehearsal is the best of some random ones, and there are more of those as the suspects get fewer
+// and quicker to run.
 fn telling_rehearsals(dealt: Deal, effort: Int, edit rng: random.Rng) -> List<List<Route>>? {
   var rehearsals = List<List<Route>>(), suspects = copy all_cats
-  for (decoys, tries) in [(1, 5), (2, 30), (2, 300)] {
+  rounds = [(1, 5), (2, 30), (2, 300)]
+  for (decoys, tries) in rounds[dealt.terms.decoys_kept_back()..] {
     var best = random_trial(dealt, suspects, decoys, edit rng)
     for _ in 1..tries * effort {
       if best.suspects.size == 1 { break }
@@ -107,9 +110,9 @@ fn choose_decoys(dealt: Deal, seed: Int) -> List<List<Route>>? {
 }
 
 // If a shorter route would do, or one that suits more of the cats, a player could win by luck.
-test "in every kitchen, luck seldom wins, and five well-chosen decoys tell her from every other cat" {
+test "in every ordinary kitchen, luck seldom wins, and five well-chosen decoys tell her from every other cat" {
   set_time_limit(600s)
-  number = each(1..=last_number)
+  number = each(1..=999)
   dealt = deal(number)
   fooled = all_cats.count(
     cat => solver.fate_of_first(dealt.kitchen, cat, dealt.safe_plan, :ordinary) == :at_collar
@@ -124,4 +127,52 @@ test "in every kitchen, luck seldom wins, and five well-chosen decoys tell her f
   }
 
   expect rehearsal.suspects(dealt.kitchen, played.rehearsals) == [dealt.cat]
+}
+
+test "a cook's kitchen takes two mice and her preference, and its safe plan is a shortest" {
+  set_time_limit(600s)
+  dealt = deal(each(1000..=1029))
+  (kitchen, cat) = (dealt.kitchen, dealt.cat)
+  expect dealt.terms == :cooks
+  expect steps_to_bell_slowly(kitchen, [cat]) == dealt.safe_plan[0].moves.size
+  expect solver.shortest_plan(kitchen, cat) == dealt.safe_plan
+  expect solver.shortest_route(kitchen, cat).map(route => route.moves.size <= 6) != true
+
+  twins = Preference.all.map(preference => Habits { ..cat, preference })
+  expect steps_to_bell_slowly(kitchen, twins) is none
+}
+
+test "in a cook's kitchen, four well-chosen decoys tell her from every other cat" {
+  set_time_limit(600s)
+  number = each(1000..=1029)
+  dealt = deal(number)
+  var played = Game(copy dealt)
+  for routes in choose_decoys(dealt, number) else panic("no four decoys were found") {
+    played.rehearse(routes)
+  }
+
+  expect played.decoys_left() == 0
+  expect rehearsal.suspects(dealt.kitchen, played.rehearsals) == [dealt.cat]
+}
+
+test "the cook's kitchens all differ, and each habit card is hers in 3 to 15 of them" {
+  deals = List.filled_by(30, i => deal(1000 + i))
+  expect Set.of(deals.map(it => it.cat)).size == 30
+  expect Set.of(deals.map(it => it.kitchen.plan)).size == 30
+  for habit in Habit.all {
+    for card in habit.choices() {
+      expect 3 <= deals.count(it => Sketch.of(it.cat).choice(habit) == card) <= 15
+    }
+  }
+}
+
+test "kitchen 1000 has the floor plan of kitchen 1, and another cat" {
+  expect deal(1000).kitchen == deal(1).kitchen
+  expect deal(1000).cat == Habits {
+    sight: :wide,
+    hearing: :keen,
+    memory: :brief,
+    turning: :spin,
+    preference: :farthest,
+  }
 }

@@ -1,12 +1,19 @@
 // What's kept between visits. It has only the player's moves, and a game is rebuilt by making them
 // again, so nothing that's saved can get round the rules.
 import json { Json }
-import ./deal { Deal, Number }
+import ./deal { Deal, Number, OrdinaryNumber }
 import ./game { Game }
 import ./route { Route }
 import ./sketch { Sketch }
 
-pub data Diary { last_kitchen: Number = 1, entries: Map<Int, Entry> = Map() }
+// A tab that was opened before there were cook's kitchens can't read a diary whose `last_kitchen`
+// is one of them, and would save over every game in it. So a visit to one has a field of its own.
+pub data Diary {
+  last_kitchen: OrdinaryNumber = 1,
+  last_cooks_kitchen: Number? = none,
+  entries: Map<Int, Entry> = Map(),
+}
+
 pub Diary is Json
 
 pub data Entry {
@@ -18,6 +25,15 @@ pub data Entry {
 }
 
 pub fn Diary.entry(self, kitchen: Number) -> Entry { @entries.get(kitchen) else Entry {} }
+
+pub fn Diary.last_visited(self) -> Number { @last_cooks_kitchen else @last_kitchen }
+
+pub fn Diary.visit(edit self, kitchen: Number) {
+  claim @last_visited() == kitchen and identical(@entries, old @entries)
+
+  @last_cooks_kitchen = if deal.terms_of(kitchen) == :cooks { kitchen } else { none }
+  if OrdinaryNumber.of(kitchen) is some(ordinary) { @last_kitchen = ordinary }
+}
 
 pub fn Entry.of(game: Game) -> Entry {
   Entry {

@@ -70,3 +70,19 @@ test "whatever is played, a reload gives back the same game" (steps: List<Step>)
     }
   }
 }
+
+// The diary as it was declared when there were only 999 kitchens.
+type OldNumber = Int where 1 <= it <= 999
+data OldDiary { last_kitchen: OldNumber = 1, entries: Map<Int, Entry> = Map() }
+OldDiary is Json
+
+test "a save from before the cook opens, and a tab from then can read one made in her kitchen" {
+  var before = OldDiary { last_kitchen: 7 }
+  before.entries[7] = Entry { rehearsals: [[route_from("g1", "<.")]] }
+  var diary = json.decode<Diary>(json.encode(before))
+  expect diary.last_visited() == 7 and diary.entries == before.entries
+
+  diary.visit(1029)
+  expect json.decode<Diary>(json.encode(diary)).last_visited() == 1029
+  expect json.decode<OldDiary>(json.encode(diary)) == before
+}

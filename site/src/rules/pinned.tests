@@ -75,10 +75,15 @@ const fingerprints: List<u32> = [
   0x94e97515, 0x18b01d08, 0xaef4da58, 0xdca8158f, 0x2f9a3b82, 0x4a4f9f62,
 ]
 
-expect fingerprints.size * batch_size == deal.last_number
+expect fingerprints.size * batch_size == deal.last_ordinary
 
 test "all 999 kitchens and their cats stay as they were first dealt" {
   set_time_limit(300s)
   batch = each(0..fingerprints.size)
   expect fingerprint(batch) == fingerprints[batch]
+}
+
+test "the cook's 30 kitchens and their cats stay as they were first dealt" {
+  kitchens = List.filled_by(30, i => kitchen_in_words(1000 + i))
+  expect fnv.hash_32(kitchens.join("\n")) == 0x090cbc49
 }

@@ -997,3 +997,33 @@
 997 3940442113 879 a2>vv>.v<^
 998 618980832 625 a6^^^.^.v
 999 2381106970 87 d7^^><v>^
+1000 2235258262 665 h7^^<^ i6^^^^
+1001 627281616 492 d7^^>>^^ i6v^^^^^
+1002 1680861595 550 h7^^^^<< i3<<v<^.
+1003 1346094428 658 g7^<.<<< a2>vv>^^
+1004 1326847847 925 i2.<<<v> b7>>>^>>
+1005 2334039297 756 i6^v<<^^ d7^^^>^^
+1006 1976411281 149 a6>>>^^^ a6^^^^.>
+1007 873344854 876 h7<^<<.< a4>>>^v^
+1008 2969364832 506 a5^>>>>^ i5<.^^^^
+1009 516792036 335 i5^^<.v c7<^.v^
+1010 3604919657 512 h7^>^<<< i2v<<<^>
+1011 2832666409 376 a5>>^>.> i3v<<.<^
+1012 1988610987 13 i6^^^<<< a5^>^^^v
+1013 2867632129 71 a6^>>^.^ i5^<<v<>
+1014 3722198896 201 a5^^>>.> i5<<^^>^
+1015 260255850 668 g7^^.^> i2vv<..
+1016 4055570208 533 i3<<<<.< a6^^>>>^
+1017 358215141 678 c7<^.^>> a2^>>>>v
+1018 3133714937 413 i2<<vvv a3^v.v^
+1019 2937268633 972 a6^>^<>^ d7^>^^^^
+1020 3866195452 878 i5<<.<.< a5>>>^>^
+1021 3340919078 347 i2vv<.< f7^^.^^
+1022 1779372912 843 i2<<<.<< a6^^^^>^
+1023 487832638 555 f7^^^>^ i3^<<^v
+1024 2683059558 379 a4^^>v> h7^^.^^
+1025 3814266700 755 a6^>>>>> h7^^^<^^
+1026 856771006 963 a6^>.^^> c7^>>>^^
+1027 33368228 105 a5^>>^>> i6^^^<<^
+1028 45341185 754 d7^^^^>> i6<.<^v^
+1029 3727568077 179 i6^<<^.^ a5^>>^>^

@@ -12,7 +12,7 @@ import ./dealer
 
 live saved = storage.slot("belling-the-cat", Diary {}, on.outside_change: catch_up())
 
-pub var number: Number = number_in_address() else @saved.value.last_kitchen
+pub var number: Number = number_in_address() else @saved.value.last_visited()
 pub var game: Game = resume(@number)
 
 // How often another tab has moved this game on.
@@ -45,7 +45,7 @@ fn resume(number: Number) -> Game {
 pub fn enter(number: Number) {
   @number = number
   @game = resume(number)
-  @saved.change(it => it.last_kitchen = number)
+  @saved.change(it => it.visit(number))
 }
 
 fn catch_up() {
@@ -61,7 +61,7 @@ fn play(make_move: fn(edit Game) fails Refusal) -> Bool {
   make_move(edit @game) catch _ { return false }
   (current, entry) = (@number, Entry.of(@game))
   @saved.change(it => {
-    it.last_kitchen = current
+    it.visit(current)
     it.entries[current] = copy entry
   })
 
