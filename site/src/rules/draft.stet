@@ -1,28 +1,40 @@
 // The routes that the player is drawing, before any mouse is let go.
 import ./grid { Direction, Square }
 import ./kitchen { Kitchen }
-import ./route { Move, Route, max_steps }
+import ./route { Move, Route }
+import ./terms { Terms }
 
 pub type Snag = blocked | too_long
 
 // New steps go on the route whose index is `active`.
-pub type Draft { pub readonly routes: List<Route>, pub readonly active: Int = 0 }
+pub type Draft {
+  pub readonly terms: Terms,
+  pub readonly routes: List<Route>,
+  pub readonly active: Int = 0,
+}
   claim 1 <= @routes.size <= 2 and 0 <= @active < @routes.size
-  claim every route in @routes { route.moves.size <= max_steps }
+  claim every route in @routes { route.moves.size <= 18 }
+  // A plan for the cook always has both mice, and neither route runs on after she comes.
+  claim if @terms == :cooks {
+    @routes.size == 2 and every route in @routes { route.moves.size <= 6 }
+  }
 
-pub fn Draft.new(kitchen: Kitchen) -> Draft {
-  Draft { routes: [Route { hole: kitchen.plan.holes[0] }] }
+pub fn Draft.new(kitchen: Kitchen, terms: Terms = :ordinary) -> Draft {
+  hole = kitchen.plan.holes[0]
+  var routes: List<Route> = [Route { hole }]
+  if terms == :cooks { routes.push(Route { hole: hole_after(kitchen, hole) }) }
+  Draft { terms, routes }
 }
 
 // The draft that has these routes, or none if they couldn't have been drawn in this kitchen.
-pub fn Draft.of(kitchen: Kitchen, routes: [Route]) -> Draft? {
+pub fn Draft.of(kitchen: Kitchen, routes: [Route], terms: Terms = :ordinary) -> Draft? {
   claim if result is some(draft) { draft.routes == routes }
 
   can_be_drawn = routes.all(
-    route => route.is_legal(kitchen)
+    route => (route.is_legal(kitchen) and route.moves.size <= terms.max_steps)
       or (route.moves.is_empty() and kitchen.plan.holes.has(route.hole))
   )
-  if can_be_drawn and 1 <= routes.size <= 2 { Draft { routes } } else { none }
+  if can_be_drawn and terms.min_mice <= routes.size <= 2 { Draft { terms, routes } } else { none }
 }
 
 pub fn Draft.route(self) -> read Route { @routes[@active] }
@@ -41,7 +53,7 @@ pub fn Draft.add_second(edit self, kitchen: Kitchen) {
 }
 
 pub fn Draft.remove_second(edit self) {
-  @routes.truncate(1)
+  @routes.truncate(@terms.min_mice)
   @active = 0
 }
 
@@ -58,7 +70,7 @@ pub fn Draft.add_move(edit self, kitchen: Kitchen, move: Move) {
   claim if fails { identical(self, old self) }
 
   if not kitchen.is_open(move.from(@route().end())) { fail Snag.blocked }
-  if @route().moves.size >= max_steps { fail Snag.too_long }
+  if @route().moves.size >= @terms.max_steps { fail Snag.too_long }
   @routes[@active].moves.push(move)
 }
 
@@ -67,7 +79,7 @@ pub fn Draft.walk_to(edit self, kitchen: Kitchen, goal: Square) {
   claim if fails { identical(self, old self) }
 
   moves = moves_between(kitchen, @route().end(), goal) else fail Snag.blocked
-  if @route().moves.size + moves.size > max_steps { fail Snag.too_long }
+  if @route().moves.size + moves.size > @terms.max_steps { fail Snag.too_long }
   @routes[@active].moves.extend(moves)
 }
 

@@ -64,3 +64,19 @@ test "whatever routes were saved, drawing can go on" (routes: List<Route>) {
   draft.add_second(room())
   expect draft.route().end().is_in_room()
 }
+
+test "a plan for the cook has two routes of up to six steps, however it's drawn or saved" {
+  var draft = Draft(room(), terms: :cooks)
+  draft.remove_second()
+  expect draft.routes == [route_from("a1", ""), route_from("i1", "")]
+  for index in 0..2 {
+    draft.select(index)
+    for _ in 0..6 { draft.add_move(room(), :wait) }
+    expect draft.add_move(room(), :wait) fails Snag.too_long
+    expect draft.walk_to(room(), draft.route().hole) fails Snag.too_long
+  }
+
+  expect Draft.of(room(), draft.routes, terms: :cooks)?.routes == draft.routes
+  expect Draft.of(room(), draft.routes[..1], terms: :cooks) is none
+  expect Draft.of(room(), [draft.routes[0], route_from("a1", ".......")], terms: :cooks) is none
+}

@@ -7,6 +7,7 @@ import ../rules/draft { Draft, Snag }
 import ../rules/forecast { Forecast }
 import ../rules/grid { Square }
 import ../rules/route { Move, Route }
+import ../rules/terms { Terms }
 import ./session
 
 // The routes that were last drawn, by the kitchen's number. They're kept apart from the diary,
@@ -35,7 +36,8 @@ pub live steps = @draft.route().moves.size
 pub live forecast =
   session.model.map(model => Forecast(session.kitchen, model, @draft.routes, @steps))
 
-pub live decoys_needed = @draft.routes.size - (if @is_real { 1 } else { 0 })
+// A decoy that's kept back for the mouse isn't counted, here or among those that are left.
+pub live decoys_needed = @draft.routes.size - (if @is_real { session.terms.min_mice } else { 0 })
 
 pub fn role(index: Int) -> Role { cast.role(index, @is_real) }
 
@@ -48,7 +50,9 @@ pub fn turn_to(is_real: Bool) {
 
 fn load(is_real: Bool) -> Draft {
   kitchens = if is_real { @saved.value.real_mouse } else { @saved.value.decoys }
-  Draft.of(session.kitchen, kitchens.get(session.number) else []) else Draft(session.kitchen)
+  terms: Terms = if is_real { session.terms } else { :ordinary }
+  routes = kitchens.get(session.number) else []
+  Draft.of(session.kitchen, routes, terms: terms) else Draft(session.kitchen, terms: terms)
 }
 
 fn save() {
@@ -60,7 +64,7 @@ fn save() {
 }
 
 pub fn reset() {
-  @draft = Draft(session.kitchen)
+  @draft = Draft(session.kitchen, terms: @draft.terms)
   @history.clear()
   @snag = none
   save()

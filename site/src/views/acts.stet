@@ -43,7 +43,7 @@ view ActLabel(act: Act) {
       <small>{mouse_status()}</small>
     }
     :safe_route => {
-      <b>"A safe route"</b>
+      <b>"A safe {session.terms.noun}"</b>
       <small>"The answer"</small>
     }
   }
@@ -57,7 +57,7 @@ fn mouse_status() -> Str {
   match session.game.outcome() {
     some(:at_collar) => "Belled her"
     some(:caught) => "Caught"
-    some(:loose) => "Fell short"
+    some(:loose) => if session.terms == :cooks { "Too late" } else { "Fell short" }
     none => if session.game.objection() is none { "Ready" } else { "Not ready" }
   }
 }

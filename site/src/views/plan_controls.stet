@@ -1,7 +1,7 @@
 // The buttons and the advice below the board, while routes are drawn.
 import icons { Icon }
 import ../rules/cast { Role }
-import ../rules/route { max_steps }
+import ../rules/terms { cook_steps }
 import ../state/planner
 import ../state/session
 import ./figures { Runner }
@@ -14,7 +14,7 @@ pub view PlanControls() {
     for index, route in planner.draft.routes key index {
       <RouteButton index={index} role={planner.role(index)} steps={route.moves.size}/>
     }
-    <SecondDecoyButton/>
+    if planner.draft.terms == :ordinary { <SecondDecoyButton/> }
     <Tools/>
   </div>
   <div class="last-word">
@@ -66,14 +66,15 @@ view RouteButton(index: Int, role: Role, steps: Int) {
   >
     <svg viewBox="-40 -40 80 84" aria-hidden="true"><Runner role={role}/></svg>
     "{role.label} "
-    <small>"{steps}/{max_steps}"</small>
+    <small>"{steps}/{planner.draft.terms.max_steps}"</small>
   </button>
 }
 
 fn advice() -> Text {
   match planner.snag {
     some(:blocked) => return "There's no way through furniture or a wall."
-    some(:too_long) => return "That's too far. A route has {max_steps} steps at most."
+    some(:too_long) =>
+      return "That's too far. A route has {planner.draft.terms.max_steps} steps at most."
     none => {}
   }
 
@@ -94,7 +95,9 @@ fn outlook(who: Str) -> Text {
   whereabouts = "After step {planner.steps}, {who} is on {planner.draft.route().end().name()}."
   forecast = planner.forecast else return whereabouts
   step = forecast.last_step_of(planner.draft.active)
+  is_late = planner.draft.terms == :cooks and step == cook_steps and forecast.fate(0) == :loose
   match forecast.fate(planner.draft.active) {
+    :loose if is_late => "{whereabouts} Then the cook would come in, with the cat not belled."
     :loose =>
       "{whereabouts} Your model {narration.model_move(forecast.scenes, step, planner.is_real)}."
     :caught => "Your model would catch {who} at step {step}."

@@ -65,9 +65,11 @@ pub fn agrees_to(routes: [Route]) -> Bool {
 
 fn prospects(routes: [Route]) -> Text {
   model = session.model else panic("the mouse goes only when there's a model")
-  forecast = match solver.fate_of_first(session.kitchen, model, routes, :ordinary) {
-    :at_collar => "Your model says that this route bells her."
+  forecast = match solver.fate_of_first(session.kitchen, model, routes, session.terms) {
+    :at_collar => "Your model says that this {session.terms.noun} bells her."
     :caught => "Your model says that the mouse will be caught!"
+    :loose if session.terms == :cooks =>
+      "Your model says that the cook will come in first, which loses the game!"
     :loose => "Your model says that this route ends short of her collar, which loses the game!"
   }
 

@@ -1,0 +1,166 @@
+// Plays kitchen 1000, which has the floor plan that's drawn in player.tests.
+import test_tabs { BrowserTab, css, open_tab, wait }
+import ./player { cat_pose, choose, mouse_square, open_act, text_of }
+
+with test_tabs
+
+// The keys are "h" for the next hole, ^ > v < for a step, and a dot for a wait.
+fn draw(tab: BrowserTab, marks: Str) {
+  for mark in marks.bytes {
+    tab.press(["h", "up", "right", "down", "left", "w"]["h^>v<.".find(mark) else panic("no key")])
+  }
+}
+
+// The mouse's route starts out at a3, and the decoy's at h7. The hole after that is i6.
+fn draw_plan(tab: BrowserTab, mouse: Str, decoy: Str) {
+  open_act(tab, "The real mouse")
+  draw(tab, mouse)
+  tab.click(css(".route:nth-child(2)"))
+  draw(tab, decoy)
+}
+
+// The mouse goes h7 h6 h5 g5 g4, and the decoy i6 i5 i4 i3 i2.
+fn draw_safe_plan(tab: BrowserTab) { draw_plan(tab, "h^^<^", "h^^^^") }
+
+// The decoy goes h7 h6 h5.
+fn rehearse(tab: BrowserTab) {
+  open_act(tab, "New rehearsal")
+  draw(tab, "h^^")
+  tab.click("Release the decoy")
+  wait(10s)
+}
+
+fn choose_her(tab: BrowserTab) { choose(tab, ["Wide", "Keen", "Brief", "Spin", "Farthest"]) }
+
+fn ready_to_plan() -> BrowserTab {
+  tab = open_tab("/?kitchen=1000")
+  rehearse(tab)
+  choose_her(tab)
+  tab
+}
+
+// Returns what the question said that the model expects.
+fn send(tab: BrowserTab) -> Text {
+  tab.click("Risk the mouse")
+  question = text_of(tab, "dialog p")
+  tab.click("Send the mouse")
+  wait(10s)
+  question.cut_text(" The rehearsals").0
+}
+
+test "a pair leaves four cats, the true model's plan bells her, and the answer has both mice" {
+  tab = open_tab("/?kitchen=1000")
+  draw(tab, "h^^<^")
+  tab.click("Second decoy")
+  draw(tab, "^^^^")
+  tab.click("Release both decoys")
+  wait(10s)
+  expect text_of(tab, "#suspects") == "4 of 1,024 cats still fit"
+    and tab.is_visible("2 decoys left")
+
+  choose_her(tab)
+  draw_safe_plan(tab)
+  expect send(tab) == "Your model says that this plan bells her."
+  expect text_of(tab, ".ending h2, #tally") == "1 cat belled | The cat is belled!"
+  expect text_of(tab, ".ending p").starts_with("It took 4 steps, with 2 decoys to spare.")
+  expect cat_pose(tab).starts_with("g4") and tab.count(css(".timeline button")) == 4
+
+  open_act(tab, "A safe plan")
+  expect tab.count(css(".timeline button")) == 4 and tab.count(css(".belled")) == 1
+  expect mouse_square(tab, "real_mouse") == "g4" and mouse_square(tab, "violet_decoy") == "i2"
+}
+
+test "a model with the wrong preference matches one decoy, and is wrong about the plan" {
+  tab = ready_to_plan()
+  expect text_of(tab, "#caption").starts_with("Step 5.") and mouse_square(tab, "red_decoy") == "h5"
+  expect tab.count(css("[data-fate=caught]")) == 1
+  expect text_of(tab, "#suspects") == "16 of 1,024 cats still fit"
+  tab.click("Nearest")
+  draw_safe_plan(tab)
+  tab.click(css(".route:nth-child(1)"))
+  expect text_of(tab, "#advice") == "Your model would catch the mouse at step 3."
+  expect mouse_square(tab, "real_mouse") == "g5"
+  expect send(tab) == "Your model says that the mouse will be caught!"
+  expect text_of(tab, ".ending p")
+    == "It took 4 steps, with 3 decoys to spare. Your model missed her preference."
+}
+
+test "the cook comes in before a catch on step 7, and a reload doesn't change that" {
+  tab = ready_to_plan()
+  draw_plan(tab, "h.^.", "hh.")
+  expect send(tab) == "Your model says that the cook will come in first, which loses the game!"
+  for _ in 0..2 {
+    expect tab.count(css(".timeline button")) == 6 and cat_pose(tab) == "g6 east"
+    expect text_of(tab, ".ending h2") == "The cook came in." and tab.is_visible("Too late")
+    expect text_of(tab, ".ending p").starts_with("There was a safe plan of 4 steps.")
+    tab.reload()
+  }
+}
+
+test "a catch on step 6 counts" {
+  tab = ready_to_plan()
+  draw_plan(tab, "h^..", "hh.")
+  expect send(tab) == "Your model says that the mouse will be caught!"
+  expect text_of(tab, ".ending h2") == "The cat has had her supper."
+  expect tab.count(css(".timeline button")) == 6 and mouse_square(tab, "real_mouse") == "h6"
+}
+
+test "the forecast of step 6 has a catch that comes then, or else the cook" {
+  tab = ready_to_plan()
+  open_act(tab, "The real mouse")
+  tab.click(css(".route:nth-child(2)"))
+  draw(tab, "hh.")
+  tab.click(css(".route:nth-child(1)"))
+  draw(tab, "h.^....")
+  expect text_of(tab, "#advice")
+    == "After step 6, the mouse is on h6. Then the cook would come in, with the cat not belled."
+  tab.click("Clear")
+  draw(tab, "^.....")
+  expect text_of(tab, "#advice") == "Your model would catch the mouse at step 6."
+}
+
+test "the fifth decoy is kept back in every tab, and still goes with the mouse" {
+  tab = open_tab("/?kitchen=1000")
+  for _ in 0..3 { rehearse(tab) }
+  open_act(tab, "New rehearsal")
+  expect tab.is_disabled("Second decoy") and tab.is_visible("1 decoy left")
+  rehearse(tab)
+  expect tab.is_visible("Rehearsal 4") and not tab.is_visible("New rehearsal")
+  tab.reload()
+  for it in [tab, open_tab("/")] {
+    expect it.is_visible("Rehearsal 4") and not it.is_visible("New rehearsal")
+  }
+
+  choose_her(tab)
+  draw_safe_plan(tab)
+  _ = send(tab)
+  expect text_of(tab, ".ending p").starts_with("It took 4 steps, with 0 decoys to spare.")
+}
+
+test "a rehearsal may take 18 steps, but the real board has two routes of one to six" {
+  tab = open_tab("/?kitchen=1000")
+  draw(tab, ".".repeat(18))
+  tab.click("Release the decoy")
+  wait(20s)
+  expect tab.count(css(".timeline button")) == 22
+  choose_her(tab)
+  open_act(tab, "The real mouse")
+  expect text_of(tab, ".route") == "Mouse 0/6 | Violet decoy 0/6"
+  expect not tab.is_visible("Take back the violet decoy") and not tab.is_visible("Spare decoy")
+  for index in 1..=2 {
+    expect tab.is_disabled("Risk the mouse")
+    tab.click(css(".route:nth-child({index})"))
+    draw(tab, ".......")
+    expect text_of(tab, "#advice") == "That's too far. A route has 6 steps at most."
+  }
+
+  // The plan is saved, and the kitchen before has a board of its own.
+  tab.click("Previous kitchen")
+  expect text_of(tab, ".route") == "Red decoy 0/18"
+  open_act(tab, "The real mouse")
+  expect text_of(tab, ".route") == "Mouse 0/18"
+  tab.click("Next kitchen")
+  open_act(tab, "The real mouse")
+  expect text_of(tab, ".route") == "Mouse 6/6 | Violet decoy 6/6"
+  expect not tab.is_disabled("Risk the mouse")
+}
