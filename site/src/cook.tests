@@ -164,3 +164,37 @@ test "a rehearsal may take 18 steps, but the real board has two routes of one to
   expect text_of(tab, ".route") == "Mouse 6/6 | Violet decoy 6/6"
   expect not tab.is_disabled("Risk the mouse")
 }
+
+fn points(tab: BrowserTab, role: Str) -> Text {
+  tab.attribute(css(".trail[data-role={role}] polyline"), "points") else ""
+}
+
+test "the hint keeps what's drawn, and adds to the shorter route until the plan bells the model" {
+  set_time_limit(120s)
+  tab = open_tab("/?kitchen=1000")
+  choose_her(tab)
+  draw_plan(tab, "h^^", "h^")
+  for sizes in [(2, 2), (3, 2), (3, 3), (4, 3), (4, 3)] {
+    tab.click("Hint for the route")
+    expect text_of(tab, ".route") == "Mouse {sizes.0}/6 | Violet decoy {sizes.1}/6"
+  }
+
+  expect tab.is_visible("This plan already bells your model.")
+  expect points(tab, "real_mouse").starts_with("750,650 750,550 750,450 ")
+  expect points(tab, "violet_decoy").starts_with("850,550 850,450 ")
+
+  choose(tab, ["Close", "Homebody", "Swerve", "Nearest"])
+  tab.click("Hint for the route")
+  expect tab.is_visible(
+    "No plan bells your model. One bells the real cat, so your model isn't her."
+  )
+}
+
+test "the hint names two holes when there's no way on, and leaves the drawing alone" {
+  tab = open_tab("/?kitchen=1000")
+  choose_her(tab)
+  draw_plan(tab, "^^", ".")
+  tab.click("Hint for the route")
+  expect tab.has_text(css(".toasts"), "if the mouse starts from h7 and the decoy from i6.")
+  expect text_of(tab, ".route") == "Mouse 2/6 | Violet decoy 1/6"
+}

@@ -7,6 +7,7 @@ import ./kitchen { Kitchen }
 import ./route { Move }
 import ./sketch { Habit, Sketch }
 import ./solver
+import ./terms { Terms }
 
 // A habit to change, on the shortest way from this sketch to a cat who fits the rehearsals.
 pub fn habit_to_rethink(sketch: Sketch, suspects: [Habits]) -> Habit? {
@@ -33,4 +34,27 @@ pub fn route_tip(kitchen: Kitchen, model: Habits, draft: Draft) -> Tip {
 
   route = solver.shortest_route(kitchen, model) else return :unbellable
   :start_again(route.hole)
+}
+
+pub type PlanTip =
+  | next(index: Int, move: Move)
+  | arrived
+  | start_again(mouse: Square, decoy: Square)
+  | unbellable
+
+// How to go on with both routes in a cook's kitchen, if the model is right.
+pub fn plan_tip(kitchen: Kitchen, model: Habits, draft: Draft) -> PlanTip {
+  drawn = draft.routes
+  if Terms.cooks.allow(kitchen, drawn)
+      and solver.fate_of_first(kitchen, model, drawn, :cooks) == :at_collar {
+    return :arrived
+  }
+
+  if solver.finish_plan(kitchen, model, drawn) is some(plan) {
+    index = if drawn[1].moves.size < drawn[0].moves.size { 1 } else { 0 }
+    return :next(index, plan[index].moves[drawn[index].moves.size])
+  }
+
+  plan = solver.shortest_plan(kitchen, model) else return :unbellable
+  :start_again(plan[0].hole, plan[1].hole)
 }

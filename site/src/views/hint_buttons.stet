@@ -1,6 +1,7 @@
 // The two buttons that help a player who's stuck.
 import icons { Icon }
 import widgets/toasts
+import ../rules/habits { Habits }
 import ../rules/hints
 import ../state/planner
 import ../state/session
@@ -40,6 +41,7 @@ pub view RouteHint() {
 fn follow_tip() {
   model = session.model else return
   planner.select(0)
+  if session.terms == :cooks { return follow_plan_tip(model) }
   match hints.route_tip(session.kitchen, model, planner.draft) {
     :next(move) => planner.add_move(move)
     :arrived => toasts.show("This route already bells your model.")
@@ -49,6 +51,24 @@ fn follow_tip() {
     )
     :unbellable => toasts.show(
       "No lone mouse can bell your model. One can bell the real cat, so your model isn't her.",
+      duration: 8s,
+    )
+  }
+}
+
+fn follow_plan_tip(model: Habits) {
+  match hints.plan_tip(session.kitchen, model, planner.draft) {
+    :next(index, move) => {
+      planner.select(index)
+      planner.add_move(move)
+    }
+    :arrived => toasts.show("This plan already bells your model.")
+    :start_again(mouse, decoy) => toasts.show(
+      "There's no way on from here. Your model can be belled if the mouse starts from {mouse.name()} and the decoy from {decoy.name()}.",
+      duration: 8s,
+    )
+    :unbellable => toasts.show(
+      "No plan bells your model. One bells the real cat, so your model isn't her.",
       duration: 8s,
     )
   }
