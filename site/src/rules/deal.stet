@@ -21,6 +21,19 @@ pub fn terms_of(number: Number) -> Terms {
   if number <= last_ordinary { :ordinary } else { :cooks }
 }
 
+// The first and last of the kitchens that have these terms.
+pub fn numbers(terms: Terms) -> (Number, Number) {
+  if terms == :cooks { (last_ordinary + 1, last_number) } else { (1, last_ordinary) }
+}
+
+// The next kitchen of the same set, which wraps round.
+pub fn another(number: Number) -> Number {
+  claim result == if number == 999 { 1 } else if number == 1029 { 1000 } else { number + 1 }
+
+  (first, last) = numbers(terms_of(number))
+  if number == last { first } else { number + 1 }
+}
+
 // A recipe or a search only proposes a plan. It's played out here before a kitchen is dealt.
 pub type Deal {
   pub readonly kitchen: Kitchen,

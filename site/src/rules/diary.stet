@@ -5,6 +5,7 @@ import ./deal { Deal, Number, OrdinaryNumber }
 import ./game { Game }
 import ./route { Route }
 import ./sketch { Sketch }
+import ./terms { Terms }
 
 // A tab that was opened before there were cook's kitchens can't read a diary whose `last_kitchen`
 // is one of them, and would save over every game in it. So a visit to one has a field of its own.
@@ -33,6 +34,20 @@ pub fn Diary.visit(edit self, kitchen: Number) {
 
   @last_cooks_kitchen = if deal.terms_of(kitchen) == :cooks { kitchen } else { none }
   if OrdinaryNumber.of(kitchen) is some(ordinary) { @last_kitchen = ordinary }
+}
+
+fn Diary.is_finished(self, kitchen: Int) -> Bool { @entries.get(kitchen)?.performance is not none }
+
+// The first kitchen of a set that's neither won nor lost, or else its very first.
+pub fn Diary.first_unfinished(self, terms: Terms) -> Number {
+  claim deal.terms_of(result) == terms
+
+  (first, last) = deal.numbers(terms)
+  for number in first..=last {
+    if not @is_finished(number) { return number }
+  }
+
+  first
 }
 
 pub fn Entry.of(game: Game) -> Entry {

@@ -86,3 +86,11 @@ test "a save from before the cook opens, and a tab from then can read one made i
   expect json.decode<Diary>(json.encode(diary)).last_visited() == 1029
   expect json.decode<OldDiary>(json.encode(diary)) == before
 }
+
+test "when all of a set is finished, its first kitchen is offered again" {
+  var diary = Diary {}
+  for number in 1..=1029 { diary.entries[number] = Entry { performance: List<Route>() } }
+  expect diary.first_unfinished(:ordinary) == 1 and diary.first_unfinished(:cooks) == 1000
+  for number in [999, 1029] { diary.entries[number] = Entry {} }
+  expect diary.first_unfinished(:ordinary) == 999 and diary.first_unfinished(:cooks) == 1029
+}

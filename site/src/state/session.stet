@@ -19,6 +19,8 @@ pub var game: Game = resume(@number)
 pub var interruptions = 0
 
 pub live cats_belled = @saved.value.entries.count((_, entry) => entry.is_belled)
+pub live next_ordinary_kitchen = @saved.value.first_unfinished(:ordinary)
+pub live next_cooks_kitchen = @saved.value.first_unfinished(:cooks)
 pub live kitchen = @game.kitchen()
 pub live terms = @game.terms()
 pub live model = @game.sketch.model()

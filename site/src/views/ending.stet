@@ -13,9 +13,7 @@ pub view Ending(outcome: Fate, answer: Deal) {
       <h2>{headline(outcome, answer.terms)}</h2>
       <p>"{story(outcome, answer)} {marks(answer)}"</p>
     </div>
-    <a class="button primary" href="?kitchen={session.number % deal.last_number + 1}">
-      "Another cat"
-    </a>
+    <a class="button primary" href="?kitchen={deal.another(session.number)}">"Another cat"</a>
   </section>
 }
 
