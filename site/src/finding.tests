@@ -78,3 +78,10 @@ test "an unknown number opens the kitchen that was last visited, in either set" 
     expect tab.address() == "/?kitchen={number}"
   }
 }
+
+test "a kitchen that was opened by its address counts as visited" {
+  tab = open_tab("/?kitchen={each(12, 1029)}")
+  visited = tab.address()
+  tab.visit("/?kitchen=1030")
+  expect tab.address() == visited
+}

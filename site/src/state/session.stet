@@ -47,7 +47,13 @@ fn resume(number: Number) -> Game {
 pub fn enter(number: Number) {
   @number = number
   @game = resume(number)
-  @saved.change(it => it.visit(number))
+  note_visit()
+}
+
+pub fn note_visit() {
+  current = @number
+  @saved.read_again()
+  if @saved.value.last_visited() != current { @saved.change(it => it.visit(current)) }
 }
 
 fn catch_up() {

@@ -36,7 +36,7 @@ task follow_address {
     return
   }
 
-  if kitchen == session.number { return }
+  if kitchen == session.number { return session.note_visit() }
   session.enter(kitchen)
   planner.resume()
   open(usual_act())
