@@ -8,6 +8,7 @@
   --line: light-dark(#dccba6, #4a3b2d);
   --model-text: light-dark(#2150a3, #9cc0ff);
   --wrong-text: light-dark(#b3202c, #ff9d94);
+  --cook: #0f5c63;
   --cat-text: light-dark(#9a4a10, #f0a860);
 }
 

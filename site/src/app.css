@@ -1,12 +1,14 @@
 .page {
   /* The board is as large as it can be with its controls still on the screen. */
-  --stage-width: clamp(620px, (100dvh - 252px) * 992 / 792, 980px);
+  --stage-width: clamp(620px, (100dvh - 252px - var(--notice-height, 0px)) * 992 / 792, 980px);
 
   box-sizing: content-box;
   max-width: calc(var(--stage-width) + 28px + 460px);
   margin-inline: auto;
   padding: 0 20px 12px;
 }
+
+.page.cooks { --notice-height: 54px; --wall: var(--cook); --skirting: #083a3f }
 
 main {
   display: grid;

@@ -7,6 +7,7 @@ import ./state/keys
 import ./state/session
 import ./state/stage
 import ./views/acts { ActTabs }
+import ./views/cook_notice { CookNotice }
 import ./views/ending { Ending }
 import ./views/help { Introduction, Legend }
 import ./views/masthead { Masthead }
@@ -26,7 +27,7 @@ claim before session.risk_mouse(_) { dialog.confirm returned true }
 claim before session.risk_mouse(routes) { release.agrees_to(routes) returned true }
 
 view Page() {
-  <div class="page" on.keydown={keys.press(event)}>
+  <div class="page" class.cooks={session.terms == :cooks} on.keydown={keys.press(event)}>
     <Masthead/>
     <main>
       <section class="stage" aria-label="The kitchen">
@@ -50,6 +51,7 @@ view Page() {
 }
 
 view Stage() {
+  if session.terms == :cooks { <CookNotice/> }
   if stage.reel is some(reel) {
     <ReplayBoard key={stage.act} reel={reel} step={stage.step}/>
     <ReplayControls reel={reel} step={stage.step}/>

@@ -198,3 +198,50 @@ test "the hint names two holes when there's no way on, and leaves the drawing al
   expect tab.has_text(css(".toasts"), "if the mouse starts from h7 and the decoy from i6.")
   expect text_of(tab, ".route") == "Mouse 2/6 | Violet decoy 1/6"
 }
+
+// The words, and the number of footsteps that are filled in.
+fn countdown(tab: BrowserTab) -> (Text, Int) {
+  (text_of(tab, "#countdown"), tab.count(css(".footsteps .left")))
+}
+
+test "the notice counts down as a plan is drawn and run, and not in a rehearsal" {
+  tab = ready_to_plan()
+  expect countdown(tab) == ("6 steps before the cook comes", 6)
+  draw_plan(tab, "h^^<^", "h^^^^.")
+  expect countdown(tab) == ("1 step before the cook comes", 1)
+  tab.click("Risk the mouse")
+  tab.click("Send the mouse")
+  wait(700ms)
+  expect countdown(tab) == ("5 steps before the cook comes", 5)
+  wait(10s)
+  expect countdown(tab) == ("2 steps before the cook comes", 2)
+}
+
+test "two routes of one step end the run at step 5, and then the cook comes in" {
+  tab = ready_to_plan()
+  draw_plan(tab, "h^", "hh.")
+  expect send(tab).contains("the cook will come in") and tab.is_visible("The cook came in.")
+  expect tab.count(css(".timeline button")) == 5 and countdown(tab).1 == 0
+}
+
+test "a cook's kitchen says from the start that a decoy is kept back, and the help has its rules" {
+  tab = open_tab("/?kitchen=1000")
+  expect tab.is_visible("4 decoys left") and tab.is_visible("The cook is on her way")
+  expect text_of(tab, "#cook-rule").contains("only four decoys. One is kept back")
+  expect tab.count(css(".cooks")) == 1
+  tab.click("Previous kitchen")
+  expect tab.count(css(".cooks, .cook-notice")) == 0 and tab.is_visible("5 decoys left")
+  tab.click("How to play")
+  expect tab.has_text(css("dialog"), "The cook comes in after step 6.")
+}
+
+test "on a phone, a cook's kitchen fits, and its notice is on the first screen" {
+  set_time_limit(120s)
+  tab = open_tab("/?kitchen=1000")
+  tab.resize(360, 640)
+  for act in ["New rehearsal", "The real mouse"] {
+    open_act(tab, act)
+    notice = tab.bounding_box(css(".cook-notice"))
+    expect notice.y + notice.height < 640.0 and not tab.overflows_horizontally(css("html"))
+  }
+}

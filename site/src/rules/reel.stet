@@ -5,7 +5,7 @@ import ./kitchen { Kitchen }
 import ./rehearsal { Rehearsal }
 import ./route { Route }
 import ./scene { Frame, Scene }
-import ./terms { Terms }
+import ./terms { Terms, cook_steps }
 import ./laws
 
 pub type Reel {
@@ -82,6 +82,11 @@ pub proof fn ends_as_the_run_does(whole: Reel, cut: Reel, kitchen: Kitchen, term
 }
 
 pub fn Reel.last_step(self) -> Int { @frames.size - 1 }
+
+// Two routes of one step end their run at step 5. There's nothing left then but for her to come.
+pub fn Reel.steps_before_cook(self, step: Int) -> Int {
+  if step == @last_step() and @frames[step].mice[0].is_loose() { 0 } else { cook_steps - step }
+}
 
 // How many steps a mouse has lasted by this one.
 pub fn Reel.steps_lasted(self, mouse: Int, step: Int) -> Int {

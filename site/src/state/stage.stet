@@ -4,6 +4,7 @@ import ../rules/deal { Deal }
 import ../rules/reel { Reel }
 import ../rules/route { Route }
 import ../rules/sketch { Choice }
+import ../rules/terms { cook_steps }
 import ./planner
 import ./session
 
@@ -23,6 +24,12 @@ pub var is_premiere = false
 
 pub live acts = list_acts()
 pub live reel = reel_for(@act)
+
+// In a cook's kitchen, as of the moment that the board shows. A rehearsal takes none of them.
+pub live steps_before_cook = match @reel {
+  some(reel) => if reel.is_real { reel.steps_before_cook(@step) } else { cook_steps }
+  none => if planner.is_real { cook_steps - planner.steps } else { cook_steps }
+}
 
 // Her habits stay hidden until the real mouse has been seen to the end of its run.
 pub live answer: Deal? = if @is_premiere { none } else { session.game.answer() }

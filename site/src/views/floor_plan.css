@@ -1,5 +1,5 @@
-.wall { fill: #5b3d2a }
-.skirting { fill: #3d281b }
+.wall { fill: var(--wall, #5b3d2a) }
+.skirting { fill: var(--skirting, #3d281b) }
 .tile { fill: #fbf3df; shape-rendering: crispEdges }
 .tile.shaded { fill: #efe2c4 }
 .coordinate { fill: #e0c9a6; font: italic 25px var(--font-heading); text-anchor: middle }

@@ -5,18 +5,29 @@ import ../rules/grid { Square }
 import ../rules/kitchen { Area }
 import ../rules/route { max_steps }
 import ../rules/scene { extra_turns }
+import ../rules/terms { cook_steps }
 import ../state/keys
+import ../state/session
 import ./floor_plan { CreakyBoard, Rug }
 import ./senses_overlay { HeardMark, SeenMark }
 
 pub view Introduction() {
   <section class="introduction" aria-label="Introduction">
-    <h2>"Who will bell the cat?"</h2>
-    <p>
-      "She never acts by chance, but nobody knows her habits. Send "<b>"five wind-up decoys"</b>
-      " past her, build a "<b>"model cat"</b>" that matches the replays, and then steer "
-      <b>"one real mouse"</b>" to her collar."
-    </p>
+    if session.terms == :cooks {
+      <h2>"The cook is on her way"</h2>
+      <p>
+        "Send "<b>"four wind-up decoys"</b>" past the cat, and build a "<b>"model"</b>
+        " that matches. Then "<b>"the fifth"</b>" draws her off, and "<b>"the real mouse"</b>
+        " has {cook_steps} steps to reach her collar."
+      </p>
+    } else {
+      <h2>"Who will bell the cat?"</h2>
+      <p>
+        "She never acts by chance, but nobody knows her habits. Send "<b>"five wind-up decoys"</b>
+        " past her, build a "<b>"model cat"</b>" that matches the replays, and then steer "
+        <b>"one real mouse"</b>" to her collar."
+      </p>
+    }
   </section>
 }
 
@@ -44,6 +55,7 @@ pub view Help(on.close) {
       <button on.click={on.close()}>"Close"</button>
     </header>
     <Aim/>
+    <CooksKitchens/>
     <TurnOrder/>
     <SmallPrint/>
     <div class="keys">
@@ -65,9 +77,27 @@ view Aim() {
     </li>
     <li>
       <b>"Bell her. "</b>
-      "When the model matches, plot the real mouse's route onto her square from right behind her. A spare decoy may go along. Every kitchen has a safe route that needs none."
+      "When the model matches, plot the real mouse's route onto her square from right behind her. A spare decoy may go along. Every ordinary kitchen has a safe route that needs none."
     </li>
   </ol>
+}
+
+view CooksKitchens() {
+  <h3>"The cook's kitchens, 1000 to 1029"</h3>
+  <ul>
+    <li>
+      <b>"It takes two. "</b>
+      "The real mouse always goes with a decoy, to draw the cat off. That one is kept back, so rehearsals may use only four. They're otherwise the same, with up to {max_steps} steps and no cook."
+    </li>
+    <li>
+      <b>"The cook comes in after step {cook_steps}. "</b>
+      "A plan is two routes, of 1 to {cook_steps} steps each. A belling or a catch on step {cook_steps} counts, and nothing later does. A mouse that's still loose loses."
+    </li>
+    <li>
+      <b>"Her preference matters. "</b>
+      "Some plan bells her, but none would suit all four preferences, and no lone mouse could do it in time."
+    </li>
+  </ul>
 }
 
 view TurnOrder() {

@@ -29,16 +29,12 @@ pub view Masthead() {
         icon={icons.chevron_right}
       />
     </nav>
-    <div class="sets">
-      if session.terms == :cooks {
-        <a class="button ghost" href="?kitchen={session.next_ordinary_kitchen}">
-          "Ordinary kitchens"
-        </a>
-      }
-      <a class="button ghost" href="?kitchen={session.next_cooks_kitchen}">
-        <Icon name={icons.chef_hat}/>"Cook's kitchens"
-      </a>
-    </div>
+    if session.terms == :cooks {
+      <a class="button ghost" href="?kitchen={session.next_ordinary_kitchen}">"Ordinary kitchens"</a>
+    }
+    <a class="button ghost" href="?kitchen={session.next_cooks_kitchen}">
+      <Icon name={icons.chef_hat}/>"Cook's kitchens"
+    </a>
     <button class="ghost" on.click={@shows_help = true}>
       <Icon name={icons.book_open}/>"How to play"
     </button>
