@@ -60,6 +60,8 @@ test "a pair leaves four cats, the true model's plan bells her, and the answer h
 
   choose_her(tab)
   draw_safe_plan(tab)
+  expect text_of(tab, "#advice")
+    == "If your model is right, the mouse reaches her collar at step 4."
   expect send(tab) == "Your model says that this plan bells her."
   expect text_of(tab, ".ending h2, #tally") == "1 cat belled | The cat is belled!"
   expect text_of(tab, ".ending p").starts_with("It took 4 steps, with 2 decoys to spare.")
@@ -77,7 +79,6 @@ test "a model with the wrong preference matches one decoy, and is wrong about th
   expect text_of(tab, "#suspects") == "16 of 1,024 cats still fit"
   tab.click("Nearest")
   draw_safe_plan(tab)
-  tab.click(css(".route:nth-child(1)"))
   expect text_of(tab, "#advice") == "Your model would catch the mouse at step 3."
   expect mouse_square(tab, "real_mouse") == "g5"
   expect send(tab) == "Your model says that the mouse will be caught!"

@@ -79,8 +79,11 @@ fn advice() -> Text {
   }
 
   if release.obstacle() is some(obstacle) { return obstacle }
-  role = planner.role(planner.draft.active)
-  if planner.steps == 0 { instruction(role) } else { outlook(role.name_in_text) }
+  if planner.steps == 0 { return instruction(planner.role(planner.draft.active)) }
+
+  // A plan stands or falls with the mouse, whichever of its routes is being drawn.
+  is_decided = planner.draft.terms == :cooks and (planner.forecast?.fate(0) else :loose) != :loose
+  outlook(if is_decided { 0 } else { planner.draft.active })
 }
 
 fn instruction(role: Role) -> Text {
@@ -91,13 +94,13 @@ fn instruction(role: Role) -> Text {
   "Click or drag on the floor to draw a path for {role.name_in_text}. Click a hole to start from there."
 }
 
-fn outlook(who: Str) -> Text {
+fn outlook(index: Int) -> Text {
+  who = planner.role(index).name_in_text
   whereabouts = "After step {planner.steps}, {who} is on {planner.draft.route().end().name()}."
   forecast = planner.forecast else return whereabouts
-  step = forecast.last_step_of(planner.draft.active)
-  is_late = planner.draft.terms == :cooks and step == cook_steps and forecast.fate(0) == :loose
-  match forecast.fate(planner.draft.active) {
-    :loose if is_late => "{whereabouts} Then the cook would come in, with the cat not belled."
+  step = forecast.last_step_of(index)
+  match forecast.fate(index) {
+    :loose if planner.draft.terms == :cooks and step == cook_steps => "{whereabouts} Then the cook would come in, with the cat not belled."
     :loose =>
       "{whereabouts} Your model {narration.model_move(forecast.scenes, step, planner.is_real)}."
     :caught => "Your model would catch {who} at step {step}."
