@@ -1,6 +1,7 @@
 // Plays the same game against cats who give the same replays, and compares the pages.
 import test_tabs { BrowserTab, css, open_tab, wait }
 import ./player { cat_pose, open_act, text_of }
+import ./rules/deal
 import ./rules/grid
 import ./rules/habits { Habits }
 import ./rules/sketch { Habit, Sketch }
@@ -26,7 +27,7 @@ const her = Habits {
 // What the page marks without words.
 const marks: List<Text> = [
   "*", "[disabled]", "[aria-disabled=true]", "[aria-pressed=true]", "[aria-current]", ".wrong",
-  ".danger", ".success", ".noticing", ".alarm", ".hers", "[data-fate=caught]",
+  ".danger", ".success", ".footsteps .left", ".noticing", ".alarm", ".hers", "[data-fate=caught]",
   "[data-fate=at_collar]",
 ]
 
@@ -42,8 +43,9 @@ fn look(tab: BrowserTab) -> Text {
     if tab.count(css("[data-coat={coat}]")) > 0 { lines.push(cat_pose(tab, coat)) }
   }
 
-  for figure in [".way-in", ".mouse-token"] {
-    lines.push(attribute_if_drawn(tab, figure, "data-square"))
+  lines.push(attribute_if_drawn(tab, ".way-in", "data-square"))
+  for role in ["red_decoy", "violet_decoy", "real_mouse"] {
+    lines.push(attribute_if_drawn(tab, ".mouse-token[data-role={role}]", "data-square"))
   }
 
   for square in grid.all_squares {
@@ -87,7 +89,7 @@ fn try_model(tab: BrowserTab, model: Habits, edit looks: List<Text>) {
 fn plot_route(tab: BrowserTab, edit looks: List<Text>) {
   open_act(tab, "The real mouse")
   for _ in 0..3 {
-    for _ in 0..3 { tab.click("Hint for the route") }
+    for _ in 0..4 { tab.click("Hint for the route") }
     looks.push(look(tab))
   }
 
@@ -96,9 +98,15 @@ fn plot_route(tab: BrowserTab, edit looks: List<Text>) {
 }
 
 // How the page looked at each stage of a game, and then what its ending said of the model.
-fn play_against(cat: Habits, keys: [Str], first: Habits, last: Habits) -> (List<Text>, Text) {
+fn play_against(
+  number: deal.Number,
+  cat: Habits,
+  keys: [Str],
+  first: Habits,
+  last: Habits,
+) -> (List<Text>, Text) {
   Rigging.cat = cat
-  tab = open_tab("/", browser: titles(cat).join(" "))
+  tab = open_tab("/?kitchen={number}", browser: titles(cat).join(" "))
   var looks: List<Text> = [look(tab)]
   assemble(tab, first)
   rehearse(tab, keys, edit looks)
@@ -114,12 +122,14 @@ fn play_against(cat: Habits, keys: [Str], first: Habits, last: Habits) -> (List<
   (looks, ending)
 }
 
-// The player tries the model `first`, and settles on `her`, which is wrong about all the others.
-fn expect_same_page(others: [Habits], keys: [Str], first: Habits) {
-  (expected, her_ending) = play_against(her, keys, first, her)
+// The player tries the model `first`, and settles on the kitchen's own cat, which is wrong about
+// all the others.
+fn expect_same_page(number: deal.Number, others: [Habits], keys: [Str], first: Habits) {
+  own = deal.deal(number).cat
+  (expected, her_ending) = play_against(number, own, keys, first, own)
   expect her_ending.ends_with("Your model had all five of her habits.")
   for other in others {
-    (looks, ending) = play_against(other, keys, first, her)
+    (looks, ending) = play_against(number, other, keys, first, own)
     for index, seen in looks { expect seen == expected[index] }
     expect ending.contains("Your model missed her")
   }
@@ -140,7 +150,7 @@ const unlike_her: List<Habits> = [
 
 test "after a decoy that no cat notices, the page is the same whichever she is" {
   set_time_limit(180s)
-  expect_same_page(unlike_her, ["up"], unlike_her[0])
+  expect_same_page(each(1, 1000), unlike_her, ["up"], unlike_her[0])
 }
 
 test "after a chase, the page is the same for the cats who would have chased alike" {
@@ -150,5 +160,15 @@ test "after a chase, the page is the same for the cats who would have chased ali
     Habits { ..her, memory: :dogged, preference: :nearest },
   ]
 
-  expect_same_page(twins, ["h", "up", "up"], Habits { ..twins[0], sight: :stare })
+  expect_same_page(1, twins, ["h", "up", "up"], Habits { ..twins[0], sight: :stare })
+}
+
+test "in a cook's kitchen, the page is the same for cats who chase alike but need other plans" {
+  set_time_limit(180s)
+  own = deal.deal(1000).cat
+  twins = [
+    Habits { ..own, preference: :nearest },
+    Habits { ..own, memory: :homebody, preference: :loyal },
+  ]
+  expect_same_page(1000, twins, ["h", "up", "up"], Habits { ..twins[0], sight: :stare })
 }
