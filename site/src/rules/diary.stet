@@ -40,7 +40,12 @@ fn Diary.is_finished(self, kitchen: Int) -> Bool { @entries.get(kitchen)?.perfor
 
 // The first kitchen of a set that's neither won nor lost, or else its very first.
 pub fn Diary.first_unfinished(self, terms: Terms) -> Number {
-  claim deal.terms_of(result) == terms
+  spec low = if terms == :cooks { 1000 } else { 1 }
+  spec high = if terms == :cooks { 1029 } else { 999 }
+  claim low <= result <= high and every earlier in low..result { @is_finished(earlier) }
+  claim if @is_finished(result) {
+    result == low and every other in low..=high { @is_finished(other) }
+  }
 
   (first, last) = deal.numbers(terms)
   for number in first..=last {

@@ -76,6 +76,12 @@ pub fn Game.answer(self) -> read Deal? {
 // What became of the real mouse, which is still loose if its route ran out or the cook came in.
 // It's none until then.
 pub fn Game.outcome(self) -> Fate? {
+  // What happens on step 6 counts for the cook, and nothing later does.
+  claim if @performance is some(run) {
+    last = if @deal.terms == :cooks { min(6, run.frames.size - 1) } else { run.frames.size - 1 }
+    result == run.frames[last].mice.first()?.fate
+  }
+
   run = try @performance
   (try run.frames[@deal.terms.last_step(run.frames.size - 1)].mice.first()).fate
 }

@@ -18,5 +18,5 @@ pub view CookNotice() {
 
 table rule_for(act: stage.Act) -> Str {
   :real_mouse or :safe_route => "The mouse goes with the decoy that was kept back."
-  _ => "Rehearsals have no cook, and only four decoys. One is kept back for the mouse."
+  _                          => "Rehearsals have no cook, and only four decoys. One is kept back for the mouse."
 }

@@ -30,7 +30,9 @@ pub view Masthead() {
       />
     </nav>
     if session.terms == :cooks {
-      <a class="button ghost" href="?kitchen={session.next_ordinary_kitchen}">"Ordinary kitchens"</a>
+      <a class="button ghost" href="?kitchen={session.next_ordinary_kitchen}">
+        "Ordinary kitchens"
+      </a>
     }
     <a class="button ghost" href="?kitchen={session.next_cooks_kitchen}">
       <Icon name={icons.chef_hat}/>"Cook's kitchens"

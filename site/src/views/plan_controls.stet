@@ -100,7 +100,8 @@ fn outlook(index: Int) -> Text {
   forecast = planner.forecast else return whereabouts
   step = forecast.last_step_of(index)
   match forecast.fate(index) {
-    :loose if planner.draft.terms == :cooks and step == cook_steps => "{whereabouts} Then the cook would come in, with the cat not belled."
+    :loose if planner.draft.terms == :cooks and step == cook_steps =>
+      "{whereabouts} Then the cook would come in, with the cat not belled."
     :loose =>
       "{whereabouts} Your model {narration.model_move(forecast.scenes, step, planner.is_real)}."
     :caught => "Your model would catch {who} at step {step}."
