@@ -71,6 +71,6 @@ test "the page fits a phone, both while drawing and in a long replay" {
 
 test "no run of random clicks and keys breaks the page" {
   set_time_limit(180s)
-  tab = open_tab("/")
+  tab = open_tab(each("/", "/?kitchen=1000"))
   tab.run_random_steps(150)
 }

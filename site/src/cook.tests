@@ -138,6 +138,14 @@ test "the fifth decoy is kept back in every tab, and still goes with the mouse" 
   expect text_of(tab, ".ending p").starts_with("It took 4 steps, with 0 decoys to spare.")
 }
 
+test "a tab that slept through four rehearsals can't release the decoy that's kept back" {
+  (asleep, awake) = (open_tab("/?kitchen=1000"), open_tab("/?kitchen=1000", browser: "awake"))
+  for _ in 0..4 { rehearse(awake) }
+  asleep.store(:local, "belling-the-cat", awake.stored(:local, "belling-the-cat"), is_heard: false)
+  rehearse(asleep)
+  expect asleep.is_visible("Rehearsal 4") and not asleep.is_visible("Rehearsal 5")
+}
+
 test "a rehearsal may take 18 steps, but the real board has two routes of one to six" {
   tab = open_tab("/?kitchen=1000")
   draw(tab, ".".repeat(18))
