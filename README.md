@@ -33,7 +33,7 @@ tests need Chromium and Node 22.15 or later.
     stet run --watch                  # serves it at http://127.0.0.1:8080
     stet prove --thorough
     stet test --thorough --scripts
-    slow/all_kitchens.sh              # checks the 999 deals on the page's own JavaScript
+    slow/all_kitchens.sh              # checks all the deals on the page's own JavaScript
     stet release                      # writes the site to site/dist
 
 ## The rules that it keeps
@@ -63,42 +63,57 @@ no claim says what it draws.
 - **The first wrong step is the first.** In the reel that the board and the timeline are drawn from,
   the model differs from her on the marked step and on no earlier one, and both replays have that
   step. With no mark, it matches to the end. The real mouse's reel stops at the step that decides
-  its fate, has the same ending as the whole run, and loses a mark only if that came later.
+  its fate, or where the run ends or the cook comes in. It has the same ending as the game, and
+  loses a mark only if that came later.
 - **A game tells no more of her than its replays do.** Take two games that are still on, with the
-  same kitchen, replays and model, and any two cats. They answer each question alike and refuse the
-  same moves for the same reason, until a new replay differs or the real mouse goes. The proof
-  lists a game's methods by hand, so a new one has to be added to it. The compiler also stops a
-  view from dealing the kitchen again, or from playing on a copy of the game (package.stet).
+  same kitchen, terms, replays and model, and any two cats. They answer each question alike and
+  refuse the same moves for the same reason, until a new replay differs or the real mouse goes. The
+  proof lists a game's methods by hand, so a new one has to be added to it. The compiler also stops
+  a view from dealing the kitchen again, looking up its recipe, or playing on a copy of the game
+  (package.stet).
 - **There are five decoys and one mouse.** A game accepts a legal rehearsal just when it isn't over
   and has the decoys for it. A legal route starts at a hole, has 1 to 18 steps and keeps to the
   floor. A game lets the real mouse go only once, and only when there has been a rehearsal and the
   model matches all of them. It gives out her habits only after that. The page sends the mouse only
   after the player has said yes to a question, and by the routes that were asked about.
 - **The model and the ending are the player's own.** A choice changes that habit and no other, until
-  the game is over. The ending is the real mouse's fate, and never a spare decoy's.
+  the game is over. The ending is the real mouse's fate, and never a decoy's.
+- **In a cook's kitchen, one decoy is kept back.** Rehearsals may use four decoys and no more. The
+  real mouse goes only with a decoy, on two legal routes of 1 to 6 steps, and its board always has
+  two routes of 6 steps at most. However the player has rehearsed, once the model matches, the
+  dealer's safe plan is accepted and wins.
+- **The cook comes in after step 6,** in kitchens 1000 to 1029 and in no others. The ending is the
+  mouse's fate on that step, or at the run's end if that's sooner, and its reel goes no further.
+- **Each set keeps to itself.** The next cat is the next in her set, wrapping round, and the kitchen
+  that's offered for a set is its first unfinished one, or its first if there's none.
 
 ### Checked on every deal
 
-- **A kitchen is dealt only with a safe route.** The route is played out, and a kitchen that fails
-  is thrown away, as is one whose cushion is under furniture or in front of a hole. It's proved that
-  no deal gets round this check, and that a player who sends the mouse alone along that route wins.
-  The search that finds the route is only tested.
+- **A kitchen is dealt only with a safe plan:** one route, or two in a cook's kitchen. The deals are
+  worked out ahead, in rules/recipes.txt, and a plan is played out each time that its kitchen opens.
+  A kitchen that failed wouldn't open, and nor would one whose cushion is under furniture or in
+  front of a hole. It's proved that no deal gets round this check. That all 1,029 pass it, and that
+  each plan is a shortest, is only tested.
 
 ### Only tested
 
 - Which squares each sight and hearing covers, and which mouse she takes in a tie. Lines of sight
   and shortest walks are compared with slow models.
-- In each of the 999 kitchens, the safe route has 7 steps or more and fails against nine cats in
+- In each of the 999 ordinary kitchens, the safe route has 7 steps or more and fails against nine cats in
   ten, and there are five decoys that tell her from every other cat. The test chooses them knowing
   her, so a player may not find them. The dealer doesn't look for them.
-- All 999 deals stay as they were, and so do three runs of each one's cat. A game comes back from
-  its save just as it was, for generated play.
+- In each of the 30 cook's kitchens, no lone mouse bells her in 6 steps, no plan bells all four
+  preferences (every plan is tried), and four decoys, chosen in the same way, tell her from every
+  other cat. No two share a floor plan or a cat, and each card is hers in 3 to 15 of them.
+- All 1,029 deals stay as they were, and so do three runs of each one's cat. A game comes back from
+  its save just as it was, for generated play on ordinary terms and for a few games with the cook.
 - That each move and each change to a route is saved, and that a tab which has missed another's
   moves doesn't save over them.
-- That the page keeps her secret. Two games in kitchen 1 are played against four cats and three,
-  who give the same replays. The words, counts, hints, forecasts, marks, shading and save have to
-  be the same until the real mouse goes.
-- The count of cats that still fit, and the hints.
+- That the page keeps her secret. In each of kitchens 1 and 1000, two games are played against four
+  cats and three, who give the same replays. The words, counts, hints, forecasts, marks, shading
+  and save have to be the same until the real mouse goes.
+- The count of cats that still fit, the hints, the forecast and the cook's countdown. The search for
+  a plan is compared with trying every plan.
 - All that the page draws and says. Page tests read back the board, the timeline, the captions and
   the ending, and measure which squares the furniture covers in two kitchens.
 
@@ -112,13 +127,17 @@ number decides its cat.
   that too.
 - In an ordinary kitchen, a spare decoy may go along with the real mouse, but none needs one.
 - A route that ends short of her collar loses. The page warns if the model expects that, or a catch.
+- A run still ends four steps after its longest route. So a plan of two one-step routes ends at step
+  5, and if the mouse is loose then, the cook comes in.
+- The countdown follows the moment that the real mouse's board shows, and stays at 6 in a rehearsal.
+- A cook's kitchen has the links to both sets, so that either is one click away.
 - Hints are worked out from the rehearsals and the model, and never from the real cat.
 - Each kitchen's rehearsals, model and ending are saved in the browser, so a reload gives back
   neither a decoy nor the mouse. Tabs share that game, and a move is made on its newest save.
 - Routes are saved as they're drawn, but their Undo steps aren't. Each tab draws for itself, so if
   two draw on the same board of one kitchen, the later drawing is the one that's saved.
-- A saved game names its kitchen only by number, so a change to the dealer or to the cat's behavior
-  changes games that are under way. rules/pinned.tests pins all 999 kitchens, to catch that.
+- A saved game names its kitchen only by number, so a change to a recipe, the furnishing or the
+  cat's behavior changes games that are under way. rules/pinned.tests pins them all, to catch that.
 
 ## The owner's decisions
 
@@ -133,10 +152,10 @@ number decides its cat.
 
 | In site/src | |
 |-|-|
-| rules/ | The game, with its claims and no views. Start at scene.stet for a step, and game.stet for a whole game. laws.stet and cards.stet say what a step is proved to do |
+| rules/ | The game, with its claims and no views. Start at scene.stet for a step, and game.stet for a whole game. laws.stet and cards.stet say what a step is proved to do. terms.stet has what the cook changes, and recipes.txt the deals |
 | state/ | The vars: the game and its saving, the routes being drawn and theirs, and what the board shows. dealer.stet lets a test seat another cat |
 | views/ | The HTML and SVG, each with its own style sheet |
-| *.tests | The page tests, which mostly play kitchen 1 |
+| *.tests | The page tests, which mostly play kitchen 1. cook.tests plays kitchen 1000 |
 
 It uses Stet's look, icons, tabs, dialog, toasts, tooltips, shortcuts and extra/undo. The timeline
 looks like a table, but extra/data_table was left out: it's a row of buttons for choosing a step,
