@@ -99,9 +99,9 @@ no claim says what it draws.
 
 - Which squares each sight and hearing covers, and which mouse she takes in a tie. Lines of sight
   and shortest walks are compared with slow models.
-- In each of the 999 ordinary kitchens, the safe route has 7 steps or more and fails against nine cats in
-  ten, and there are five decoys that tell her from every other cat. The test chooses them knowing
-  her, so a player may not find them. The dealer doesn't look for them.
+- In each of the 999 ordinary kitchens, the safe route has 7 steps or more and fails against nine
+  cats in ten, and there are five decoys that tell her from every other cat. The test chooses them
+  knowing her, so a player may not find them. The dealer doesn't look for them.
 - In each of the 30 cook's kitchens, no lone mouse bells her in 6 steps, no plan bells all four
   preferences (every plan is tried), and four decoys, chosen in the same way, tell her from every
   other cat. No two share a floor plan or a cat, and each card is hers in 3 to 15 of them.
