@@ -79,9 +79,9 @@ no claim says what it draws.
 - **The model and the ending are the player's own.** A choice changes that habit and no other, until
   the game is over. The ending is the real mouse's fate, and never a decoy's.
 - **In a cook's kitchen, one decoy is kept back.** Rehearsals may use four decoys and no more. The
-  real mouse goes only with a decoy, on two legal routes of 1 to 6 steps, and its board always has
-  two routes of 6 steps at most. However the player has rehearsed, once the model matches, the
-  dealer's safe plan is accepted and wins.
+  real mouse goes only with a decoy, on two legal routes of 1 to 6 steps. After any rehearsals that
+  the model matches, the dealer's safe plan is accepted and wins. That the mouse's board keeps to
+  the same limits is proved of a drawing on the cook's terms, and giving it those is only tested.
 - **The cook comes in after step 6,** in kitchens 1000 to 1029 and in no others. The ending is the
   mouse's fate on that step, or at the run's end if that's sooner, and its reel goes no further.
 - **Each set keeps to itself.** The next cat is the next in her set, wrapping round, and the kitchen
