@@ -27,6 +27,19 @@ kitchens**, where it takes two:
 - "Cook's kitchens" and "Ordinary kitchens" open the first unfinished kitchen of their set, or its
   first if all are finished. The arrows run through both sets, and "Another cat" stays in its own.
 
+Once a kitchen has had a rehearsal, **"Copy game link"** copies an address that takes its game to
+another browser. If the browser won't copy it, the page shows it.
+
+- A link has that kitchen's rehearsals in order, the model as far as it's chosen, and the real
+  mouse's run if it has gone. It has no routes that are still being drawn, and needs no server. It
+  has no spaces, and at most 200 characters after the site's own address.
+- Opening it makes that the kitchen's game, with the same replays, marks, count of cats and ending.
+  It's saved like any other, a win counts in the tally, and the address goes back to the plain one.
+- A link never gives back a decoy or the mouse. So it has to begin with the rehearsals that this
+  browser already has in that kitchen, and it can't change a game that's over.
+- A link that can't be used changes no game. The page says why, and opens the kitchen as a plain
+  address would. No link changes another kitchen's game.
+
 It's written in Stet, whose pages are experimental, and it has been tried only in Chromium. The
 tests need Chromium and Node 22.15 or later.
 
@@ -147,6 +160,7 @@ number decides its cat.
 - The model hint stays as it is. It isn't told the real cat, so it may name a habit that's right.
 - The secret is kept as it is, by a proof that lists a game's methods and not by a type.
 - The dealer doesn't ask whether a player can find the best decoys.
+- The choices above that were made for the cook's kitchens all stand.
 
 ## The code
 
