@@ -1,0 +1,91 @@
+// A game as a code of letters and digits, for a link to carry to another browser. Like a save, it
+// has only the player's moves. Here's one with two rehearsals and a real run:
+//
+//     34144 Rh7uu Ra3rrrrVi6uu Mh7ulllurdl Z, and then a checksum of eight digits
+//
+// The model has a digit for each habit, which is 0 if no card is chosen. R begins a rehearsal, M
+// the real mouse's run, and V the violet decoy's route in either. A route is its hole, and then a
+// letter for each move.
+import crc
+import ./deal { Deal, Number }
+import ./diary { Entry }
+import ./game { Game }
+import ./grid { all_squares }
+import ./route { Move, Route, all_moves }
+import ./sketch { Habit, Sketch }
+
+// The checksum covers the kitchen's number too, since the same moves may be legal in another.
+pub fn code_of(number: Number, game: Game) -> Text {
+  var code = write_sketch(game.sketch)
+  for run in game.rehearsals { code.add("R{write_run(run.routes)}") }
+  if game.performance is some(run) { code.add("M{write_run(run.routes)}") }
+  "{code}Z{crc.crc32(0, "{number} {code}").hex(8)}"
+}
+
+fn write_sketch(sketch: Sketch) -> Text {
+  var digits = ""
+  for habit in Habit.all {
+    position = habit.choices().find_where(choice => sketch.choice(habit) == choice)
+    digits.add(if position is some(index) { "{index + 1}" } else { "0" })
+  }
+
+  digits
+}
+
+fn write_run(routes: [Route]) -> Text { routes.map(route => write_route(route)).join("V") }
+
+fn write_route(route: Route) -> Text {
+  var letters = route.hole.name()
+  for move in route.moves { letters.push(letter_of(move)) }
+  letters
+}
+
+table letter_of(move: Move) -> u8 {
+  :step(:north) => 'u'
+  :step(:east)  => 'r'
+  :step(:south) => 'd'
+  :step(:west)  => 'l'
+  :wait         => 'w'
+}
+
+// Makes a code's moves again, and returns none unless they give a game that has that very code. So
+// one comparison catches a wrong checksum, a stray letter and a move that the rules refuse.
+pub fn game_of(number: Number, code: Str, take deal: Deal) -> Game? {
+  game = (try read_entry(code)).resume(deal)
+  if code_of(number, game) == code and not game.rehearsals.is_empty() { game } else { none }
+}
+
+fn read_entry(code: [u8]) -> Entry? {
+  (rehearsed, performed) = code.cut('Z').0.cut('M')
+  (model, runs) = rehearsed.cut('R')
+  var entry = Entry { sketch: try read_sketch(model) }
+  for run in (try runs).split('R') { entry.rehearsals.push(try read_run(run)) }
+  if performed is some(run) { entry.performance = try read_run(run) }
+  entry
+}
+
+fn read_sketch(digits: [u8]) -> Sketch? {
+  var sketch = Sketch {}
+  for index, habit in Habit.all {
+    digit = try (try digits.get(index)).to_digit(10)
+    if digit > 0 { sketch.choose(try habit.choices().get(digit - 1)) }
+  }
+
+  sketch
+}
+
+fn read_run(letters: [u8]) -> List<Route>? {
+  var routes = List<Route>()
+  for part in letters.split('V') { routes.push(try read_route(part)) }
+  routes
+}
+
+fn read_route(letters: [u8]) -> Route? {
+  hole = try all_squares.first_where(square => letters.starts_with(square.name()))
+  var route = Route { hole }
+  for letter in letters[2..] {
+    route.moves.push(try all_moves.first_where(move => letter_of(move) == letter))
+  }
+
+  route
+}

@@ -1,0 +1,110 @@
+import ./helpers { legal_route, route_from }
+import ./sketch { Choice }
+
+// Kitchen 1, won after two rehearsals. Its checksum was worked out with zlib. Links that have been
+// sent have to go on opening, so this mustn't change.
+const won_code = "34144Rh7uuRa3rrrrVi6uuMh7ulllurdlZaef76462"
+
+fn won_game() -> Game {
+  Entry {
+    rehearsals: [[route_from("h7", "^^")], [route_from("a3", ">>>>"), route_from("i6", "^^")]],
+    sketch: Sketch.of(deal.deal(1).cat),
+    performance: [route_from("h7", "^<<<^>v<")],
+  }.resume(deal.deal(1))
+}
+
+fn read_in(number: Number, code: Str) -> Game? { game_of(number, code, deal.deal(number)) }
+
+test "a won game has the code that it has always had, and comes back from it" {
+  expect won_game().outcome() == :at_collar
+  expect code_of(1, won_game()) == won_code and read_in(1, won_code) == won_game()
+}
+
+data Walk { hole: u8, moves: List<Move> }
+data Release { first: Walk, second: Walk? }
+
+type Step = choose(Choice) | copy_the_cat | rehearse(Release) | risk_mouse(Release)
+
+fn Walk.route(self, game: Game) -> Route {
+  holes = game.kitchen().plan.holes
+  legal_route(game.kitchen(), holes[@hole % holes.size], @moves)
+}
+
+fn Release.routes(self, game: Game) -> List<Route> {
+  var routes: List<Route> = [@first.route(game)]
+  if @second is some(walk) { routes.push(walk.route(game)) }
+  routes
+}
+
+fn take_step(edit game: Game, dealt: Deal, step: Step) {
+  match step {
+    :choose(choice) => game.choose(choice)
+    :copy_the_cat => for habit in Habit.all {
+      game.choose(Sketch.of(dealt.cat).choice(habit) else panic("it's whole"))
+    }
+    :rehearse(release) => game.rehearse(release.routes(game))
+    :risk_mouse(release) => game.risk_mouse(release.routes(game))
+  }
+}
+
+test "whatever is played in any kitchen, its code gives it back" (
+  number: Number,
+  steps: List<Step>,
+) {
+  dealt = deal.deal(number)
+  var game = Game(copy dealt)
+  for step in steps {
+    take_step(edit game, dealt, step) catch _ { continue }
+    if game.rehearsals.is_empty() { continue }
+    expect game_of(number, code_of(number, game), copy dealt) == game
+  }
+}
+
+test "a code that's cut short anywhere, or has any one character changed or left out, is refused" {
+  dealt = deal.deal(1)
+  for at in 0..won_code.size {
+    (before, after) = (won_code[..at], won_code[at + 1..])
+    expect game_of(1, before, copy dealt) is none
+    for other in ["", "0", "1", "4", "9", "a", "h", "u", "w", "R", "V", "M", "Z", " ", "é"] {
+      changed = "{before}{other}{after}"
+      expect changed == won_code or game_of(1, changed, copy dealt) is none
+    }
+  }
+}
+
+fn with_checksum(number: Number, moves: Str) -> Text {
+  "{moves}Z{crc.crc32(0, "{number} {moves}").hex(8)}"
+}
+
+test "a code suits only its own kitchen, even where another has the same floor" {
+  expect read_in(1, with_checksum(1, "30000Rh7uu")) is not none
+  expect read_in(1000, with_checksum(1000, "30000Rh7uu")) is not none
+  expect read_in(1000, with_checksum(1, "30000Rh7uu")) is none
+}
+
+test "a right checksum doesn't get a code round the rules" {
+  (number, moves) = each(
+    (Number(1), "34144"),
+    (1, "34144Rh7"),
+    (1, "34144Rh6u"),
+    (1, "34144Rh7d"),
+    (1, "54144Rh7u"),
+    (1, "34144Rh7uVa3uVi6u"),
+    (1, "34144Rh7wwwwwwwwwwwwwwwwwww"),
+    (1, "34144Ra3wRa3wRa3wRa3wRa3wRa3w"),
+    (1, "34144Ra3wRa3wRa3wRa3wRa3wMa3wVa3w"),
+    (1, "34144Ra3wMa3wMa3w"),
+    (1, "34140Ra3wMa3w"),
+    (1, "34134Rh7uuMa3w"),
+    (1000, "33232Ra3wRa3wRa3wRa3wRa3w"),
+    (1000, "33232Ra3wMa3w"),
+    (1000, "33232Ra3wMa3wwwwwwwVa3w"),
+  )
+  expect read_in(number, with_checksum(number, moves)) is none
+}
+
+test "no text makes reading panic" (at: u8, junk: Text) {
+  cut = min(at, won_code.size)
+  code = "{won_code[..cut]}{junk}{won_code[cut..]}"
+  expect (read_in(1, code) is none) == not junk.is_empty()
+}
