@@ -14,6 +14,9 @@ import ./grid { all_squares }
 import ./route { Move, Route, all_moves }
 import ./sketch { Habit, Sketch }
 
+// Why a link can't be used.
+pub type Flaw = damaged | ends_otherwise | lacks_rehearsals
+
 // The checksum covers the kitchen's number too, since the same moves may be legal in another.
 pub fn code_of(number: Number, game: Game) -> Text {
   var code = write_sketch(game.sketch)
@@ -48,9 +51,18 @@ table letter_of(move: Move) -> u8 {
   :wait         => 'w'
 }
 
+// Swaps a game for the one in a code, unless that would give back a decoy or the mouse. The model
+// is the code's, since a player may always change that.
+pub fn take_up(edit game: Game, number: Number, code: Str, take deal: Deal) {
+  brought = game_of(number, code, deal) else fail Flaw.damaged
+  if game.is_over() and brought != game { fail Flaw.ends_otherwise }
+  if not brought.rehearsals.starts_with(game.rehearsals) { fail Flaw.lacks_rehearsals }
+  game = brought
+}
+
 // Makes a code's moves again, and returns none unless they give a game that has that very code. So
 // one comparison catches a wrong checksum, a stray letter and a move that the rules refuse.
-pub fn game_of(number: Number, code: Str, take deal: Deal) -> Game? {
+fn game_of(number: Number, code: Str, take deal: Deal) -> Game? {
   game = (try read_entry(code)).resume(deal)
   if code_of(number, game) == code and not game.rehearsals.is_empty() { game } else { none }
 }

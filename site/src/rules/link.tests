@@ -108,3 +108,36 @@ test "no text makes reading panic" (at: u8, junk: Text) {
   code = "{won_code[..cut]}{junk}{won_code[cut..]}"
   expect (read_in(1, code) is none) == not junk.is_empty()
 }
+
+// Why the game that has the first moves won't take up the second, or none if it does.
+fn flaw_of(here: Str, brought: Str) -> Flaw? {
+  before = read_in(1, with_checksum(1, here)) else panic("it's a game")
+  code = with_checksum(1, brought)
+  var game = copy before
+  take_up(edit game, 1, code, deal.deal(1)) catch flaw {
+    expect game == before
+    return flaw
+  }
+
+  expect code_of(1, game) == code
+  none
+}
+
+test "a link may add rehearsals or the real run, and its model takes the place of the one here" {
+  expect flaw_of("34134Rh7uu", "34144Rh7uuRa3w") is none
+  expect flaw_of("34134Rh7uu", "34144Rh7uuMa3w") is none
+  expect flaw_of("34134Rh7uu", "10000Rh7uu") is none
+  expect flaw_of("34144Rh7uuMa3w", "34144Rh7uuMa3w") is none
+}
+
+test "a link can't take back a rehearsal, or put another in its place" {
+  for brought in ["34144Rh7uu", "34144Rh7uuMa3w", "34144Rh7uuRa3uRa3d", "34144Rh7uuRa3wVa3w"] {
+    expect flaw_of("34144Rh7uuRa3w", brought) == :lacks_rehearsals
+  }
+}
+
+test "a link can't bring the mouse back, or change anything in a game that's over" {
+  for brought in ["34144Rh7uu", "34144Rh7uuMh7ulllurdl", "34143Rh7uuMa3w", "34144Rh7uuRa3wMa3w"] {
+    expect flaw_of("34144Rh7uuMa3w", brought) == :ends_otherwise
+  }
+}
