@@ -15,7 +15,11 @@ import ./route { Move, Route, all_moves }
 import ./sketch { Habit, Sketch }
 
 // Why a link can't be used.
-pub type Flaw = damaged | ends_otherwise | lacks_rehearsals
+pub table Flaw     | reason: Str {
+  damaged          | "it was cut short or changed"
+  ends_otherwise   | "this kitchen's game is already over in this browser"
+  lacks_rehearsals | "it would undo rehearsals that this browser already has"
+}
 
 // The checksum covers the kitchen's number too, since the same moves may be legal in another.
 pub fn code_of(number: Number, game: Game) -> Text {

@@ -4,6 +4,7 @@ import storage
 import ../rules/deal { Number }
 import ../rules/diary { Diary, Entry }
 import ../rules/game { Game, Refusal }
+import ../rules/link { Flaw }
 import ../rules/reel { Reel }
 import ../rules/rehearsal
 import ../rules/route { Route }
@@ -40,6 +41,10 @@ pub live performance = @game.performance.map(run => Reel.of(run, @kitchen, @mode
 
 pub fn number_in_address() -> Number? { Number.of(try (try router.query("kitchen")).to_int()) }
 
+// A game link is a kitchen's plain address, and then this. It has so short a name that a link which
+// is cut off partway through is still known for one.
+pub fn code_in_address() -> Text? { router.query("g") }
+
 fn resume(number: Number) -> Game {
   @saved.value.entry(number).resume(dealer.deal_kitchen(number))
 }
@@ -67,13 +72,16 @@ fn play(make_move: fn(edit Game) fails Refusal) -> Bool {
   // A tab that was frozen may have missed another's moves. If so, this runs `catch_up`.
   @saved.read_again()
   make_move(edit @game) catch _ { return false }
+  save()
+  true
+}
+
+fn save() {
   (current, entry) = (@number, Entry.of(@game))
   @saved.change(it => {
     it.visit(current)
     it.entries[current] = copy entry
   })
-
-  true
 }
 
 pub fn rehearse(routes: [Route]) -> Bool { play(it => it.rehearse(routes)) }
@@ -81,3 +89,12 @@ pub fn rehearse(routes: [Route]) -> Bool { play(it => it.rehearse(routes)) }
 pub fn risk_mouse(routes: [Route]) -> Bool { play(it => it.risk_mouse(routes)) }
 
 pub fn choose(choice: Choice) { _ = play(it => it.choose(choice)) }
+
+// Takes up a link's game in this kitchen, and saves it.
+pub fn take_up(code: Str) {
+  // An address that names no kitchen opens the last one, which a link has no business with.
+  if number_in_address() != @number { fail Flaw.damaged }
+  @saved.read_again()
+  link.take_up(edit @game, @number, code, dealer.deal_kitchen(@number))
+  save()
+}

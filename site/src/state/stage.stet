@@ -1,6 +1,7 @@
 // What the board is showing, and the playing of replays.
 import router
-import ../rules/deal { Deal }
+import widgets/toasts
+import ../rules/deal { Deal, Number }
 import ../rules/reel { Reel }
 import ../rules/route { Route }
 import ../rules/sketch { Choice }
@@ -38,14 +39,25 @@ pub live answer: Deal? = if @is_premiere { none } else { session.game.answer() }
 task follow_address {
   restart on router.url
 
-  kitchen = session.number_in_address() else {
-    router.replace("?kitchen={session.number}")
-    return
-  }
+  (kitchen, code) = (session.number_in_address(), session.code_in_address())
+  if kitchen is some(number) { visit(number) }
+  if code is some(text) { follow_link(text) }
+  if kitchen is none or code is not none { router.replace("?kitchen={session.number}") }
+}
 
+fn visit(kitchen: Number) {
   if kitchen == session.number { return session.note_visit() }
   session.enter(kitchen)
   planner.resume()
+  open(usual_act())
+}
+
+fn follow_link(code: Str) {
+  session.take_up(code) catch flaw {
+    toasts.show("This link can't be used, because {flaw.reason}.", kind: :error, duration: 0s)
+    return
+  }
+
   open(usual_act())
 }
 
