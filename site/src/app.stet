@@ -9,6 +9,7 @@ import ./state/stage
 import ./views/acts { ActTabs }
 import ./views/cook_notice { CookNotice }
 import ./views/ending { Ending }
+import ./views/game_link { BrowserCopier, Copier, GameLink }
 import ./views/help { Introduction, Legend }
 import ./views/masthead { Masthead }
 import ./views/model_panel { ModelPanel }
@@ -18,7 +19,7 @@ import ./views/release
 import ./views/replay_board { ReplayBoard }
 import ./views/replay_controls { ReplayControls }
 
-with Rigging = NoRigging {}
+with Rigging = NoRigging {}, Copier = BrowserCopier {}
 
 // The real mouse never goes unless the player has been asked, and has said yes.
 claim before session.risk_mouse(_) { dialog.confirm returned true }
@@ -40,6 +41,7 @@ view Page() {
         } else if session.game.rehearsals.is_empty() {
           <Introduction/>
         }
+        if not session.game.rehearsals.is_empty() { <GameLink key={session.number}/> }
         <ModelPanel/>
         <Legend/>
       </aside>

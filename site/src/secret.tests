@@ -114,6 +114,11 @@ fn play_against(
   try_model(tab, last, edit looks)
   tab.reload()
   looks.push(look(tab))
+  tab.click("Copy game link")
+
+  // Each browser in a test has a host of its own.
+  link = tab.copied() else panic("there has been a rehearsal")
+  looks.push(link.cut('?').1 else panic("it names the kitchen"))
   plot_route(tab, edit looks)
   tab.click("Send the mouse")
   wait(20s)

@@ -45,6 +45,8 @@ pub fn number_in_address() -> Number? { Number.of(try (try router.query("kitchen
 // is cut off partway through is still known for one.
 pub fn code_in_address() -> Text? { router.query("g") }
 
+pub fn link_query() -> Text { "?kitchen={@number}&g={link.code_of(@number, @game)}" }
+
 fn resume(number: Number) -> Game {
   @saved.value.entry(number).resume(dealer.deal_kitchen(number))
 }

@@ -56,6 +56,7 @@ pub view Help(on.close) {
     </header>
     <Aim/>
     <CooksKitchens/>
+    <GameLinks/>
     <TurnOrder/>
     <SmallPrint/>
     <div class="keys">
@@ -96,6 +97,20 @@ view CooksKitchens() {
     <li>
       <b>"Her preference matters. "</b>
       "Some plan bells her, but none would suit all four preferences, and no lone mouse could do it in time."
+    </li>
+  </ul>
+}
+
+view GameLinks() {
+  <h3>"Taking a game with you"</h3>
+  <ul>
+    <li>
+      <b>"Copy game link "</b>
+      "is offered once a kitchen has had a rehearsal. Open the link in another browser, such as your phone's, to play on there. It carries that kitchen's rehearsals, your model and the real mouse's run, but no route that you're still drawing."
+    </li>
+    <li>
+      <b>"To bring the game back, "</b>
+      "copy a new link there. A link never gives back a decoy or the mouse, so it can't be used where it would undo a rehearsal or change a game that's over."
     </li>
   </ul>
 }
