@@ -36,6 +36,17 @@ pub fn Diary.visit(edit self, kitchen: Number) {
   if OrdinaryNumber.of(kitchen) is some(ordinary) { @last_kitchen = ordinary }
 }
 
+// Saves one kitchen's game, and leaves every other as it was.
+pub fn Diary.keep(edit self, kitchen: Number, take entry: Entry) {
+  claim @entry(kitchen) == old entry and @last_visited() == kitchen
+  claim every other: Int {
+    other == kitchen or @entries.get(other) == (old @entries).get(other)
+  }
+
+  @visit(kitchen)
+  @entries[kitchen] = entry
+}
+
 fn Diary.is_finished(self, kitchen: Int) -> Bool { @entries.get(kitchen)?.performance is not none }
 
 // The first kitchen of a set that's neither won nor lost, or else its very first.

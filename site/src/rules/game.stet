@@ -27,6 +27,7 @@ pub type Game {
   claim decoys_in(@rehearsals) + escorts_in(@performance, @deal.terms) <= 5
   // In a cook's kitchen, rehearsals never use the last one, and it goes with the mouse.
   claim if @deal.terms == :cooks { decoys_in(@rehearsals) <= 4 }
+  claim every run in @rehearsals { can_run(@deal.kitchen, run.routes) }
   claim if @performance is some(run) { @deal.terms.allow(@deal.kitchen, run.routes) }
   // Every replay is of the one hidden cat, so a model that has her habits is never marked wrong.
   claim every run in @rehearsals { run.is_explained_by(@deal.kitchen, @deal.cat) }

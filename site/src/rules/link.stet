@@ -23,15 +23,29 @@ pub table Flaw     | reason: Str {
 
 // The checksum covers the kitchen's number too, since the same moves may be legal in another.
 pub fn code_of(number: Number, game: Game) -> Text {
+  // That leaves room for the kitchen's address within a link's 200 characters, even when every
+  // decoy has gone.
+  claim result.size <= 170 - 21 * game.decoys_left() <= 170
+
   var code = write_sketch(game.sketch)
-  for run in game.rehearsals { code.add("R{write_run(run.routes)}") }
+  for done, run in game.rehearsals {
+    // A decoy takes a capital, its hole and up to 18 moves.
+    invariant code.size <= 5 + 21 * game.rehearsals[..done].sum(it => it.routes.size)
+
+    code.add("R{write_run(run.routes)}")
+  }
+
   if game.performance is some(run) { code.add("M{write_run(run.routes)}") }
   "{code}Z{crc.crc32(0, "{number} {code}").hex(8)}"
 }
 
 fn write_sketch(sketch: Sketch) -> Text {
+  claim result.size == 5
+
   var digits = ""
-  for habit in Habit.all {
+  for done, habit in Habit.all {
+    invariant digits.size == done
+
     position = habit.choices().find_where(choice => sketch.choice(habit) == choice)
     digits.add(if position is some(index) { "{index + 1}" } else { "0" })
   }
@@ -39,9 +53,18 @@ fn write_sketch(sketch: Sketch) -> Text {
   digits
 }
 
-fn write_run(routes: [Route]) -> Text { routes.map(route => write_route(route)).join("V") }
+fn write_run(routes: [Route]) -> Text {
+  claim if 1 <= routes.size <= 2
+      and every route in routes { route.hole.is_in_room() and route.moves.size <= 18 } {
+    result.size < 21 * routes.size
+  }
+
+  routes.map(route => write_route(route)).join("V")
+}
 
 fn write_route(route: Route) -> Text {
+  claim if route.hole.is_in_room() { result.size == 2 + route.moves.size }
+
   var letters = route.hole.name()
   for move in route.moves { letters.push(letter_of(move)) }
   letters
@@ -58,6 +81,13 @@ table letter_of(move: Move) -> u8 {
 // Swaps a game for the one in a code, unless that would give back a decoy or the mouse. The model
 // is the code's, since a player may always change that.
 pub fn take_up(edit game: Game, number: Number, code: Str, take deal: Deal) {
+  claim if fails { identical(game, old game) } else { code_of(number, game) == code }
+
+  // No link loses a rehearsal, gives back a decoy, or changes a game whose mouse has gone.
+  claim game.rehearsals.starts_with(old game.rehearsals)
+  claim if old game.terms() == old deal.terms { game.decoys_left() <= old game.decoys_left() }
+  claim if old game.is_over() { game == old game }
+
   brought = game_of(number, code, deal) else fail Flaw.damaged
   if game.is_over() and brought != game { fail Flaw.ends_otherwise }
   if not brought.rehearsals.starts_with(game.rehearsals) { fail Flaw.lacks_rehearsals }

@@ -48,15 +48,18 @@ fn take_step(edit game: Game, dealt: Deal, step: Step) {
 }
 
 test "whatever is played in any kitchen, its code gives it back" (
-  number: Number,
+  drawn: Number,
   steps: List<Step>,
 ) {
+  number = each(drawn, Number(1000 + drawn % 30))
   dealt = deal.deal(number)
   var game = Game(copy dealt)
   for step in steps {
     take_step(edit game, dealt, step) catch _ { continue }
     if game.rehearsals.is_empty() { continue }
-    expect game_of(number, code_of(number, game), copy dealt) == game
+    code = code_of(number, game)
+    expect code.bytes.all(byte => byte is '0'..='9' | 'a'..='z' | 'A'..='Z')
+    expect game_of(number, code, copy dealt) == game
   }
 }
 

@@ -80,10 +80,7 @@ fn play(make_move: fn(edit Game) fails Refusal) -> Bool {
 
 fn save() {
   (current, entry) = (@number, Entry.of(@game))
-  @saved.change(it => {
-    it.visit(current)
-    it.entries[current] = copy entry
-  })
+  @saved.change(it => it.keep(current, copy entry))
 }
 
 pub fn rehearse(routes: [Route]) -> Bool { play(it => it.rehearse(routes)) }
