@@ -40,6 +40,10 @@ another browser. If the browser won't copy it, the page shows it.
 - A link that can't be used changes no game. The page says why, and opens the kitchen as a plain
   address would. No link changes another kitchen's game.
 
+**An open question for the owner:** if a kitchen has been played differently in two browsers, each
+refuses the other's link, and there's no way to replace one game with the other. Asking first and
+then replacing it would be possible, but would give back decoys that were spent.
+
 It's written in Stet, whose pages are experimental, and it has been tried only in Chromium. The
 tests need Chromium and Node 22.15 or later.
 
@@ -99,6 +103,17 @@ no claim says what it draws.
   mouse's fate on that step, or at the run's end if that's sooner, and its reel goes no further.
 - **Each set keeps to itself.** The next cat is the next in her set, wrapping round, and the kitchen
   that's offered for a set is its first unfinished one, or its first if there's none.
+- **A link undoes nothing.** Taking one up keeps the game's rehearsals in order, gives back no decoy,
+  and can't change a game that's over. One that's refused leaves the game as it was. Saving a game
+  changes no other kitchen's. That the page takes a link up in the right kitchen is only tested.
+- **A link is short.** Any game's code has at most 170 characters. The page puts up to 17 between
+  the site's address and the code, which is only tested.
+
+### Checked on every link
+
+- **A link is taken up only if its moves, made again by the rules, give a game with that very
+  code,** checksum and all. It's proved that no link gets round this check. The checksum is against
+  accidents, and anyone who reads the page's code can write a link for any legal game.
 
 ### Checked on every deal
 
@@ -120,11 +135,14 @@ no claim says what it draws.
   other cat. No two share a floor plan or a cat, and each card is hers in 3 to 15 of them.
 - All 1,029 deals stay as they were, and so do three runs of each one's cat. A game comes back from
   its save just as it was, for generated play on ordinary terms and for a few games with the cook.
+- That a copied link is accepted and gives back the same game, and that its code has only letters
+  and digits, for generated play in both sets of kitchens. One link is cut and changed at every
+  character, and mangled ones are opened on the page. A browser that won't copy is a stand-in.
 - That each move and each change to a route is saved, and that a tab which has missed another's
   moves doesn't save over them.
 - That the page keeps her secret. In each of kitchens 1 and 1000, two games are played against four
-  cats and three, who give the same replays. The words, counts, hints, forecasts, marks, shading
-  and save have to be the same until the real mouse goes.
+  cats and three, who give the same replays. The words, counts, hints, forecasts, marks, shading,
+  save and link have to be the same until the real mouse goes.
 - The count of cats that still fit, the hints, the forecast and the cook's countdown. The search for
   a plan is compared with trying every plan.
 - All that the page draws and says. Page tests read back the board, the timeline, the captions and
@@ -149,8 +167,12 @@ number decides its cat.
   neither a decoy nor the mouse. Tabs share that game, and a move is made on its newest save.
 - Routes are saved as they're drawn, but their Undo steps aren't. Each tab draws for itself, so if
   two draw on the same board of one kitchen, the later drawing is the one that's saved.
-- A saved game names its kitchen only by number, so a change to a recipe, the furnishing or the
-  cat's behavior changes games that are under way. rules/pinned.tests pins them all, to catch that.
+- A saved game or a link names its kitchen only by number, so a change to a recipe, the furnishing
+  or the cat's behavior changes games that are under way. rules/pinned.tests pins them all, to catch
+  that.
+- A link's model replaces the one in the browser that opens it, even if the link is older or has
+  fewer cards. Routes that were being drawn in that browser stay.
+- A link that's cut so short that it's a plain address, such as `?kitchen=10`, opens as one.
 
 ## The owner's decisions
 
@@ -160,16 +182,16 @@ number decides its cat.
 - The model hint stays as it is. It isn't told the real cat, so it may name a habit that's right.
 - The secret is kept as it is, by a proof that lists a game's methods and not by a type.
 - The dealer doesn't ask whether a player can find the best decoys.
-- The choices above that were made for the cook's kitchens all stand.
+- The choices that were made for the cook's kitchens all stand.
 
 ## The code
 
 | In site/src | |
 |-|-|
-| rules/ | The game, with its claims and no views. Start at scene.stet for a step, and game.stet for a whole game. laws.stet and cards.stet say what a step is proved to do. terms.stet has what the cook changes, and recipes.txt the deals |
+| rules/ | The game, with its claims and no views. Start at scene.stet for a step, and game.stet for a whole game. laws.stet and cards.stet say what a step is proved to do. terms.stet has what the cook changes, recipes.txt the deals, and link.stet a link's code |
 | state/ | The vars: the game and its saving, the routes being drawn and theirs, and what the board shows. dealer.stet lets a test seat another cat |
 | views/ | The HTML and SVG, each with its own style sheet |
-| *.tests | The page tests, which mostly play kitchen 1. cook.tests plays kitchen 1000 |
+| *.tests | The page tests, which mostly play kitchen 1. cook.tests plays kitchen 1000, and link_copying.tests two browsers |
 
 It uses Stet's look, icons, tabs, dialog, toasts, tooltips, shortcuts and extra/undo. The timeline
 looks like a table, but extra/data_table was left out: it's a row of buttons for choosing a step,
