@@ -77,6 +77,8 @@ test "once the game is over, the keyboard can still find out what a habit means"
   get_ready(tab)
   lose(tab)
   tab.press_in("Another cat", "tab")
+  expect tab.is_focused("Copy game link")
+  tab.press("tab")
   wait(1s)
   expect text_of(tab, "[role=tooltip]") == "She sees straight ahead, as far as the room goes."
 
