@@ -103,9 +103,10 @@ no claim says what it draws.
   mouse's fate on that step, or at the run's end if that's sooner, and its reel goes no further.
 - **Each set keeps to itself.** The next cat is the next in her set, wrapping round, and the kitchen
   that's offered for a set is its first unfinished one, or its first if there's none.
-- **A link undoes nothing.** Taking one up keeps the game's rehearsals in order, gives back no decoy,
-  and can't change a game that's over. One that's refused leaves the game as it was. Saving a game
-  changes no other kitchen's. That the page takes a link up in the right kitchen is only tested.
+- **A link gives back neither a decoy nor the mouse.** Taking one up keeps the game's rehearsals in
+  order, and can't change a game that's over. One that's refused leaves the game as it was. Saving a
+  game changes no other kitchen's. That a good link is accepted, and that the page gives it the
+  right kitchen's deal and saves it there, is only tested.
 - **A link is short.** Any game's code has at most 170 characters. The page puts up to 17 between
   the site's address and the code, which is only tested.
 
