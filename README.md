@@ -57,8 +57,9 @@ tests need Chromium and Node 22.15 or later.
 
 ### Proved
 
-These hold for any call that returns. They're about the values that the page is given to draw, and
-no claim says what it draws.
+The proofs are about the rules, and they don't rule out a crash. It's only tested that the page
+draws the game faithfully, turns clicks and drags into the right routes, and gets the same game back
+after a reload or in another tab.
 
 - **Everything moves on whole squares.** In one step, a mouse or the cat moves one square at most.
   In a game's replays, nobody is ever outside the walls or on a piece of the plan's furniture. The
@@ -77,36 +78,37 @@ no claim says what it draws.
 - **The cat never acts randomly.** A run is worked out from the kitchen, her habits and the routes,
   and a deal from its number. Neither draws on chance or the clock.
 - **Every replay is of the same hidden cat,** so a model that has her habits is never turned away.
-- **The first wrong step is the first.** In the reel that the board and the timeline are drawn from,
-  the model differs from her on the marked step and on no earlier one, and both replays have that
-  step. With no mark, it matches to the end. The real mouse's reel stops at the step that decides
-  its fate, or where the run ends or the cook comes in. It has the same ending as the game, and
-  loses a mark only if that came later.
-- **A game tells no more of her than its replays do.** Take two games that are still on, with the
-  same kitchen, terms, replays and model, and any two cats. They answer each question alike and
-  refuse the same moves for the same reason, until a new replay differs or the real mouse goes. The
-  proof lists a game's methods by hand, so a new one has to be added to it. The compiler also stops
-  a view from dealing the kitchen again, looking up its recipe, or playing on a copy of the game
-  (package.stet).
+- **The first wrong step is the first.** In a replay, the model differs from her on the marked step
+  and on no earlier one. With no mark, it matches to the end.
+- **The real mouse's replay has the game's ending.** It stops at the step that decides the mouse's
+  fate, or where the run ends or the cook comes in. A wrong step is marked if it came by then.
+- **A game tells no more of her than its replays do.** If another cat would have given the same
+  replays, the game would have told you the same things, and refused the same moves for the same
+  reasons. That holds until the real mouse goes. The proof lists a game's methods by hand, so a new
+  one has to be added to it. The compiler also stops a view from dealing the kitchen again, looking
+  up its recipe, or playing on a copy of the game (package.stet).
 - **There are five decoys and one mouse.** A game accepts a legal rehearsal just when it isn't over
   and has the decoys for it. A legal route starts at a hole, has 1 to 18 steps and keeps to the
   floor. A game lets the real mouse go only once, and only when there has been a rehearsal and the
-  model matches all of them. It gives out her habits only after that. The page sends the mouse only
-  after the player has said yes to a question, and by the routes that were asked about.
-- **The model and the ending are the player's own.** A choice changes that habit and no other, until
-  the game is over. The ending is the real mouse's fate, and never a decoy's.
+  model matches all of them. It gives out her habits only after the mouse has gone.
+- **"Risk the mouse" asks first.** It sends the mouse only after a yes, and by the routes that were
+  asked about. A link doesn't ask: opening a finished game's link ends that kitchen's game.
+- **Choosing a card changes that habit and no other,** and changes nothing once the game is over.
+- **The ending is the real mouse's fate,** and never a decoy's.
 - **In a cook's kitchen, one decoy is kept back.** Rehearsals may use four decoys and no more. The
   real mouse goes only with a decoy, on two legal routes of 1 to 6 steps. After any rehearsals that
-  the model matches, the dealer's safe plan is accepted and wins. That the mouse's board keeps to
-  the same limits is proved of a drawing on the cook's terms, and giving it those is only tested.
+  the model matches, the dealer's safe plan is accepted and wins. That the page stops you from
+  drawing a seventh step is only tested.
 - **The cook comes in after step 6,** in kitchens 1000 to 1029 and in no others. The ending is the
-  mouse's fate on that step, or at the run's end if that's sooner, and its reel goes no further.
-- **Each set keeps to itself.** The next cat is the next in her set, wrapping round, and the kitchen
-  that's offered for a set is its first unfinished one, or its first if there's none.
-- **A link gives back neither a decoy nor the mouse.** Taking one up keeps the game's rehearsals in
-  order, and can't change a game that's over. One that's refused leaves the game as it was. Saving a
-  game changes no other kitchen's. That a good link is accepted, and that the page gives it the
-  right kitchen's deal and saves it there, is only tested.
+  mouse's fate on that step, or at the run's end if that's sooner, and its replay goes no further.
+- **The ordinary kitchens and the cook's are separate sets.** "Another cat" is the next in the same
+  set, wrapping round. The kitchen that's offered for a set is its first unfinished one, or its
+  first if all are finished.
+- **A link gives back neither a decoy nor the mouse that this browser has spent.** It keeps this
+  browser's rehearsals in order, and can't change a game that's over. It does replace the model,
+  even with an older one. A link that's refused leaves the game as it was, and saving a game changes
+  no other kitchen's. That a good link is accepted, and is opened and saved in the right kitchen, is
+  only tested.
 - **A link is short.** Any game's code has at most 170 characters. The page puts up to 17 between
   the site's address and the code, which is only tested.
 
