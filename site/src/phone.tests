@@ -67,3 +67,48 @@ test "a level drag in a cook's kitchen draws a level route" {
   expect route_of(tab, "real_mouse") == "a3 b3 c3 d3 e3 f3 g3"
   expect not text_of(tab, "#advice").contains("That's too far")
 }
+
+// The three boards that are drawn on. Kitchen 1 has a model, so that its advice is long.
+table Sheet | address: Str                        | act: Str {
+  decoys    | "/?kitchen=1&g=34144Rh7uuZe73eb47d" | "New rehearsal"
+  mouse     | "/?kitchen=1&g=34144Rh7uuZe73eb47d" | "The real mouse"
+  plan      | "/?kitchen=1000"                    | "The real mouse"
+}
+
+// Each stroke is some keys, or a button's label. Between them, they change every word and count
+// that a drawing can change.
+table strokes_on(sheet: Sheet) -> List<Text> {
+  :decoys => ["left", "right", "w w w w w w w w w", "Second decoy", "up up", "w w w w w w w w"]
+  :mouse  => ["h up left", "w w w w w w w w", "Spare decoy", "w w w w w w w w w w", "Clear"]
+  :plan   => ["w", "w w w", "w", "w", "w", "Violet decoy 0/6"]
+}
+
+fn make(tab: BrowserTab, stroke: Str) {
+  if stroke[0] is 'A'..='Z' { return tab.tap(stroke) }
+  for key in stroke.split(' ') { tab.press(key) }
+}
+
+// A count that gains a digit, or a word that gains a letter, rewraps its line over a band of widths
+// that's about 8 px across.
+const widths: List<Int> = List.filled_by(56, i => 320 + 7 * i) + [768, 1001, 1280]
+
+// Where the things that have to keep still are, from the page's corner.
+fn layout_at(tab: BrowserTab, width: Int) -> List<BoundingBox> {
+  tab.resize(width, 700)
+  boxes = tab.bounding_boxes(css("html, #board"))
+  boxes[1..].map(box => BoundingBox { ..box, x: box.x - boxes[0].x, y: box.y - boxes[0].y })
+}
+
+test "at any width, nothing that's drawn moves the board" {
+  set_time_limit(300s)
+  sheet = each(Sheet.all)
+  tab = open_phone(sheet.address, 320, 700)
+  tap_act(tab, sheet.act)
+  blank = widths.map(width => layout_at(tab, width))
+  for stroke in strokes_on(sheet) {
+    make(tab, stroke)
+    for index, width in widths {
+      expect (stroke, width, layout_at(tab, width)) == (stroke, width, blank[index])
+    }
+  }
+}
