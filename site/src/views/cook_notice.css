@@ -11,6 +11,9 @@
 }
 
 .cook-notice > :global(svg) { grid-row: span 2; width: 30px; height: 30px }
+b { grid-area: 1 / 2 }
+.stand-in { visibility: hidden }
+.stand-in::before { content: attr(data-words) }
 small { grid-column: span 2; color: inherit }
 
 .footsteps { display: flex; gap: 3px }

@@ -8,13 +8,17 @@ pub view CookNotice() {
 
   <div class="cook-notice">
     <Icon name={icons.chef_hat}/>
-    <b id="countdown">"{@steps.with_noun("step", "steps")} before the cook comes"</b>
+    <b id="countdown">{countdown(@steps)}</b>
+    // These are unseen. They keep room for whichever count wraps most, so the board never moves.
+    for count in 0..=cook_steps { <b class="stand-in" data-words={countdown(count)}></b> }
     <span class="footsteps" aria-hidden="true">
       for step in 0..cook_steps { <i class.left={step < @steps}></i> }
     </span>
     <small id="cook-rule">{rule_for(stage.act)}</small>
   </div>
 }
+
+fn countdown(steps: Int) -> Text { "{steps.with_noun("step", "steps")} before the cook comes" }
 
 table rule_for(act: stage.Act) -> Str {
   :real_mouse or :safe_route => "The mouse goes with the decoy that was kept back."
