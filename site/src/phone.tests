@@ -1,5 +1,5 @@
 // Playing by touch, where the page has to keep still under a finger and leave it room to scroll.
-import test_tabs { BoundingBox, BrowserTab, css, open_blank_tab }
+import test_tabs { BoundingBox, BrowserTab, css, open_blank_tab, wait }
 import ./player { text_of }
 import ./rules/grid { Square }
 import ./rules/helpers
@@ -38,6 +38,15 @@ fn slide(tab: BrowserTab, spot: Spot) {
   tab.finger_move(css("html"), spot.x - page.x, spot.y - page.y)
 }
 
+fn tap_spot(tab: BrowserTab, spot: Spot) {
+  touch(tab, spot)
+  tab.finger_up()
+}
+
+fn tap_squares(tab: BrowserTab, squares: Str) {
+  for square in squares.split(' ') { tap_spot(tab, spot_of(tab, square)) }
+}
+
 fn tap_act(tab: BrowserTab, title: Str) { tab.tap(css("[role=tab] b", text: title)) }
 
 // A route as its squares, such as "a3 b3".
@@ -66,6 +75,37 @@ test "a level drag in a cook's kitchen draws a level route" {
   tab.finger_up()
   expect route_of(tab, "real_mouse") == "a3 b3 c3 d3 e3 f3 g3"
   expect not text_of(tab, "#advice").contains("That's too far")
+}
+
+// Taps the middle of a button, and then that same spot every half second.
+fn tap_in_place(tab: BrowserTab, button: Str, times: Int) {
+  spot = middle(tab.bounding_box(button))
+  for _ in 0..times {
+    tap_spot(tab, spot)
+    wait(500ms)
+  }
+}
+
+test "two taps on Undo take back two taps, as a path drops below ten steps" {
+  set_time_limit(120s)
+  tab = open_phone("/?kitchen=1", 360, 800)
+  tap_squares(tab, "b3")
+  tab.tap("Second decoy")
+  tap_squares(tab, "h5 e5 e2 c2")
+  tap_in_place(tab, "Undo", 2)
+  expect tab.is_visible("5 decoys left")
+  expect route_of(tab, "violet_decoy") == "h7 h6 h5 g5 f5 e5"
+  expect route_of(tab, "red_decoy") == "a3 b3"
+}
+
+test "two taps on Undo take back the second decoy and the tap before it" {
+  set_time_limit(120s)
+  tab = open_phone("/?kitchen=1", each(344, 640, 667), 882)
+  tap_squares(tab, "b3 d3")
+  tab.tap("Second decoy")
+  tap_in_place(tab, "Undo", 2)
+  expect tab.is_visible("5 decoys left") and text_of(tab, ".route") == "Red decoy 1/18"
+  expect route_of(tab, "red_decoy") == "a3 b3"
 }
 
 // The three boards that are drawn on. Kitchen 1 has a model, so that its advice is long.
