@@ -132,14 +132,16 @@ fn make(tab: BrowserTab, stroke: Str) {
 // that's about 8 px across.
 const widths: List<Int> = List.filled_by(56, i => 320 + 7 * i) + [768, 1001, 1280]
 
-// Where the things that have to keep still are, from the page's corner.
+// Where the things that have to keep still are, from the page's corner. The page's own size counts,
+// since one that's scrolled to its end slides down as it gets shorter.
 fn layout_at(tab: BrowserTab, width: Int) -> List<BoundingBox> {
   tab.resize(width, 700)
-  boxes = tab.bounding_boxes(css("html, #board"))
-  boxes[1..].map(box => BoundingBox { ..box, x: box.x - boxes[0].x, y: box.y - boxes[0].y })
+  boxes = tab.bounding_boxes(css("html, #board, .tools button"))
+  expect not tab.overflows_horizontally(css("html"))
+  boxes.map(box => BoundingBox { ..box, x: box.x - boxes[0].x, y: box.y - boxes[0].y })
 }
 
-test "at any width, nothing that's drawn moves the board" {
+test "at any width, nothing that's drawn moves the board, Wait or Undo" {
   set_time_limit(300s)
   sheet = each(Sheet.all)
   tab = open_phone(sheet.address, 320, 700)
@@ -151,4 +153,17 @@ test "at any width, nothing that's drawn moves the board" {
       expect (stroke, width, layout_at(tab, width)) == (stroke, width, blank[index])
     }
   }
+}
+
+test "tapping one spot on Wait or Undo again and again does only that, at the page's end too" {
+  set_time_limit(180s)
+  (width, height) = each((360, 1000), (412, 915), (1280, 600))
+  tab = open_phone("/?kitchen=1", width, height)
+  tab.scroll_by(css("html"), 0.0, 2000.0)
+  start = board(tab)
+  tap_in_place(tab, "Wait", 20)
+  expect text_of(tab, ".route") == "Red decoy 18/18" and board(tab) == start
+  tap_in_place(tab, "Undo", 20)
+  expect text_of(tab, ".route") == "Red decoy 0/18" and board(tab) == start
+  expect tab.is_visible("5 decoys left")
 }
