@@ -1,8 +1,19 @@
-.toolbar { --gap: 6px }
+/* No height here depends on what's drawn, so Wait and Undo stay under a finger that taps again.
+   That goes for the advice below them too, since a page that gets shorter may slide down. */
+.toolbar { display: grid; grid-template-columns: minmax(0, 1fr) auto; gap: 6px }
+.routes { display: flex; gap: 4px; align-items: center; height: 2rem }
 .tools { --gap: 0px }
 
-.route { padding-inline: 6px 10px; background: transparent; box-shadow: none }
-.route svg { width: 26px; height: 26px }
+.route {
+  flex: 0 1 auto;
+  gap: 4px;
+  min-width: 0;
+  padding: 0 8px 0 4px;
+  background: transparent;
+  box-shadow: none;
+}
+
+.route svg { flex: none; width: 26px; height: 26px }
 .route small { color: var(--muted-foreground); font-variant-numeric: tabular-nums }
 
 .route[aria-pressed="true"] {
@@ -11,13 +22,39 @@
   box-shadow: 0 0 0 1px var(--role);
 }
 
-.last-word {
-  display: flex;
-  gap: 16px;
-  align-items: center;
-  justify-content: space-between;
-  min-height: 48px;
+/* Where there's too little room, the count goes below the name. */
+.words { display: flex; flex-wrap: wrap; gap: 0 6px; align-items: baseline; min-width: 0 }
+.words > * { max-width: 100%; overflow-x: clip; line-height: 1.1; text-overflow: ellipsis }
+
+.last-word { display: flex; gap: 4px 16px; align-items: center; min-height: 48px }
+.last-word button { flex: none }
+
+#advice {
+  display: grid;
+  flex: auto;
+  align-content: safe center;
+  height: 2lh;
+  margin: 0;
+  overflow-y: auto;
 }
 
-.last-word p { margin: 0 }
-.last-word button { flex: none }
+/* A touch screen has larger words and buttons. */
+@media (pointer: coarse) {
+  .routes { height: 2.75rem }
+  #advice { height: 3lh }
+}
+
+@media (max-width: 640px) {
+  .toolbar { grid-template-columns: minmax(0, 1fr) }
+  .last-word { flex-direction: column; align-items: stretch }
+  #advice { height: 3lh }
+}
+
+@media (max-width: 440px) {
+  .words { flex-direction: column }
+}
+
+@media (max-width: 359px) {
+  .route { padding-inline: 2px 5px }
+  #advice { height: 4lh }
+}

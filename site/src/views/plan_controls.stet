@@ -10,11 +10,13 @@ import ./narration
 import ./release { ReleaseButton }
 
 pub view PlanControls() {
-  <div class="row toolbar">
-    for index, route in planner.draft.routes key index {
-      <RouteButton index={index} role={planner.role(index)} steps={route.moves.size}/>
-    }
-    if planner.draft.terms == :ordinary { <SecondDecoyButton/> }
+  <div class="toolbar">
+    <div class="routes">
+      for index, route in planner.draft.routes key index {
+        <RouteButton index={index} role={planner.role(index)} steps={route.moves.size}/>
+      }
+      if planner.draft.terms == :ordinary { <SecondDecoyButton/> }
+    </div>
     <Tools/>
   </div>
   <div class="last-word">
@@ -65,8 +67,10 @@ view RouteButton(index: Int, role: Role, steps: Int) {
     on.click={planner.select(index)}
   >
     <svg viewBox="-40 -40 80 84" aria-hidden="true"><Runner role={role}/></svg>
-    "{role.label} "
-    <small>"{steps}/{planner.draft.terms.max_steps}"</small>
+    <span class="words">
+      <span>"{role.label} "</span>
+      <small>"{steps}/{planner.draft.terms.max_steps}"</small>
+    </span>
   </button>
 }
 
