@@ -167,3 +167,51 @@ test "tapping one spot on Wait or Undo again and again does only that, at the pa
   expect text_of(tab, ".route") == "Red decoy 0/18" and board(tab) == start
   expect tab.is_visible("5 decoys left")
 }
+
+fn is_on_screen(box: BoundingBox, height: Int) -> Bool {
+  box.y > -1.0 and box.y + box.height < F64(height) + 1.0
+}
+
+// Swipes up or down at the left of the screen, until the whole target shows.
+fn swipe_to(tab: BrowserTab, target: Str, height: Int) {
+  (low, high) = (Spot { x: 30.0, y: 200.0 }, Spot { x: 30.0, y: 120.0 })
+  for _ in 0..30 {
+    box = tab.bounding_box(target)
+    if is_on_screen(box, height) { return }
+    touch(tab, if box.y < 0.0 { high } else { low })
+    slide(tab, if box.y < 0.0 { low } else { high })
+    tab.finger_up()
+  }
+
+  panic("swipes didn't reach {target}")
+}
+
+fn swipe_and_tap(tab: BrowserTab, target: Str, height: Int) {
+  swipe_to(tab, target, height)
+  tap_spot(tab, middle(tab.bounding_box(target)))
+}
+
+test "a phone that's held sideways shows the whole board, and is played by taps and swipes" {
+  set_time_limit(180s)
+  tab = open_phone("/?kitchen=1", 667, 375)
+  swipe_and_tap(tab, css("[role=tab] b", text: "New rehearsal"), 375)
+  expect is_on_screen(board(tab), 375)
+  tap_squares(tab, "h7 h6 h5")
+  swipe_to(tab, "Release the decoy", 375)
+  expect route_of(tab, "red_decoy") == "h7 h6 h5"
+  swipe_and_tap(tab, "Release the decoy", 375)
+  wait(6s)
+  swipe_and_tap(tab, "Wide", 375)
+  expect text_of(tab, "[aria-pressed=true] .title") == "Wide" and tab.is_visible("4 decoys left")
+  expect text_of(tab, "#suspects") == "32 of 1,024 cats still fit"
+}
+
+test "sideways, a cook's kitchen shows the whole board too, and swipes reach Undo" {
+  set_time_limit(120s)
+  tab = open_phone("/?kitchen=1000", 740, 360)
+  swipe_and_tap(tab, css("[role=tab] b", text: "The real mouse"), 360)
+  expect is_on_screen(board(tab), 360)
+  tap_squares(tab, "b3 c3")
+  swipe_and_tap(tab, "Undo", 360)
+  expect route_of(tab, "real_mouse") == "a3 b3"
+}
