@@ -215,3 +215,36 @@ test "sideways, a cook's kitchen shows the whole board too, and swipes reach Und
   swipe_and_tap(tab, "Undo", 360)
   expect route_of(tab, "real_mouse") == "a3 b3"
 }
+
+// The middle of a strip of the screen that's 44 px across and clear of the board.
+fn room_to_swipe(box: BoundingBox, height: Int) -> Spot? {
+  if box.x >= 44.0 { return Spot { x: box.x / 2.0, y: F64(height) / 2.0 } }
+  if box.y >= 44.0 { return Spot { x: middle(box).x, y: box.y - 22.0 } }
+  below = box.y + box.height
+  if F64(height) - below >= 44.0 { Spot { x: middle(box).x, y: below + 22.0 } } else { none }
+}
+
+test "on any screen, the whole board shows, with room for a swipe that scrolls and draws nothing" {
+  set_time_limit(300s)
+  tab = open_phone(each("/?kitchen=1", "/?kitchen=1000"), 320, 700)
+  for width in [320, 400, 480, 568, 667, 780, 932, 1024] {
+    for height in [280, 360, 430, 600] {
+      tab.resize(width, height)
+      tap_act(
+        tab,
+        if tab.is_visible("Risk the mouse") { "New rehearsal" } else { "The real mouse" },
+      )
+      before = board(tab)
+      expect is_on_screen(before, height)
+      spot = room_to_swipe(before, height) else panic("no room at {width} by {height}")
+
+      // It swipes the way that there's more of the page to see.
+      page = tab.bounding_box(css("html"))
+      is_at_end = page.y + page.height < F64(height) + 1.0
+      touch(tab, spot)
+      slide(tab, Spot { ..spot, y: spot.y + if is_at_end { 21.0 } else { -21.0 } })
+      tab.finger_up()
+      expect board(tab).y != before.y and tab.is_disabled("Undo")
+    }
+  }
+}
