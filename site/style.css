@@ -14,5 +14,15 @@
 
 html, body { background: var(--paper) }
 
-#board { display: block; width: 100%; border-radius: 16px; user-select: none }
+#board {
+  display: block;
+  width: 100%;
+  /* A swipe on the board draws. So it's 88px shorter than the screen, and however the page is
+     scrolled, there's 44px above it or below it for a swipe that scrolls. */
+  max-width: calc((100svh - 88px) * 992 / 792);
+  margin-inline: auto;
+  border-radius: 16px;
+  user-select: none;
+}
+
 #board:focus:not(:focus-visible) { outline: none }
