@@ -1,0 +1,39 @@
+// The question that a link asks before it costs the player anything.
+import test_tabs { BrowserTab, css, open_tab }
+import ./player { text_of }
+
+with test_tabs
+
+// All of these begin with the rehearsal h7 h6 h5, and have her true habits.
+const lost = "/?kitchen=1&g=34144Rh7uuMa3wZ1f8c3d6f"
+const won = "/?kitchen=1&g=34144Rh7uuMh7ulllurdlZe6258c5c"
+
+const yes = "Open the link"
+const no = "Keep my game"
+
+fn is_asking(tab: BrowserTab) -> Bool { tab.count(css("dialog")) > 0 }
+
+fn marks(tab: BrowserTab) -> Text { text_of(tab, "[role=tab] small") }
+
+fn cards(tab: BrowserTab) -> Text { text_of(tab, "[aria-pressed=true] .title") }
+
+test "a finished game's link asks first, and shows nothing of that game until a yes" {
+  tab = open_tab(lost)
+  expect is_asking(tab) and tab.count(css(".ending, .timeline, .hers, #tally")) == 0
+  asked = tab.screen()
+  tab.click(no)
+  for _ in 0..2 {
+    expect tab.address() == "/?kitchen=1" and not is_asking(tab)
+    expect marks(tab) == "5 decoys left | Not ready" and cards(tab) == ""
+    tab.reload()
+  }
+
+  tab.visit(won)
+  expect tab.screen() == asked and tab.count(css("#tally")) == 0
+  tab.click(yes)
+  for _ in 0..2 {
+    expect text_of(tab, "#tally, .ending h2") == "1 cat belled | The cat is belled!"
+    expect tab.address() == "/?kitchen=1" and not is_asking(tab)
+    tab.visit(won)
+  }
+}
