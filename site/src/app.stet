@@ -2,6 +2,7 @@ import widgets/dialog
 import widgets/tabs
 import widgets/toasts
 import widgets/tooltips
+import ./rules/link
 import ./state/dealer { NoRigging, Rigging }
 import ./state/keys
 import ./state/session
@@ -26,6 +27,9 @@ claim before session.risk_mouse(_) { dialog.confirm returned true }
 
 // And it goes by the very routes that the question was about.
 claim before session.risk_mouse(routes) { release.agrees_to(routes) returned true }
+
+// A link is only told that the player said yes if that was the answer to a question.
+claim before link.take_up(has_yes: has_yes) { not has_yes or dialog.confirm returned true }
 
 view Page() {
   <div class="page" class.cooks={session.terms == :cooks} on.keydown={keys.press(event)}>

@@ -80,13 +80,16 @@ table letter_of(move: Move) -> u8 {
 
 // Swaps a game for the one in a code, unless that would give back a decoy or the mouse. The model
 // is the code's, since a player may always change that.
-pub fn take_up(edit game: Game, number: Number, code: Str, take deal: Deal) {
+pub fn take_up(edit game: Game, number: Number, code: Str, take deal: Deal, has_yes: Bool = false) {
   claim if fails { identical(game, old game) } else { code_of(number, game) == code }
 
   // No link loses a rehearsal, gives back a decoy, or changes a game whose mouse has gone.
   claim game.rehearsals.starts_with(old game.rehearsals)
   claim if old game.terms() == old deal.terms { game.decoys_left() <= old game.decoys_left() }
   claim if old game.is_over() { game == old game }
+
+  // Without the player's yes, no link ends a game.
+  claim has_yes or game.is_over() == old game.is_over()
 
   brought = game_of(number, code, deal) else fail Flaw.damaged
   if game.is_over() and brought != game { fail Flaw.ends_otherwise }
