@@ -1,15 +1,19 @@
 // The question that a link asks before it costs the player anything.
 import test_tabs { BrowserTab, css, open_tab }
-import ./player { text_of }
+import ./player { rehearse, text_of }
 
 with test_tabs
 
 // All of these begin with the rehearsal h7 h6 h5, and have her true habits.
+const full = "/?kitchen=1&g=34144Rh7uuZe73eb47d"
 const lost = "/?kitchen=1&g=34144Rh7uuMa3wZ1f8c3d6f"
 const won = "/?kitchen=1&g=34144Rh7uuMh7ulllurdlZe6258c5c"
 
 const yes = "Open the link"
 const no = "Keep my game"
+
+const behind =
+  "This link can't be used, because it would undo rehearsals that this browser already has."
 
 fn is_asking(tab: BrowserTab) -> Bool { tab.count(css("dialog")) > 0 }
 
@@ -35,5 +39,19 @@ test "a finished game's link asks first, and shows nothing of that game until a 
     expect text_of(tab, "#tally, .ending h2") == "1 cat belled | The cat is belled!"
     expect tab.address() == "/?kitchen=1" and not is_asking(tab)
     tab.visit(won)
+  }
+}
+
+test "a yes gives back no decoy that another tab spent while the question was open" {
+  set_time_limit(120s)
+  first = open_tab(full)
+  first.visit(lost)
+  second = open_tab("/?kitchen=1")
+  rehearse(second, "a3 b3")
+  first.click(yes)
+  expect first.is_visible(behind) and not is_asking(first)
+  for tab in [first, second] {
+    expect marks(tab) == "✓ Matches | ✓ Matches | 3 decoys left | Ready"
+    expect tab.count(css(".ending")) == 0
   }
 }

@@ -24,8 +24,10 @@ fn marks(tab: BrowserTab) -> Text { text_of(tab, "[role=tab] small") }
 
 fn cards(tab: BrowserTab) -> Text { text_of(tab, "[aria-pressed=true] .title") }
 
-fn carry(from: BrowserTab, to: BrowserTab) {
+fn carry(from: BrowserTab, to: BrowserTab, needs_yes: Bool = false) {
   to.visit(copy_link(from))
+  if needs_yes { to.click("Open the link") }
+  expect to.count(css("dialog")) == 0
   expect to.address() == from.address() and marks(to) == marks(from)
   expect text_of(to, "aside") == text_of(from, "aside")
 }
@@ -67,7 +69,7 @@ test "a game goes to the phone, comes back with another rehearsal, and goes agai
   open_act(laptop, "The real mouse")
   click_squares(laptop, "h7 h6 g6 f6 e6 e5 f5 f6 e6")
   send_mouse(laptop)
-  carry(laptop, phone)
+  carry(laptop, phone, needs_yes: true)
   for _ in 0..2 {
     expect text_of(phone, "#tally, .ending h2") == "1 cat belled | The cat is belled!"
     expect text_of(phone, ".ending p").starts_with("It took 8 steps, with 2 decoys to spare.")
@@ -107,7 +109,7 @@ test "a game that the cook ended is finished on the phone too, and isn't tallied
   for key in ["h", "h", "w"] { laptop.press(key) }
   send_mouse(laptop)
 
-  carry(laptop, phone)
+  carry(laptop, phone, needs_yes: true)
   expect text_of(phone, "#tally, .ending h2") == "The cook came in."
   phone.click("Cook's kitchens")
   expect phone.address() == "/?kitchen=1001"
@@ -126,7 +128,7 @@ test "the longest game fits in a link" {
   open_act(laptop, "The real mouse")
   for _ in 0..18 { laptop.press("w") }
   send_mouse(laptop)
-  carry(laptop, phone)
+  carry(laptop, phone, needs_yes: true)
   expect marks(phone) == "{"✓ Matches | ".repeat(5)}Fell short | The answer"
   expect text_of(phone, ".ending h2") == "The mouse lost its nerve."
   expect phone.count(css(".timeline button")) == 22

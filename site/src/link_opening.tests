@@ -42,6 +42,7 @@ test "an old link gives back no decoy, and doesn't replace a different rehearsal
 
 test "no link undoes a win, and opening the winning one again counts it once" {
   tab = open_tab(won)
+  tab.click("Open the link")
   for address in [won, begun, further] {
     tab.visit(address)
     expect tab.is_visible(too_late) == (address != won)

@@ -21,6 +21,9 @@ pub table Flaw     | reason: Str {
   lacks_rehearsals | "it would undo rehearsals that this browser already has"
 }
 
+// What a link that can be used would cost the player, who has to say yes to that first.
+pub type Loss = | whole_game
+
 // The checksum covers the kitchen's number too, since the same moves may be legal in another.
 pub fn code_of(number: Number, game: Game) -> Text {
   // That leaves room for the kitchen's address within a link's 200 characters, even when every
@@ -78,9 +81,9 @@ table letter_of(move: Move) -> u8 {
   :wait         => 'w'
 }
 
-// Swaps a game for the one in a code, unless that would give back a decoy or the mouse. The model
-// is the code's, since a player may always change that.
-pub fn take_up(edit game: Game, number: Number, code: Str, take deal: Deal, has_yes: Bool = false) {
+// Swaps a game for the one in a code, model and all, unless that would give back a decoy or the
+// mouse. If the player would lose by it and hasn't said yes, it fails with the Loss.
+pub fn take_up(edit game: Game, number: Number, code: Str, take deal: Deal, has_yes: Bool) {
   claim if fails { identical(game, old game) } else { code_of(number, game) == code }
 
   // No link loses a rehearsal, gives back a decoy, or changes a game whose mouse has gone.
@@ -94,6 +97,7 @@ pub fn take_up(edit game: Game, number: Number, code: Str, take deal: Deal, has_
   brought = game_of(number, code, deal) else fail Flaw.damaged
   if game.is_over() and brought != game { fail Flaw.ends_otherwise }
   if not brought.rehearsals.starts_with(game.rehearsals) { fail Flaw.lacks_rehearsals }
+  if not has_yes and brought.is_over() and not game.is_over() { fail Loss.whole_game }
   game = brought
 }
 

@@ -117,7 +117,7 @@ fn flaw_of(here: Str, brought: Str) -> Flaw? {
   before = read_in(1, with_checksum(1, here)) else panic("it's a game")
   code = with_checksum(1, brought)
   var game = copy before
-  take_up(edit game, 1, code, deal.deal(1)) catch flaw {
+  take_up(edit game, 1, code, deal.deal(1), has_yes: true) catch Flaw(flaw) {
     expect game == before
     return flaw
   }

@@ -90,10 +90,10 @@ pub fn risk_mouse(routes: [Route]) -> Bool { play(it => it.risk_mouse(routes)) }
 pub fn choose(choice: Choice) { _ = play(it => it.choose(choice)) }
 
 // Takes up a link's game in this kitchen, and saves it.
-pub fn take_up(code: Str) {
+pub fn take_up(code: Str, has_yes: Bool) {
   // An address that names no kitchen opens the last one, which a link has no business with.
   if number_in_address() != @number { fail Flaw.damaged }
   @saved.read_again()
-  link.take_up(edit @game, @number, code, dealer.deal_kitchen(@number))
+  link.take_up(edit @game, @number, code, dealer.deal_kitchen(@number), has_yes)
   save()
 }

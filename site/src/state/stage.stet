@@ -1,7 +1,9 @@
 // What the board is showing, and the playing of replays.
 import router
+import widgets/dialog
 import widgets/toasts
 import ../rules/deal { Deal, Number }
+import ../rules/link { Loss }
 import ../rules/reel { Reel }
 import ../rules/route { Route }
 import ../rules/sketch { Choice }
@@ -52,13 +54,41 @@ fn visit(kitchen: Number) {
   open(usual_act())
 }
 
-fn follow_link(code: Str) {
-  session.take_up(code) catch flaw {
+// The address turns plain while this waits for an answer, so a reload forgets the link.
+action follow_link(code: Text) {
+  restart if running
+
+  await take_up_or_ask(code) catch flaw {
     toasts.show("This link can't be used, because {flaw.reason}.", kind: :error, duration: 0s)
-    return
+  }
+}
+
+fn take_up_or_ask(code: Str) {
+  session.take_up(code, has_yes: false) catch Loss(loss) {
+    if not await agrees_to_lose(loss) { return }
+
+    // The link is judged afresh, since another tab may have moved the game on meanwhile.
+    session.take_up(code, has_yes: true) catch Loss(_) { panic("a yes accepts any loss") }
   }
 
   open(usual_act())
+}
+
+fn agrees_to_lose(loss: Loss) -> Bool {
+  (question, detail) = match loss {
+    :whole_game => (
+      "End your game in kitchen {session.number}?",
+      "This link's game is over. It would replace yours, with any cards that you've chosen, and show her habits. You couldn't play this kitchen again.",
+    )
+  }
+
+  await dialog.confirm(
+    question,
+    detail: detail,
+    accept: "Open the link",
+    decline: "Keep my game",
+    is_destructive: true,
+  )
 }
 
 // This also chooses what's showing when the page opens.
