@@ -1,11 +1,14 @@
 // The question that a link asks before it costs the player anything.
 import test_tabs { BrowserTab, css, open_tab }
-import ./player { rehearse, text_of }
+import ./player { choose, rehearse, text_of }
 
 with test_tabs
 
-// All of these begin with the rehearsal h7 h6 h5, and have her true habits.
+// All of these begin with the rehearsal h7 h6 h5. The first has only Wide, and the rest have all of
+// her true habits.
+const older = "/?kitchen=1&g=30000Rh7uuZ19a683ea"
 const full = "/?kitchen=1&g=34144Rh7uuZe73eb47d"
+const more = "/?kitchen=1&g=34144Rh7uuRa3rrrrVi6uuZ6a50a23b"
 const lost = "/?kitchen=1&g=34144Rh7uuMa3wZ1f8c3d6f"
 const won = "/?kitchen=1&g=34144Rh7uuMh7ulllurdlZe6258c5c"
 
@@ -40,6 +43,33 @@ test "a finished game's link asks first, and shows nothing of that game until a 
     expect tab.address() == "/?kitchen=1" and not is_asking(tab)
     tab.visit(won)
   }
+}
+
+test "an older link asks before it clears any cards" {
+  tab = open_tab(older)
+  expect not is_asking(tab) and cards(tab) == "Wide"
+  choose(tab, ["One ear", "Blank", "Swerve", "Fickle"])
+  tab.visit(older)
+  expect is_asking(tab)
+  expect tab.has_text(css("dialog"), "You'd lose these cards: One ear, Blank, Swerve, Fickle.")
+  tab.click(no)
+  expect cards(tab) == "Wide | One ear | Blank | Swerve | Fickle"
+  expect marks(tab) == "✓ Matches | 4 decoys left | Ready"
+  tab.visit(older)
+  tab.click(yes)
+  expect cards(tab) == "Wide" and not is_asking(tab)
+}
+
+test "a link that only adds asks nothing, and nor does one that's refused" {
+  tab = open_tab(older)
+  for address in [full, more, older] {
+    expect not is_asking(tab) and not tab.is_visible(behind)
+    tab.visit(address)
+  }
+
+  expect not is_asking(tab) and tab.is_visible(behind)
+  expect marks(tab) == "✓ Matches | ✓ Matches | 2 decoys left | Ready"
+  expect text_of(tab, "#suspects") == "24 of 1,024 cats still fit"
 }
 
 test "a yes gives back no decoy that another tab spent while the question was open" {
