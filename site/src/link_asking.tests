@@ -85,3 +85,69 @@ test "a yes gives back no decoy that another tab spent while the question was op
     expect tab.count(css(".ending")) == 0
   }
 }
+
+// A game that this browser has, as a link that makes it and then some cards that are chosen.
+table Here  | address: Str  | chosen: List<Text> {
+  unbegun   | "/?kitchen=1" | []
+  guessing  | "/?kitchen=1" | ["Keen"]
+  wide_only | older         | []
+  whole     | full          | []
+  spinning  | full          | ["Spin"]
+  further   | more          | ["Spin"]
+  over      | lost          | []
+}
+
+type Response = opens | asks | refuses
+
+// To the links older, full, more, lost and won.
+table responses(here: Here) -> List<Response> {
+  :unbegun   => [:opens, :opens, :opens, :asks, :asks]
+  :guessing  => [:asks, :asks, :asks, :asks, :asks]
+  :wide_only => [:opens, :opens, :opens, :asks, :asks]
+  :whole     => [:asks, :opens, :opens, :asks, :asks]
+  :spinning  => [:asks, :asks, :asks, :asks, :asks]
+  :further   => [:refuses, :refuses, :asks, :refuses, :refuses]
+  :over      => [:refuses, :refuses, :refuses, :opens, :refuses]
+}
+
+fn open_agreeing(address: Str, browser: Str = "tab") -> BrowserTab {
+  tab = open_tab(address, browser: browser)
+  if is_asking(tab) { tab.click(yes) }
+  tab
+}
+
+fn save_of(tab: BrowserTab) -> Text? { tab.stored(:local, "belling-the-cat") }
+
+// The game, as it's shown and as it's saved.
+fn game_in(tab: BrowserTab) -> (Text, Text?) { (text_of(tab, "[role=tab], aside"), save_of(tab)) }
+
+test "a link asks just when something would be lost, and only a yes changes the game" {
+  set_time_limit(120s)
+  (here, index) = (each(Here.all), each(0..5))
+  (address, response) = ([older, full, more, lost, won][index], responses(here)[index])
+  tab = open_agreeing(here.address)
+  for title in here.chosen { tab.click(title) }
+  before = game_in(tab)
+  tab.visit(address)
+  expect is_asking(tab) == (response == :asks)
+  if response == :asks {
+    for way_out in ["no", "escape", "reload"] {
+      expect game_in(tab) == before
+      match way_out {
+        "no" => tab.click(no)
+        "escape" => tab.press("escape")
+        else => tab.reload()
+      }
+
+      expect not is_asking(tab) and tab.address() == "/?kitchen=1" and game_in(tab) == before
+      tab.visit(address)
+    }
+
+    tab.click(yes)
+  }
+
+  expect not is_asking(tab) and tab.address() == "/?kitchen=1"
+  expect (tab.count(css(".toast")) == 1) == (response == :refuses)
+  expect game_in(tab)
+    == if response == :refuses { before } else { game_in(open_agreeing(address, browser: "new")) }
+}

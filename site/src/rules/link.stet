@@ -91,8 +91,9 @@ pub fn take_up(edit game: Game, number: Number, code: Str, take deal: Deal, has_
   claim if old game.terms() == old deal.terms { game.decoys_left() <= old game.decoys_left() }
   claim if old game.is_over() { game == old game }
 
-  // Without the player's yes, no link ends a game.
+  // Without the player's yes, no link ends a game, or changes or clears a card that's chosen.
   claim has_yes or game.is_over() == old game.is_over()
+  claim has_yes or game.sketch.keeps(old game.sketch)
 
   brought = game_of(number, code, deal) else fail Flaw.damaged
   if game.is_over() and brought != game { fail Flaw.ends_otherwise }

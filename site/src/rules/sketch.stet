@@ -97,6 +97,11 @@ pub spec fn Sketch.follows(self, earlier: Sketch, choice: Choice) -> Bool {
   }
 }
 
+// Whether this has every card that's chosen in the earlier sketch.
+pub spec fn Sketch.keeps(self, earlier: Sketch) -> Bool {
+  every habit: Habit { earlier.choice(habit) is none or @choice(habit) == earlier.choice(habit) }
+}
+
 pub fn Sketch.choose(edit self, choice: Choice) {
   claim @follows(old self, choice)
 
