@@ -151,3 +151,52 @@ test "a link asks just when something would be lost, and only a yes changes the 
   expect game_in(tab)
     == if response == :refuses { before } else { game_in(open_agreeing(address, browser: "new")) }
 }
+
+test "a question names only the cards that would go, and none for a finished game's link" {
+  tab = open_tab(full)
+  tab.visit(lost)
+  asked = text_of(tab, "dialog")
+  expect asked.contains("End your game in kitchen 1?") and asked.contains("any cards")
+  tab.click(no)
+  tab.click("Spin")
+  tab.visit(each(lost, won))
+  expect text_of(tab, "dialog") == asked
+  tab.visit(full)
+  expect tab.has_text(css("dialog"), "You'd lose this card: Spin.")
+}
+
+// The first tab may have slept through what the second did.
+test "whatever another tab does while the question is open, no answer takes back a move" {
+  set_time_limit(120s)
+  (address, meanwhile) = (each(older, won), each(more, lost))
+  (is_heard, answer) = (each(true, false), each(yes, no))
+  second = open_agreeing(meanwhile, browser: "second")
+  first = open_tab(full)
+  first.visit(address)
+  first.store(:local, "belling-the-cat", save_of(second), is_heard: is_heard)
+  first.click(answer)
+  expect not is_asking(first) and save_of(first) == save_of(second)
+  if answer == yes {
+    expect first.has_text(css(".toast"), "This link can't be used")
+    expect marks(first) == marks(second)
+  }
+}
+
+test "a yes takes the link up though another tab has changed a card, and asks nothing more" {
+  first = open_tab(full)
+  first.visit(older)
+  second = open_tab("/?kitchen=1")
+  second.click("Stare")
+  first.click(yes)
+  expect not is_asking(first) and cards(first) == "Wide" and cards(second) == "Wide"
+}
+
+test "neither Enter nor Back says yes" {
+  tab = open_tab("/?kitchen=2")
+  tab.visit(lost)
+  expect is_asking(tab)
+  if each(true, false) { tab.press("enter") } else { tab.back() }
+  expect not is_asking(tab)
+  tab.visit("/?kitchen=1")
+  expect marks(tab) == "5 decoys left | Not ready"
+}

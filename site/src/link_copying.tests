@@ -61,7 +61,7 @@ test "a game goes to the phone, comes back with another rehearsal, and goes agai
   click_squares(phone, "i6 i5 i4")
   phone.click("Release both decoys")
   wait(20s)
-  carry(phone, laptop)
+  carry(phone, laptop, needs_yes: true)
   expect cards(laptop) == "Wide | One ear | Blank | Swerve | Fickle"
   expect marks(laptop) == "✓ Matches | ✓ Matches | 2 decoys left | Ready"
   expect text_of(laptop, "#suspects") == "24 of 1,024 cats still fit"

@@ -52,7 +52,7 @@ test "no link undoes a win, and opening the winning one again counts it once" {
 
 test "other tabs follow a link's game, and one that slept doesn't save over it" {
   watching = open_tab(begun)
-  _ = open_tab(further)
+  open_tab(further).click("Open the link")
   expect marks(watching) == "✓ Matches | ✓ Matches | 3 decoys left | Ready"
 
   asleep = open_tab(begun, browser: "asleep")
@@ -66,6 +66,7 @@ test "a route that was being drawn in this browser is still there after a link" 
   open_act(tab, "The real mouse")
   tab.press("up")
   tab.visit(further)
+  tab.click("Open the link")
   open_act(tab, "The real mouse")
   expect text_of(tab, ".route") == "Mouse 1/18" and tab.is_visible("Rehearsal 2")
 }

@@ -12,7 +12,7 @@ import ./diary { Entry }
 import ./game { Game }
 import ./grid { all_squares }
 import ./route { Move, Route, all_moves }
-import ./sketch { Habit, Sketch }
+import ./sketch { Choice, Habit, Sketch }
 
 // Why a link can't be used.
 pub table Flaw     | reason: Str {
@@ -21,8 +21,9 @@ pub table Flaw     | reason: Str {
   lacks_rehearsals | "it would undo rehearsals that this browser already has"
 }
 
-// What a link that can be used would cost the player, who has to say yes to that first.
-pub type Loss = | whole_game
+// What a link that can be used would cost the player, who has to say yes to that first. A finished
+// game's link names no cards, since which of them differ would give away its model.
+pub type Loss = whole_game | cards(List<Choice>)
 
 // The checksum covers the kitchen's number too, since the same moves may be legal in another.
 pub fn code_of(number: Number, game: Game) -> Text {
@@ -95,10 +96,28 @@ pub fn take_up(edit game: Game, number: Number, code: Str, take deal: Deal, has_
   claim has_yes or game.is_over() == old game.is_over()
   claim has_yes or game.sketch.keeps(old game.sketch)
 
+  // It asks only about a link that can be used and would cost something, and never after a yes.
+  claim if fails Loss(loss) {
+    not has_yes
+      and not game.is_over()
+      and game_of(number, code, old deal) is some(offered)
+      and offered.rehearsals.starts_with(game.rehearsals)
+      and if offered.is_over() {
+        loss == :whole_game
+      } else {
+        not offered.sketch.keeps(game.sketch)
+      }
+  }
+
   brought = game_of(number, code, deal) else fail Flaw.damaged
   if game.is_over() and brought != game { fail Flaw.ends_otherwise }
   if not brought.rehearsals.starts_with(game.rehearsals) { fail Flaw.lacks_rehearsals }
-  if not has_yes and brought.is_over() and not game.is_over() { fail Loss.whole_game }
+  if not has_yes {
+    if brought.is_over() and not game.is_over() { fail Loss.whole_game }
+    cards = game.sketch.cards_missing_from(brought.sketch)
+    if not cards.is_empty() { fail Loss.cards(cards) }
+  }
+
   game = brought
 }
 

@@ -80,6 +80,10 @@ fn agrees_to_lose(loss: Loss) -> Bool {
       "End your game in kitchen {session.number}?",
       "This link's game is over. It would replace yours, with any cards that you've chosen, and show her habits. You couldn't play this kitchen again.",
     )
+    :cards(cards) => (
+      "Replace your model with the link's?",
+      "You'd lose {if cards.size == 1 { "this card" } else { "these cards" }}: {cards.map(card => card.words().0).join(", ")}.",
+    )
   }
 
   await dialog.confirm(
