@@ -200,3 +200,10 @@ test "neither Enter nor Back says yes" {
   tab.visit("/?kitchen=1")
   expect marks(tab) == "5 decoys left | Not ready"
 }
+
+test "How to play says when a link asks" {
+  tab = open_tab("/")
+  tab.click("How to play")
+  expect tab.has_text(css("dialog"), "A link asks first if it would end a game")
+  expect tab.has_text(css("dialog"), "or if it would change or clear a card that you've chosen.")
+}

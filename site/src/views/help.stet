@@ -112,6 +112,10 @@ view GameLinks() {
       <b>"To bring the game back, "</b>
       "copy a new link there. A link never gives back a decoy or the mouse, so it can't be used where it would undo a rehearsal or change a game that's over."
     </li>
+    <li>
+      <b>"A link asks first "</b>
+      "if it would end a game that isn't over here, even one that you haven't begun, or if it would change or clear a card that you've chosen. Unless you say yes, your game stays as it was."
+    </li>
   </ul>
 }
 
