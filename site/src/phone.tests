@@ -248,3 +248,18 @@ test "on any screen, the whole board shows, with room for a swipe that scrolls a
     }
   }
 }
+
+// A browser sends a tap's click a moment after the finger lifts, to whatever is at that spot by
+// then.
+test "a tab stays under the finger until its click has come" {
+  set_time_limit(120s)
+  tab = open_phone("/?kitchen=1000", 740, 360)
+  target = css("[role=tab] b", text: "The real mouse")
+  swipe_to(tab, target, 360)
+  before = tab.bounding_box(target)
+  tab.fire_event(target, "pointerup")
+  wait(100ms)
+  expect tab.bounding_box(target) == before
+  tap_spot(tab, middle(before))
+  expect tab.is_visible("Risk the mouse") and tab.is_focused(css("#board"))
+}
