@@ -5,9 +5,11 @@ import ../state/stage { Act }
 
 pub view ActTabs() {
   // The tabs keep the arrow keys while they have the focus, so a click hands it on to the board.
+  // That may scroll the page. A tap's mouseup comes together with its click, where a pointerup may
+  // come early enough for the click to miss the tab.
   <div
     on.keydown={if event.key.starts_with("Arrow") { event.stop_propagation() }}
-    on.pointerup={await focus_board()}
+    on.mouseup={await focus_board()}
   >
     <tabs.Tabs
       id="acts"
