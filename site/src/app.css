@@ -17,7 +17,14 @@ main {
   align-items: start;
 }
 
-.stage { display: grid; padding: 0; grid-template-columns: minmax(0, 1fr); gap: 8px }
+.stage {
+  container-type: inline-size;
+  display: grid;
+  grid-template-columns: minmax(0, 1fr);
+  gap: 8px;
+  padding: 0;
+}
+
 aside { display: grid; gap: 10px }
 
 @media (max-width: 1000px) {

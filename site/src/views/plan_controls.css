@@ -38,23 +38,26 @@
   overflow-y: auto;
 }
 
-/* A touch screen has larger words and buttons. */
+/* A touch screen has larger buttons, and larger words, which is why the widths below are in ems. */
 @media (pointer: coarse) {
   .routes { height: 2.75rem }
   #advice { height: 3lh }
 }
 
-@media (max-width: 640px) {
+@container (width < 40em) {
   .toolbar { grid-template-columns: minmax(0, 1fr) }
-  .last-word { flex-direction: column; align-items: stretch }
   #advice { height: 3lh }
 }
 
-@media (max-width: 440px) {
+@container (width < 34em) {
+  .last-word { flex-direction: column; align-items: stretch }
+}
+
+@container (width < 26.5em) {
   .words { flex-direction: column }
 }
 
-@media (max-width: 359px) {
+@container (width < 21.25em) {
   .route { padding-inline: 2px 5px }
   #advice { height: 4lh }
 }
