@@ -37,12 +37,20 @@ another browser. If the browser won't copy it, the page shows it.
   It's saved like any other, a win counts in the tally, and the address goes back to the plain one.
 - A link never gives back a decoy or the mouse. So it has to begin with the rehearsals that this
   browser already has in that kitchen, and it can't change a game that's over.
-- A link that can't be used changes no game. The page says why, and opens the kitchen as a plain
-  address would. No link changes another kitchen's game.
+- **A link asks first** if it would end a game that isn't over here, even one that isn't begun, or
+  if it would change or clear a card that's chosen here. It asks once, says what would be lost, and
+  shows nothing of a finished game. Any other link that can be used opens with no question.
+- A yes takes the link up, if it can still be used then. A no, Escape or a reload changes no game.
+  Either way, the address goes back to the plain one.
+- A link that can't be used asks nothing and changes no game. The page says why, and opens the
+  kitchen as a plain address would. No link changes another kitchen's game.
 
-**An open question for the owner:** if a kitchen has been played differently in two browsers, each
-refuses the other's link, and there's no way to replace one game with the other. Asking first and
-then replacing it would be possible, but would give back decoys that were spent.
+**On a phone,** or any screen from 320 px wide:
+
+- Adding or taking back a step never moves the board, Wait or Undo. So tapping one spot on Wait or
+  Undo again and again never spends a decoy or the mouse.
+- The whole board fits on the screen, upright or sideways. A swipe on it draws, and there's always
+  at least 44 px of room where a swipe scrolls the page.
 
 It's written in Stet, whose pages are experimental, and it has been tried only in Chromium. The
 tests need Chromium and Node 22.15 or later.
@@ -92,7 +100,7 @@ after a reload or in another tab.
   floor. A game lets the real mouse go only once, and only when there has been a rehearsal and the
   model matches all of them. It gives out her habits only after the mouse has gone.
 - **"Risk the mouse" asks first.** It sends the mouse only after a yes, and by the routes that were
-  asked about. A link doesn't ask: opening a finished game's link ends that kitchen's game.
+  asked about.
 - **Choosing a card changes that habit and no other,** and changes nothing once the game is over.
 - **The ending is the real mouse's fate,** and never a decoy's.
 - **In a cook's kitchen, one decoy is kept back.** Rehearsals may use four decoys and no more. The
@@ -105,10 +113,13 @@ after a reload or in another tab.
   set, wrapping round. The kitchen that's offered for a set is its first unfinished one, or its
   first if all are finished.
 - **A link gives back neither a decoy nor the mouse that this browser has spent.** It keeps this
-  browser's rehearsals in order, and can't change a game that's over. It does replace the model,
-  even with an older one. A link that's refused leaves the game as it was, and saving a game changes
-  no other kitchen's. That a good link is accepted, and is opened and saved in the right kitchen, is
-  only tested.
+  browser's rehearsals in order, and can't change a game that's over, whatever the answer to its
+  question. A link that's refused leaves the game as it was, and saving a game changes no other
+  kitchen's. That a good link is accepted, is judged against the newest save, and is opened and
+  saved in the right kitchen, is only tested.
+- **No link ends a game, or changes or clears a chosen card, without a yes.** The rules call for a
+  question only if the link can be used and would do one of those, and they name no cards for a
+  finished game's link. That the page asks just then, and what its question says, is only tested.
 - **A link is short.** Any game's code has at most 170 characters. The page puts up to 17 between
   the site's address and the code, which is only tested.
 
@@ -141,6 +152,10 @@ after a reload or in another tab.
 - That a copied link is accepted and gives back the same game, and that its code has only letters
   and digits, for generated play in both sets of kitchens. One link is cut and changed at every
   character, and mangled ones are opened on the page. A browser that won't copy is a stand-in.
+- That a link's question shows nothing of a finished game, and that no answer takes back what
+  another tab has done meanwhile. Five links are opened on each of seven games, with every answer.
+- That the page keeps still under a finger, at 59 widths from 320 to 1,280 px, and that the board
+  fits with room to scroll, on 32 screens. These use Chromium's touch emulation and one font.
 - That each move and each change to a route is saved, and that a tab which has missed another's
   moves doesn't save over them.
 - That the page keeps her secret. In each of kitchens 1 and 1000, two games are played against four
@@ -168,14 +183,15 @@ number decides its cat.
 - Hints are worked out from the rehearsals and the model, and never from the real cat.
 - Each kitchen's rehearsals, model and ending are saved in the browser, so a reload gives back
   neither a decoy nor the mouse. Tabs share that game, and a move is made on its newest save.
-- Routes are saved as they're drawn, but their Undo steps aren't. Each tab draws for itself, so if
-  two draw on the same board of one kitchen, the later drawing is the one that's saved.
+- Routes are saved as they're drawn, but their Undo steps aren't.
 - A saved game or a link names its kitchen only by number, so a change to a recipe, the furnishing
   or the cat's behavior changes games that are under way. rules/pinned.tests pins them all, to catch
   that.
-- A link's model replaces the one in the browser that opens it, even if the link is older or has
-  fewer cards. Routes that were being drawn in that browser stay.
-- A link that's cut so short that it's a plain address, such as `?kitchen=10`, opens as one.
+- A link's question names the cards that would be lost, unless its game is over, since that would
+  give away its model. A yes is to the whole link, so it also covers a card that another tab chooses
+  while the question is open.
+- Routes that were being drawn in a browser stay when it opens a link.
+- The advice below the board has a fixed height. In a very wide font, the longest has to be scrolled.
 
 ## The owner's decisions
 
@@ -186,6 +202,12 @@ number decides its cat.
 - The secret is kept as it is, by a proof that lists a game's methods and not by a type.
 - The dealer doesn't ask whether a player can find the best decoys.
 - The choices that were made for the cook's kitchens all stand.
+- A kitchen that was played differently in two browsers goes on refusing the other's link, since
+  replacing it would give back decoys.
+- A link that's cut before its `g`, such as `?kitchen=10`, opens as a plain address.
+- A pinch on the board doesn't zoom.
+- Each tab draws for itself. If two draw on the same board of one kitchen, the later drawing is the
+  one that's saved.
 
 ## The code
 
@@ -194,7 +216,7 @@ number decides its cat.
 | rules/ | The game, with its claims and no views. Start at scene.stet for a step, and game.stet for a whole game. laws.stet and cards.stet say what a step is proved to do. terms.stet has what the cook changes, recipes.txt the deals, and link.stet a link's code |
 | state/ | The vars: the game and its saving, the routes being drawn and theirs, and what the board shows. dealer.stet lets a test seat another cat |
 | views/ | The HTML and SVG, each with its own style sheet |
-| *.tests | The page tests, which mostly play kitchen 1. cook.tests plays kitchen 1000, and link_copying.tests two browsers |
+| *.tests | The page tests, which mostly play kitchen 1. cook.tests plays kitchen 1000, link_copying.tests two browsers, and phone.tests a touch screen |
 
 It uses Stet's look, icons, tabs, dialog, toasts, tooltips, shortcuts and extra/undo. The timeline
 looks like a table, but extra/data_table was left out: it's a row of buttons for choosing a step,
