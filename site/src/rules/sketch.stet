@@ -99,14 +99,18 @@ pub spec fn Sketch.follows(self, earlier: Sketch, choice: Choice) -> Bool {
 
 // Whether this has every card that's chosen in the earlier sketch.
 pub spec fn Sketch.keeps(self, earlier: Sketch) -> Bool {
-  every habit: Habit { earlier.choice(habit) is none or @choice(habit) == earlier.choice(habit) }
+  every habit: Habit {
+    earlier.choice(habit) is none or @choice(habit) == earlier.choice(habit)
+  }
 }
 
 // The cards that are chosen here and not in the other sketch.
 pub fn Sketch.cards_missing_from(self, other: Sketch) -> List<Choice> {
   claim result.is_empty() == other.keeps(self)
 
-  Habit.all.filter(habit => @choice(habit) != other.choice(habit)).filter_map(habit => @choice(habit))
+  Habit.all
+    .filter(habit => @choice(habit) != other.choice(habit))
+    .filter_map(habit => @choice(habit))
 }
 
 pub fn Sketch.choose(edit self, choice: Choice) {
