@@ -172,12 +172,17 @@ fn is_on_screen(box: BoundingBox, height: Int) -> Bool {
   box.y > -1.0 and box.y + box.height < F64(height) + 1.0
 }
 
+// The verdict sticks to the foot of the screen, over a card that has only just come into view.
+fn is_behind_verdict(tab: BrowserTab, box: BoundingBox) -> Bool {
+  tab.count(css(".verdict")) > 0 and tab.bounding_box(css(".verdict")).overlaps(box)
+}
+
 // Swipes up or down at the left of the screen, until the whole target shows.
 fn swipe_to(tab: BrowserTab, target: Str, height: Int) {
   (low, high) = (Spot { x: 30.0, y: 200.0 }, Spot { x: 30.0, y: 120.0 })
   for _ in 0..30 {
     box = tab.bounding_box(target)
-    if is_on_screen(box, height) { return }
+    if is_on_screen(box, height) and not is_behind_verdict(tab, box) { return }
     touch(tab, if box.y < 0.0 { high } else { low })
     slide(tab, if box.y < 0.0 { low } else { high })
     tab.finger_up()
