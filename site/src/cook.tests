@@ -1,58 +1,36 @@
 // Plays kitchen 1000, which has the floor plan that's drawn in player.tests.
 import test_tabs { BrowserTab, css, open_tab, wait }
-import ./player { cat_pose, choose, mouse_square, open_act, text_of }
+import ./player {
+  after_opening, cat_pose, choose, draw_by_keys, mouse_square, open_act, rehearse_opening, route_of,
+  save_of, send_mouse, text_of,
+}
 
 with test_tabs
-
-// The keys are "h" for the next hole, ^ > v < for a step, and a dot for a wait.
-fn draw(tab: BrowserTab, marks: Str) {
-  for mark in marks.bytes {
-    tab.press(["h", "up", "right", "down", "left", "w"]["h^>v<.".find(mark) else panic("no key")])
-  }
-}
 
 // The mouse's route starts out at a3, and the decoy's at h7. The hole after that is i6.
 fn draw_plan(tab: BrowserTab, mouse: Str, decoy: Str) {
   open_act(tab, "The real mouse")
-  draw(tab, mouse)
+  draw_by_keys(tab, mouse)
   tab.click(css(".route:nth-child(2)"))
-  draw(tab, decoy)
+  draw_by_keys(tab, decoy)
 }
 
 // The mouse goes h7 h6 h5 g5 g4, and the decoy i6 i5 i4 i3 i2.
 fn draw_safe_plan(tab: BrowserTab) { draw_plan(tab, "h^^<^", "h^^^^") }
 
-// The decoy goes h7 h6 h5.
-fn rehearse(tab: BrowserTab) {
-  open_act(tab, "New rehearsal")
-  draw(tab, "h^^")
-  tab.click("Release the decoy")
-  wait(10s)
-}
-
 fn choose_her(tab: BrowserTab) { choose(tab, ["Wide", "Keen", "Brief", "Spin", "Farthest"]) }
 
 fn ready_to_plan() -> BrowserTab {
-  tab = open_tab("/?kitchen=1000")
-  rehearse(tab)
+  tab = after_opening("/?kitchen=1000")
   choose_her(tab)
   tab
 }
 
-// Returns what the question said that the model expects.
-fn send(tab: BrowserTab) -> Text {
-  tab.click("Risk the mouse")
-  question = text_of(tab, "dialog p")
-  tab.click("Send the mouse")
-  wait(10s)
-  question.cut_text(" The rehearsals").0
-}
-
 test "a pair leaves four cats, the true model's plan bells her, and the answer has both mice" {
   tab = open_tab("/?kitchen=1000")
-  draw(tab, "h^^<^")
+  draw_by_keys(tab, "h^^<^")
   tab.click("Second decoy")
-  draw(tab, "^^^^")
+  draw_by_keys(tab, "^^^^")
   tab.click("Release both decoys")
   wait(10s)
   expect text_of(tab, "#suspects") == "4 of 1,024 cats still fit"
@@ -62,7 +40,8 @@ test "a pair leaves four cats, the true model's plan bells her, and the answer h
   draw_safe_plan(tab)
   expect text_of(tab, "#advice")
     == "If your model is right, the mouse reaches her collar at step 4."
-  expect send(tab) == "Your model says that this plan bells her."
+  expect send_mouse(tab)
+    == "Your model says that this plan bells her. The rehearsals also fit 3 other cats."
   expect text_of(tab, ".ending h2, #tally") == "1 cat belled | The cat is belled!"
   expect text_of(tab, ".ending p").starts_with("It took 4 steps, with 2 decoys to spare.")
   expect cat_pose(tab).starts_with("g4") and tab.count(css(".timeline button")) == 4
@@ -81,7 +60,8 @@ test "a model with the wrong preference matches one decoy, and is wrong about th
   draw_safe_plan(tab)
   expect text_of(tab, "#advice") == "Your model would catch the mouse at step 3."
   expect mouse_square(tab, "real_mouse") == "g5"
-  expect send(tab) == "Your model says that the mouse will be caught!"
+  expect send_mouse(tab)
+    == "Your model says that the mouse will be caught! The rehearsals also fit 15 other cats."
   expect text_of(tab, ".ending p")
     == "It took 4 steps, with 3 decoys to spare. Your model missed her preference."
 }
@@ -89,7 +69,8 @@ test "a model with the wrong preference matches one decoy, and is wrong about th
 test "the cook comes in before a catch on step 7, and a reload doesn't change that" {
   tab = ready_to_plan()
   draw_plan(tab, "h.^.", "hh.")
-  expect send(tab) == "Your model says that the cook will come in first, which loses the game!"
+  expect send_mouse(tab)
+    == "Your model says that the cook will come in first, which loses the game! The rehearsals also fit 15 other cats."
   for _ in 0..2 {
     expect tab.count(css(".timeline button")) == 6 and cat_pose(tab) == "g6 east"
     expect text_of(tab, ".ending h2") == "The cook came in." and tab.is_visible("Too late")
@@ -101,7 +82,8 @@ test "the cook comes in before a catch on step 7, and a reload doesn't change th
 test "a catch on step 6 counts" {
   tab = ready_to_plan()
   draw_plan(tab, "h^..", "hh.")
-  expect send(tab) == "Your model says that the mouse will be caught!"
+  expect send_mouse(tab)
+    == "Your model says that the mouse will be caught! The rehearsals also fit 15 other cats."
   expect text_of(tab, ".ending h2") == "The cat has had her supper."
   expect tab.count(css(".timeline button")) == 6 and mouse_square(tab, "real_mouse") == "h6"
 }
@@ -110,22 +92,22 @@ test "the forecast of step 6 has a catch that comes then, or else the cook" {
   tab = ready_to_plan()
   open_act(tab, "The real mouse")
   tab.click(css(".route:nth-child(2)"))
-  draw(tab, "hh.")
+  draw_by_keys(tab, "hh.")
   tab.click(css(".route:nth-child(1)"))
-  draw(tab, "h.^....")
+  draw_by_keys(tab, "h.^....")
   expect text_of(tab, "#advice")
     == "After step 6, the mouse is on h6. Then the cook would come in, with the cat not belled."
   tab.click("Clear")
-  draw(tab, "^.....")
+  draw_by_keys(tab, "^.....")
   expect text_of(tab, "#advice") == "Your model would catch the mouse at step 6."
 }
 
 test "the fifth decoy is kept back in every tab, and still goes with the mouse" {
   tab = open_tab("/?kitchen=1000")
-  for _ in 0..3 { rehearse(tab) }
+  for _ in 0..3 { rehearse_opening(tab) }
   open_act(tab, "New rehearsal")
   expect tab.is_disabled("Second decoy") and tab.is_visible("1 decoy left")
-  rehearse(tab)
+  rehearse_opening(tab)
   expect tab.is_visible("Rehearsal 4") and not tab.is_visible("New rehearsal")
   tab.reload()
   for it in [tab, open_tab("/")] {
@@ -134,21 +116,21 @@ test "the fifth decoy is kept back in every tab, and still goes with the mouse" 
 
   choose_her(tab)
   draw_safe_plan(tab)
-  _ = send(tab)
+  send_mouse(tab)
   expect text_of(tab, ".ending p").starts_with("It took 4 steps, with 0 decoys to spare.")
 }
 
 test "a tab that slept through four rehearsals can't release the decoy that's kept back" {
   (asleep, awake) = (open_tab("/?kitchen=1000"), open_tab("/?kitchen=1000", browser: "awake"))
-  for _ in 0..4 { rehearse(awake) }
-  asleep.store(:local, "belling-the-cat", awake.stored(:local, "belling-the-cat"), is_heard: false)
-  rehearse(asleep)
+  for _ in 0..4 { rehearse_opening(awake) }
+  asleep.store(:local, "belling-the-cat", save_of(awake), is_heard: false)
+  rehearse_opening(asleep)
   expect asleep.is_visible("Rehearsal 4") and not asleep.is_visible("Rehearsal 5")
 }
 
 test "a rehearsal may take 18 steps, but the real board has two routes of one to six" {
   tab = open_tab("/?kitchen=1000")
-  draw(tab, ".".repeat(18))
+  draw_by_keys(tab, ".".repeat(18))
   tab.click("Release the decoy")
   wait(20s)
   expect tab.count(css(".timeline button")) == 22
@@ -159,7 +141,7 @@ test "a rehearsal may take 18 steps, but the real board has two routes of one to
   for index in 1..=2 {
     expect tab.is_disabled("Risk the mouse")
     tab.click(css(".route:nth-child({index})"))
-    draw(tab, ".......")
+    draw_by_keys(tab, ".......")
     expect text_of(tab, "#advice") == "That's too far. A route has 6 steps at most."
   }
 
@@ -174,10 +156,6 @@ test "a rehearsal may take 18 steps, but the real board has two routes of one to
   expect not tab.is_disabled("Risk the mouse")
 }
 
-fn points(tab: BrowserTab, role: Str) -> Text {
-  tab.attribute(css(".trail[data-role={role}] polyline"), "points") else ""
-}
-
 test "the hint keeps what's drawn, and adds to the shorter route until the plan bells the model" {
   set_time_limit(120s)
   tab = open_tab("/?kitchen=1000")
@@ -189,8 +167,8 @@ test "the hint keeps what's drawn, and adds to the shorter route until the plan 
   }
 
   expect tab.is_visible("This plan already bells your model.")
-  expect points(tab, "real_mouse").starts_with("750,650 750,550 750,450 ")
-  expect points(tab, "violet_decoy").starts_with("850,550 850,450 ")
+  expect route_of(tab, "real_mouse") == "h7 h6 h5 g5 g4"
+  expect route_of(tab, "violet_decoy") == "i6 i5 i4 i3"
 
   choose(tab, ["Close", "Homebody", "Swerve", "Nearest"])
   tab.click("Hint for the route")
@@ -229,7 +207,7 @@ test "the notice counts down as a plan is drawn and run, and not in a rehearsal"
 test "two routes of one step end the run at step 5, and then the cook comes in" {
   tab = ready_to_plan()
   draw_plan(tab, "h^", "hh.")
-  expect send(tab).contains("the cook will come in") and tab.is_visible("The cook came in.")
+  expect send_mouse(tab).contains("the cook will come in") and tab.is_visible("The cook came in.")
   expect tab.count(css(".timeline button")) == 5 and countdown(tab).1 == 0
 }
 

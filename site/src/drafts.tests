@@ -1,6 +1,6 @@
 // Nothing that's drawn is lost, however the player leaves the kitchen.
 import test_tabs { BrowserTab, css, open_tab }
-import ./player { open_act }
+import ./player { open_act, route_of }
 
 with test_tabs
 
@@ -29,15 +29,12 @@ fn make(tab: BrowserTab, stroke: Stroke) {
 }
 
 // The routes on both boards, square by square.
-fn drawn_routes(tab: BrowserTab) -> List<Text> {
+fn both_boards(tab: BrowserTab) -> List<Text> {
   var routes = List<Text>()
   for act in ["New rehearsal", "The real mouse"] {
     open_act(tab, act)
     for role in ["red_decoy", "real_mouse", "violet_decoy"] {
-      line = css(".trail[data-role={role}] polyline")
-      if tab.count(line) > 0 {
-        routes.push("{role} {tab.attribute(line, "points") else ""}")
-      }
+      if route_of(tab, role) is some(route) { routes.push("{role} {route}") }
     }
   }
 
@@ -71,11 +68,11 @@ test "whatever was last done on either board, both boards are the same on coming
   }
 
   make(tab, each(Stroke.all))
-  before = drawn_routes(tab)
+  before = both_boards(tab)
   expect before.size >= 3
   for exit in Exit.all {
     tab = leave_and_return(tab, exit)
-    expect drawn_routes(tab) == before
+    expect both_boards(tab) == before
   }
 }
 
@@ -88,6 +85,6 @@ test "two tabs each draw for themselves, and neither saves over the other's boar
   // There's nothing to undo here, and there's a wall to the left, so these change nothing.
   open_act(second, "The real mouse")
   for key in ["backspace", "left"] { second.press(key) }
-  expect drawn_routes(first) == ["red_decoy 50,250", "real_mouse 50,250 50,150"]
-  expect drawn_routes(open_tab("/")) == ["red_decoy 50,250 50,350", "real_mouse 50,250 50,150"]
+  expect both_boards(first) == ["red_decoy a3", "real_mouse a3 a2"]
+  expect both_boards(open_tab("/")) == ["red_decoy a3 a4", "real_mouse a3 a2"]
 }

@@ -1,5 +1,7 @@
 import test_tabs { BrowserTab, css, open_tab, wait }
-import ./player { cat_pose, choose, click_squares, open_act, rehearse, text_of }
+import ./player {
+  cat_pose, choose, click_squares, open_act, rehearse, route_of, send_mouse, text_of,
+}
 
 with test_tabs
 
@@ -12,12 +14,6 @@ fn ready_to_plot(hearing: Str, preference: Str = "Fickle") -> BrowserTab {
   choose(tab, ["Wide", hearing, "Blank", "Swerve", preference])
   open_act(tab, "The real mouse")
   tab
-}
-
-fn send(tab: BrowserTab) {
-  tab.click("Risk the mouse")
-  tab.click("Send the mouse")
-  wait(20s)
 }
 
 test "the mouse won't go without a rehearsal and a model that matches it" {
@@ -76,7 +72,7 @@ test "a lost game shows the habits that were missed, and a safe route" {
   set_time_limit(120s)
   tab = ready_to_plot("Keen", preference: "Loyal")
   click_squares(tab, "h7 h5")
-  send(tab)
+  send_mouse(tab)
   expect text_of(tab, ".ending h2") == "The cat has had her supper."
   expect text_of(tab, ".ending p")
     == "There was a safe route of 8 steps. Your model missed her hearing and preference."
@@ -93,7 +89,7 @@ test "a route that ends short of her loses the game" {
   set_time_limit(120s)
   tab = ready_to_plot("One ear")
   click_squares(tab, "a1")
-  send(tab)
+  send_mouse(tab)
   expect text_of(tab, ".ending h2") == "The mouse lost its nerve." and tab.is_visible("Fell short")
 }
 
@@ -104,7 +100,7 @@ test "a spare decoy can go along, and the game ends with the mouse's run and not
   tab.click("Spare decoy")
   click_squares(tab, "a3 a1")
   for _ in 0..10 { tab.click("Wait") }
-  send(tab)
+  send_mouse(tab)
   expect text_of(tab, ".ending p").starts_with("It took 8 steps, with 3 decoys to spare.")
   expect tab.count(css(".timeline button")) == 8
 }
@@ -127,7 +123,7 @@ test "a win by a longer route says how short it could have been" {
   set_time_limit(120s)
   tab = ready_to_plot("One ear")
   click_squares(tab, "h7 h7 h6 g6 f6 e6 e5 f5 f6 e6")
-  send(tab)
+  send_mouse(tab)
   expect text_of(tab, ".ending p").starts_with("It took 9 steps, where 8 would do, with 4 decoys")
 }
 
@@ -161,5 +157,5 @@ test "the mouse goes by the route that the question was about, though a finger w
   tab.press_in("Risk the mouse", "enter")
   tab.finger_up()
   tab.click("Send the mouse")
-  expect tab.attribute(css(".trail polyline"), "points") == "50,250 50,150 50,50"
+  expect route_of(tab, "real_mouse") == "a3 a2 a1"
 }

@@ -8,7 +8,7 @@ import ./rules/sketch { Sketch }
 
 with test_tabs
 
-fn won(number: deal.Number) -> Entry {
+fn winning_entry(number: deal.Number) -> Entry {
   dealt = deal.deal(number)
   Entry {
     rehearsals: [dealt.safe_plan],
@@ -20,7 +20,7 @@ fn won(number: deal.Number) -> Entry {
 
 fn open_having_won(numbers: [deal.Number], address: Str) -> BrowserTab {
   tab = open_blank_tab()
-  diary = Diary { entries: Map.of(numbers, number => (Int(number), won(number))) }
+  diary = Diary { entries: Map.of(numbers, number => (Int(number), winning_entry(number))) }
   tab.store(:local, "belling-the-cat", json.encode(diary))
   tab.visit(address)
   tab

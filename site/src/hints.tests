@@ -1,19 +1,10 @@
 import test_tabs { BrowserTab, css, open_tab, wait }
-import ./player { choose, open_act, text_of }
+import ./player { after_opening, choose, open_act, send_mouse, text_of }
 
 with test_tabs
 
-// The decoy goes two squares up from h7, which settles her sight and her turning.
-fn after_one_rehearsal() -> BrowserTab {
-  tab = open_tab("/")
-  for key in ["h", "up", "up"] { tab.press(key) }
-  tab.click("Release the decoy")
-  wait(10s)
-  tab
-}
-
 test "a hint names a wrong habit, and then the habits that are still unsettled" {
-  tab = after_one_rehearsal()
+  tab = after_opening("/")
   choose(tab, ["Wide", "Keen", "Dogged", "Spin", "Loyal"])
   tab.click("Hint for the model")
   expect tab.is_visible("Think again about her turning.")
@@ -24,22 +15,20 @@ test "a hint names a wrong habit, and then the habits that are still unsettled" 
 
 test "hints plot a route for the model, which is fatal if the model only seems to be her" {
   set_time_limit(120s)
-  tab = after_one_rehearsal()
+  tab = after_opening("/")
   choose(tab, ["Wide", "One ear", "Dogged", "Swerve", "Loyal"])
   open_act(tab, "The real mouse")
   for _ in 0..19 { tab.click("Hint for the route") }
   expect text_of(tab, "#advice").starts_with("If your model is right, the mouse reaches her collar")
   expect tab.has_text(css(".toasts"), "This route already bells your model.")
 
-  tab.click("Risk the mouse")
-  tab.click("Send the mouse")
-  wait(20s)
+  send_mouse(tab)
   expect text_of(tab, ".ending h2") == "The cat has had her supper."
   expect tab.count(css(".column.wrong")) == 1
 }
 
 test "a hint says when the route has gone too far wrong" {
-  tab = after_one_rehearsal()
+  tab = after_opening("/")
   choose(tab, ["Wide", "One ear", "Blank", "Swerve", "Loyal"])
   open_act(tab, "The real mouse")
   for key in ["h", "up", "up", "w"] { tab.press(key) }

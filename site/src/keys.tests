@@ -1,5 +1,5 @@
 import test_tabs { BrowserTab, css, open_tab, role, wait }
-import ./player { cat_pose, choose, open_act, text_of }
+import ./player { cat_pose, choose, open_act, send_mouse, text_of }
 
 with test_tabs
 
@@ -66,16 +66,10 @@ fn get_ready(tab: BrowserTab) {
   tab.press("w")
 }
 
-fn lose(tab: BrowserTab) {
-  tab.click("Risk the mouse")
-  tab.click("Send the mouse")
-  wait(10s)
-}
-
 test "once the game is over, the keyboard can still find out what a habit means" {
   tab = open_tab("/")
   get_ready(tab)
-  lose(tab)
+  send_mouse(tab)
   tab.press_in("Another cat", "tab")
   expect tab.is_focused("Copy game link")
   tab.press("tab")
@@ -105,7 +99,7 @@ test "at each stage of a game, Tab reaches every tooltip" {
   stage = each("new", "ready", "over")
   tab = open_tab("/")
   if stage != "new" { get_ready(tab) }
-  if stage == "over" { lose(tab) }
+  if stage == "over" { send_mouse(tab) }
   expect tab.count(css("[data-tip]")) >= 20
   expect tips_by_keyboard(tab).size == tab.count(css("[data-tip]"))
 }

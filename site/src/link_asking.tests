@@ -1,6 +1,6 @@
 // The question that a link asks before it costs the player anything.
 import test_tabs { BrowserTab, css, open_tab }
-import ./player { choose, rehearse, text_of }
+import ./player { cards, choose, marks, rehearse, save_of, text_of }
 
 with test_tabs
 
@@ -19,10 +19,6 @@ const behind =
   "This link can't be used, because it would undo rehearsals that this browser already has."
 
 fn is_asking(tab: BrowserTab) -> Bool { tab.count(css("dialog")) > 0 }
-
-fn marks(tab: BrowserTab) -> Text { text_of(tab, "[role=tab] small") }
-
-fn cards(tab: BrowserTab) -> Text { text_of(tab, "[aria-pressed=true] .title") }
 
 test "a finished game's link asks first, and shows nothing of that game until a yes" {
   tab = open_tab(lost)
@@ -115,8 +111,6 @@ fn open_agreeing(address: Str, browser: Str = "tab") -> BrowserTab {
   if is_asking(tab) { tab.click(yes) }
   tab
 }
-
-fn save_of(tab: BrowserTab) -> Text? { tab.stored(:local, "belling-the-cat") }
 
 // The game, as it's shown and as it's saved.
 fn game_in(tab: BrowserTab) -> (Text, Text?) { (text_of(tab, "[role=tab], aside"), save_of(tab)) }

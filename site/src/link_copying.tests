@@ -1,6 +1,6 @@
 // Games that go from a laptop to a phone and back, by "Copy game link".
 import test_tabs { BrowserTab, css, open_blank_tab, open_tab, wait }
-import ./player { choose, click_squares, open_act, rehearse, text_of }
+import ./player { cards, choose, click_squares, marks, open_act, rehearse, send_mouse, text_of }
 import ./views/game_link { Copier }
 
 with test_tabs
@@ -20,22 +20,12 @@ fn copy_link(tab: BrowserTab) -> Text {
   after_site(tab.copied() else panic("it was copied"))
 }
 
-fn marks(tab: BrowserTab) -> Text { text_of(tab, "[role=tab] small") }
-
-fn cards(tab: BrowserTab) -> Text { text_of(tab, "[aria-pressed=true] .title") }
-
 fn carry(from: BrowserTab, to: BrowserTab, needs_yes: Bool = false) {
   to.visit(copy_link(from))
   if needs_yes { to.click("Open the link") }
   expect to.count(css("dialog")) == 0
   expect to.address() == from.address() and marks(to) == marks(from)
   expect text_of(to, "aside") == text_of(from, "aside")
-}
-
-fn send_mouse(tab: BrowserTab) {
-  tab.click("Risk the mouse")
-  tab.click("Send the mouse")
-  wait(20s)
 }
 
 fn begin_on_laptop() -> BrowserTab {

@@ -1,6 +1,6 @@
 // What opening a game link does to the games that a browser already has.
 import test_tabs { BrowserTab, css, open_tab }
-import ./player { open_act, rehearse, text_of }
+import ./player { marks, open_act, rehearse, save_of, text_of }
 
 with test_tabs
 
@@ -16,10 +16,6 @@ const behind =
 
 const too_late =
   "This link can't be used, because this kitchen's game is already over in this browser."
-
-fn marks(tab: BrowserTab) -> Text { text_of(tab, "[role=tab] small") }
-
-fn save_of(tab: BrowserTab) -> Text? { tab.stored(:local, "belling-the-cat") }
 
 test "a link's game is saved, and neither Back nor a reload takes the link up again" {
   tab = open_tab(begun)

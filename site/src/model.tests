@@ -1,5 +1,5 @@
 import test_tabs { BrowserTab, css, open_tab }
-import ./player { cat_pose, choose, open_act, rehearse, text_of }
+import ./player { after_opening, cat_pose, choose, open_act, rehearse, text_of }
 
 with test_tabs
 
@@ -22,15 +22,8 @@ test "the diagrams shade as many squares as each sense covers" {
   expect shaded_squares(tab, "hearing") == [0, 12, 40, 24]
 }
 
-// The decoy goes h6, h5, h5. She swerves to g4, steps to g5 and swerves onto it.
-fn first_rehearsal() -> BrowserTab {
-  tab = open_tab("/")
-  rehearse(tab, "h7 h5")
-  tab
-}
-
 test "the model isn't checked until it's whole" {
-  tab = first_rehearsal()
+  tab = after_opening("/")
   choose(tab, ["Wide", "One ear", "Blank", "Swerve"])
   expect text_of(tab, "[role=tab]:not(:last-child) small") == "Not checked | 4 decoys left"
   expect text_of(tab, "#model-caption") == "Choose all five habits to see your model beside her."
@@ -41,7 +34,7 @@ test "the model isn't checked until it's whole" {
 }
 
 test "the first wrong step is marked on the tab, the timeline and the board, and explained" {
-  tab = first_rehearsal()
+  tab = after_opening("/")
   choose(tab, ["Wide", "Keen", "Blank", "Left", "Loyal"])
   expect text_of(tab, "[role=tab] .danger") == "✗ Step 1" and text_of(tab, ".column.wrong") == "1"
   expect cat_pose(tab) == "g4 south" and cat_pose(tab, "blueprint") == "g3 north"
@@ -57,7 +50,7 @@ test "the first wrong step is marked on the tab, the timeline and the board, and
 }
 
 test "mending one habit moves the replay on to the next wrong step" {
-  tab = first_rehearsal()
+  tab = after_opening("/")
   choose(tab, ["Stare", "Close", "Blank", "Swerve", "Loyal"])
   expect text_of(tab, ".column[aria-current]") == "1"
   tab.click("Keen")
@@ -68,7 +61,7 @@ test "mending one habit moves the replay on to the next wrong step" {
 
 test "the model is checked against every rehearsal, and not only the one that's showing" {
   set_time_limit(120s)
-  tab = first_rehearsal()
+  tab = after_opening("/")
   choose(tab, ["Wide", "Keen", "Blank", "Swerve", "Loyal"])
 
   // The creak on d2 brings her to g2, facing up. The step onto d1 is then on her deaf side.
@@ -82,7 +75,7 @@ test "the model is checked against every rehearsal, and not only the one that's 
 }
 
 test "the shading shows what the model could sense before it moved" {
-  tab = first_rehearsal()
+  tab = after_opening("/")
   choose(tab, ["Stare", "Close", "Blank", "Swerve", "Loyal"])
   expect tab.count(css("[data-seen]")) == 2
     and tab.count(css("[data-seen=h3], [data-seen=i3]")) == 2
@@ -106,7 +99,7 @@ test "the count of cats that fit falls with the evidence" {
 }
 
 test "on a later step, the shading is from where the model stood when the step began" {
-  tab = first_rehearsal()
+  tab = after_opening("/")
   choose(tab, ["Stare", "Keen", "Blank", "Swerve", "Loyal"])
   tab.click("Step 2")
 

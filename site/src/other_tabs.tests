@@ -1,7 +1,7 @@
 // Two tabs' moves add up to one game, even if one tab sleeps through the other's saves.
 import json
 import test_tabs { BrowserTab, open_blank_tab }
-import ./player { open_act }
+import ./player { open_act, save_of }
 import ./rules/deal
 import ./rules/diary { Diary, Entry }
 import ./rules/game { Game }
@@ -43,7 +43,7 @@ fn ready_game() -> Game {
   game
 }
 
-fn save_of(game: Game) -> Text {
+fn json_of(game: Game) -> Text {
   json.encode(Diary { entries: Map.of([game], it => (1, Entry.of(it))) })
 }
 
@@ -52,12 +52,12 @@ test "a move is made on top of the moves that the tab has missed" {
   (missed, times, move) = (each(Move.all), each(1, 4), each(Move.all))
   var game = ready_game()
   tab = open_blank_tab()
-  tab.store(:local, "belling-the-cat", save_of(game))
+  tab.store(:local, "belling-the-cat", json_of(game))
   tab.visit("/")
 
   for _ in 0..times { make_in_game(edit game, missed) }
-  tab.store(:local, "belling-the-cat", save_of(game), is_heard: false)
+  tab.store(:local, "belling-the-cat", json_of(game), is_heard: false)
   make_in_game(edit game, move)
   make_on_page(tab, move)
-  expect tab.stored(:local, "belling-the-cat") == save_of(game)
+  expect save_of(tab) == json_of(game)
 }

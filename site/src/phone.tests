@@ -1,9 +1,7 @@
 // Playing by touch, where the page has to keep still under a finger and leave it room to scroll.
 import test_tabs { BoundingBox, BrowserTab, css, open_blank_tab, wait }
-import ./player { text_of }
-import ./rules/grid { Square }
+import ./player { cards, route_of, text_of }
 import ./rules/helpers
-import ./views/geometry
 
 with test_tabs
 
@@ -48,17 +46,6 @@ fn tap_squares(tab: BrowserTab, squares: Str) {
 }
 
 fn tap_act(tab: BrowserTab, title: Str) { tab.tap(css("[role=tab] b", text: title)) }
-
-// A route as its squares, such as "a3 b3".
-fn route_of(tab: BrowserTab, role: Str) -> Text {
-  points = tab.attribute(css(".trail[data-role={role}] polyline"), "points") else ""
-  points.split(' ').list().map(point => square_at(point).name()).join(" ")
-}
-
-fn square_at(point: Str) -> Square {
-  grid.all_squares.first_where(it => point == "{geometry.center_x(it)},{geometry.center_y(it)}")
-    else panic("a route goes through the middles of squares")
-}
 
 test "a level drag in a cook's kitchen draws a level route" {
   set_time_limit(120s)
@@ -207,7 +194,7 @@ test "a phone that's held sideways shows the whole board, and is played by taps 
   swipe_and_tap(tab, "Release the decoy", 375)
   wait(6s)
   swipe_and_tap(tab, "Wide", 375)
-  expect text_of(tab, "[aria-pressed=true] .title") == "Wide" and tab.is_visible("4 decoys left")
+  expect cards(tab) == "Wide" and tab.is_visible("4 decoys left")
   expect text_of(tab, "#suspects") == "32 of 1,024 cats still fit"
 }
 

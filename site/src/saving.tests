@@ -1,5 +1,7 @@
 import test_tabs { BrowserTab, css, open_tab, wait }
-import ./player { choose, click_squares, mouse_square, open_act, rehearse, text_of }
+import ./player {
+  cards, choose, click_squares, marks, mouse_square, open_act, rehearse, save_of, text_of,
+}
 
 with test_tabs
 
@@ -9,8 +11,8 @@ test "a reload keeps the rehearsals and the model, and doesn't give a decoy back
   click_squares(tab, "h7 h5")
   tab.click("Release the decoy")
   tab.reload()
-  expect text_of(tab, "[role=tab] small") == "✗ Step 1 | 4 decoys left | Not ready"
-  expect text_of(tab, "[aria-pressed=true] .title") == "Wide | Keen | Blank | Left | Loyal"
+  expect marks(tab) == "✗ Step 1 | 4 decoys left | Not ready"
+  expect cards(tab) == "Wide | Keen | Blank | Left | Loyal"
 }
 
 test "a reload during the real run doesn't bring the mouse back, and a win is tallied once" {
@@ -39,7 +41,7 @@ test "each kitchen keeps its own game, and a half-drawn path doesn't follow the 
   open_act(tab, "The real mouse")
   tab.click("Wait")
   tab.click("Next kitchen")
-  expect text_of(tab, "[role=tab] small") == "5 decoys left | Not ready"
+  expect marks(tab) == "5 decoys left | Not ready"
   open_act(tab, "The real mouse")
   expect text_of(tab, ".route") == "Mouse 0/18" and tab.is_disabled("Undo")
   tab.back()
@@ -100,11 +102,11 @@ test "a tab that slept through the end of the game doesn't bring the mouse back"
   awake.click("Wait")
   awake.click("Risk the mouse")
   awake.click("Send the mouse")
-  asleep.store(:local, "belling-the-cat", awake.stored(:local, "belling-the-cat"), is_heard: false)
+  asleep.store(:local, "belling-the-cat", save_of(awake), is_heard: false)
 
   asleep.click("Dull")
   asleep.reload()
-  expect text_of(asleep, "[role=tab] small") == "✓ Matches | Fell short | The answer"
+  expect marks(asleep) == "✓ Matches | Fell short | The answer"
 }
 
 test "the game goes on when nothing can be saved, or what's saved is nonsense" {

@@ -25,7 +25,7 @@ const her = Habits {
 }
 
 // What the page marks without words.
-const marks: List<Text> = [
+const selectors: List<Text> = [
   "*", "[disabled]", "[aria-disabled=true]", "[aria-pressed=true]", "[aria-current]", ".wrong",
   ".danger", ".success", ".footsteps .left", ".noticing", ".alarm", ".hers", "[data-fate=caught]",
   "[data-fate=at_collar]",
@@ -38,7 +38,7 @@ fn attribute_if_drawn(tab: BrowserTab, selector: Str, name: Str) -> Text {
 // The page's words, its marks, what's on the board, and what it has saved.
 fn look(tab: BrowserTab) -> Text {
   var lines: List<Text> = [tab.title(), tab.screen()]
-  for mark in marks { lines.push("{mark}: {tab.count(css(mark))}") }
+  for selector in selectors { lines.push("{selector}: {tab.count(css(selector))}") }
   for coat in ["fur", "blueprint"] {
     if tab.count(css("[data-coat={coat}]")) > 0 { lines.push(cat_pose(tab, coat)) }
   }
@@ -69,7 +69,7 @@ fn assemble(tab: BrowserTab, model: Habits) {
 }
 
 // Draws a decoy's path with these keys, watches it, and looks at the page along the way.
-fn rehearse(tab: BrowserTab, keys: [Str], edit looks: List<Text>) {
+fn watch_decoy(tab: BrowserTab, keys: [Str], edit looks: List<Text>) {
   for key in keys { tab.press(key) }
   looks.push(look(tab))
   tab.click("Release the decoy")
@@ -109,7 +109,7 @@ fn play_against(
   tab = open_tab("/?kitchen={number}", browser: titles(cat).join(" "))
   var looks: List<Text> = [look(tab)]
   assemble(tab, first)
-  rehearse(tab, keys, edit looks)
+  watch_decoy(tab, keys, edit looks)
   try_model(tab, first, edit looks)
   try_model(tab, last, edit looks)
   tab.reload()
