@@ -1,22 +1,12 @@
 // The question that a link asks before it costs the player anything.
 import test_tabs { BrowserTab, css, open_tab }
 import ./player { cards, choose, marks, rehearse, save_of, text_of }
+import ./sample_links { behind, full, lost, more, older, won }
 
 with test_tabs
 
-// All of these begin with the rehearsal h7 h6 h5. The first has only Wide, and the rest have all of
-// her true habits.
-const older = "/?kitchen=1&g=30000Rh7uuZ19a683ea"
-const full = "/?kitchen=1&g=34144Rh7uuZe73eb47d"
-const more = "/?kitchen=1&g=34144Rh7uuRa3rrrrVi6uuZ6a50a23b"
-const lost = "/?kitchen=1&g=34144Rh7uuMa3wZ1f8c3d6f"
-const won = "/?kitchen=1&g=34144Rh7uuMh7ulllurdlZe6258c5c"
-
 const yes = "Open the link"
 const no = "Keep my game"
-
-const behind =
-  "This link can't be used, because it would undo rehearsals that this browser already has."
 
 fn is_asking(tab: BrowserTab) -> Bool { tab.count(css("dialog")) > 0 }
 

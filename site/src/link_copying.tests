@@ -1,6 +1,7 @@
 // Games that go from a laptop to a phone and back, by "Copy game link".
 import test_tabs { BrowserTab, css, open_blank_tab, open_tab, wait }
 import ./player { cards, choose, click_squares, marks, open_act, rehearse, send_mouse, text_of }
+import ./sample_links { damaged }
 import ./views/game_link { Copier }
 
 with test_tabs
@@ -128,7 +129,7 @@ test "a link that has lost its last characters can't be used" {
   set_time_limit(120s)
   link = copy_link(begin_on_laptop())
   phone = open_tab(link[..link.size - each(1, 3)], browser: "phone")
-  expect phone.is_visible("This link can't be used, because it was cut short or changed.")
+  expect phone.is_visible(damaged)
   expect marks(phone) == "5 decoys left | Not ready" and cards(phone) == ""
   expect phone.address() == "/?kitchen=1"
 }

@@ -1,21 +1,9 @@
 // What opening a game link does to the games that a browser already has.
 import test_tabs { BrowserTab, css, open_tab }
 import ./player { marks, open_act, rehearse, save_of, text_of }
+import ./sample_links { begun, behind, damaged, further, too_late, won }
 
 with test_tabs
-
-// All three begin with the rehearsal h7 h6 h5. The first has a model that spins, which is wrong.
-const begun = "/?kitchen=1&g=34134Rh7uuZ22998af3"
-const further = "/?kitchen=1&g=34144Rh7uuRa3wZ17f67aa6"
-const won = "/?kitchen=1&g=34144Rh7uuMh7ulllurdlZe6258c5c"
-
-const damaged = "This link can't be used, because it was cut short or changed."
-
-const behind =
-  "This link can't be used, because it would undo rehearsals that this browser already has."
-
-const too_late =
-  "This link can't be used, because this kitchen's game is already over in this browser."
 
 test "a link's game is saved, and neither Back nor a reload takes the link up again" {
   tab = open_tab(begun)

@@ -2,6 +2,7 @@
 import test_tabs { BoundingBox, BrowserTab, css, open_blank_tab, wait }
 import ./player { cards, route_of, text_of }
 import ./rules/helpers
+import ./sample_links { full }
 
 with test_tabs
 
@@ -96,10 +97,10 @@ test "two taps on Undo take back the second decoy and the tap before it" {
 }
 
 // The three boards that are drawn on. Kitchen 1 has a model, so that its advice is long.
-table Sheet | address: Str                        | act: Str {
-  decoys    | "/?kitchen=1&g=34144Rh7uuZe73eb47d" | "New rehearsal"
-  mouse     | "/?kitchen=1&g=34144Rh7uuZe73eb47d" | "The real mouse"
-  plan      | "/?kitchen=1000"                    | "The real mouse"
+table Sheet | address: Str     | act: Str {
+  decoys    | full             | "New rehearsal"
+  mouse     | full             | "The real mouse"
+  plan      | "/?kitchen=1000" | "The real mouse"
 }
 
 // Each stroke is some keys, or a button's label. Between them, they change every word and count
