@@ -6,7 +6,7 @@ import ./rules/deal
 import ./rules/diary { Diary, Entry }
 import ./rules/game { Game }
 import ./rules/helpers { route_from }
-import ./rules/sketch { Habit, Sketch }
+import ./rules/playing { copy_the_cat }
 
 with test_tabs
 
@@ -36,10 +36,7 @@ fn ready_game() -> Game {
   dealt = deal.deal(1)
   var game = Game(copy dealt)
   make_in_game(edit game, :rehearse)
-  for habit in Habit.all {
-    game.choose(Sketch.of(dealt.cat).choice(habit) else panic("it's whole"))
-  }
-
+  copy_the_cat(edit game, dealt.cat)
   game
 }
 

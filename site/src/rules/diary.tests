@@ -1,6 +1,5 @@
-import ./helpers { at, draw_kitchen, legal_route, plain_cat, route_from }
-import ./route { Move }
-import ./sketch { Choice, Habit }
+import ./helpers { draw_kitchen, plain_cat, route_from }
+import ./playing { Step, take_step }
 
 fn small_deal() -> Deal {
   Deal.of(draw_kitchen("o.>...o"), plain_cat) else panic("her back is to a hole")
@@ -35,33 +34,11 @@ test "no entry makes resuming panic" (entry: Entry) {
   expect entry.resume(small_deal()).decoys_left() >= 0
 }
 
-// The moves of one mouse, and perhaps of a second.
-data Release { first: List<Move>, second: List<Move>? }
-
-type Step = choose(Choice) | copy_the_cat | rehearse(Release) | risk_mouse(Release)
-
-fn Release.routes(self, game: Game) -> List<Route> {
-  var routes: List<Route> = [legal_route(game.kitchen(), at("a1"), @first)]
-  if @second is some(moves) { routes.push(legal_route(game.kitchen(), at("g1"), moves)) }
-  routes
-}
-
-fn take_step(edit game: Game, step: Step) {
-  match step {
-    :choose(choice) => game.choose(choice)
-    :copy_the_cat => for habit in Habit.all {
-      game.choose(Sketch.of(plain_cat).choice(habit) else panic("it's whole"))
-    }
-    :rehearse(release) => game.rehearse(release.routes(game))
-    :risk_mouse(release) => game.risk_mouse(release.routes(game))
-  }
-}
-
 test "whatever is played, a reload gives back the same game" (steps: List<Step>) {
   dealt = small_deal()
   var game = Game(copy dealt)
   for step in steps {
-    take_step(edit game, step) catch _ { continue }
+    take_step(edit game, dealt.cat, step) catch _ { continue }
     saved =
       json.decode<Diary>(json.encode(Diary { entries: Map.of([game], it => (1, Entry.of(it))) }))
     expect saved.entry(1).resume(copy dealt) == game

@@ -1,5 +1,5 @@
 import ./helpers { draw_kitchen, plain_cat, route_from }
-import ./sketch { Habit }
+import ./playing { copy_the_cat }
 
 fn new_game() -> Game {
   Game(Deal.of(draw_kitchen("o.>...o"), plain_cat) else panic("her back is to a hole"))
@@ -7,16 +7,10 @@ fn new_game() -> Game {
 
 fn stroll() -> Route { route_from("a1", "vv") }
 
-fn copy_the_cat(edit game: Game) {
-  for habit in Habit.all {
-    game.choose(Sketch.of(plain_cat).choice(habit) else panic("it's whole"))
-  }
-}
-
 fn ready_game() -> Game {
   var game = new_game()
   game.rehearse([route_from("g1", "<")])
-  copy_the_cat(edit game)
+  copy_the_cat(edit game, plain_cat)
   game
 }
 
@@ -45,7 +39,7 @@ test "the real mouse waits for a rehearsal and a model that matches it" {
   expect game.risk_mouse(safe) fails Refusal.no_rehearsal
   game.rehearse([route_from("g1", "<")])
   expect game.risk_mouse(safe) fails Refusal.no_model
-  copy_the_cat(edit game)
+  copy_the_cat(edit game, plain_cat)
   game.choose(:sight(:wide))
   expect game.risk_mouse(safe) fails Refusal.wrong_model
   expect game.answer() is none and game.outcome() is none
@@ -82,7 +76,7 @@ fn cooks_game() -> Game {
   dealt = Deal.of(draw_kitchen("o.>\n......o"), plain_cat, terms: :cooks)
   var game = Game(dealt else panic("her back is to a hole"))
   game.rehearse([route_from("a1", ".".repeat(18))])
-  copy_the_cat(edit game)
+  copy_the_cat(edit game, plain_cat)
   game
 }
 

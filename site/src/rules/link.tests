@@ -1,5 +1,5 @@
-import ./helpers { legal_route, route_from }
-import ./sketch { Choice }
+import ./helpers { route_from }
+import ./playing { Step, take_step }
 
 // Kitchen 1, won after two rehearsals. Its checksum was worked out with zlib. Links that have been
 // sent have to go on opening, so this mustn't change.
@@ -20,33 +20,6 @@ test "a won game has the code that it has always had, and comes back from it" {
   expect code_of(1, won_game()) == won_code and read_in(1, won_code) == won_game()
 }
 
-data Walk { hole: u8, moves: List<Move> }
-data Release { first: Walk, second: Walk? }
-
-type Step = choose(Choice) | copy_the_cat | rehearse(Release) | risk_mouse(Release)
-
-fn Walk.route(self, game: Game) -> Route {
-  holes = game.kitchen().plan.holes
-  legal_route(game.kitchen(), holes[@hole % holes.size], @moves)
-}
-
-fn Release.routes(self, game: Game) -> List<Route> {
-  var routes: List<Route> = [@first.route(game)]
-  if @second is some(walk) { routes.push(walk.route(game)) }
-  routes
-}
-
-fn take_step(edit game: Game, dealt: Deal, step: Step) {
-  match step {
-    :choose(choice) => game.choose(choice)
-    :copy_the_cat => for habit in Habit.all {
-      game.choose(Sketch.of(dealt.cat).choice(habit) else panic("it's whole"))
-    }
-    :rehearse(release) => game.rehearse(release.routes(game))
-    :risk_mouse(release) => game.risk_mouse(release.routes(game))
-  }
-}
-
 test "whatever is played in any kitchen, its code gives it back" (
   drawn: Number,
   steps: List<Step>,
@@ -55,7 +28,7 @@ test "whatever is played in any kitchen, its code gives it back" (
   dealt = deal.deal(number)
   var game = Game(copy dealt)
   for step in steps {
-    take_step(edit game, dealt, step) catch _ { continue }
+    take_step(edit game, dealt.cat, step) catch _ { continue }
     if game.rehearsals.is_empty() { continue }
     code = code_of(number, game)
     expect code.bytes.all(byte => byte is '0'..='9' | 'a'..='z' | 'A'..='Z')
