@@ -180,10 +180,15 @@ test "the hint keeps what's drawn, and adds to the shorter route until the plan 
 test "the hint names two holes when there's no way on, and leaves the drawing alone" {
   tab = open_tab("/?kitchen=1000")
   choose_her(tab)
-  draw_plan(tab, "^^", ".")
+  draw_plan(tab, "^^", "")
+  expect text_of(tab, "#cook-rule") == "The mouse goes with the decoy that was kept back."
+  tab.click("Wait")
   tab.click("Hint for the route")
-  expect tab.has_text(css(".toasts"), "if the mouse starts from h7 and the decoy from i6.")
+  expect tab.is_visible(
+    "There's no way on from here. Your model can be belled if the mouse starts from h7 and the decoy from i6."
+  )
   expect text_of(tab, ".route") == "Mouse 2/6 | Violet decoy 1/6"
+  expect text_of(tab, ".route[aria-pressed=true]") == "Mouse 2/6"
 }
 
 // The words, and the number of footsteps that are filled in.

@@ -1,7 +1,8 @@
 import test_tabs { BrowserTab, css, open_tab, wait }
 import ./player {
-  cat_pose, choose, click_squares, open_act, rehearse, route_of, send_mouse, text_of,
+  cat_pose, choose, click_squares, draw_by_keys, open_act, rehearse, route_of, send_mouse, text_of,
 }
+import ./sample_links { near, sure }
 
 with test_tabs
 
@@ -158,4 +159,39 @@ test "the mouse goes by the route that the question was about, though a finger w
   tab.finger_up()
   tab.click("Send the mouse")
   expect route_of(tab, "real_mouse") == "a3 a2 a1"
+}
+
+test "with two cats left, the verdict, the hint and the question all say so" {
+  tab = open_tab(near)
+  expect text_of(tab, "#verdict") == "✓ It matches every rehearsal, but so does one other cat."
+  tab.click("Hint for the model")
+  expect tab.is_visible(
+    "Only her preference is unsettled. It shows when she notices two decoys at once."
+  )
+  open_act(tab, "The real mouse")
+  tab.click("Wait")
+  tab.click("Risk the mouse")
+  expect text_of(tab, "dialog p")
+    == "Your model says that this route ends short of her collar, which loses the game! The rehearsals also fit 1 other cat."
+}
+
+test "with one cat left, the page says that it's her, and the mouse's tab follows its run" {
+  tab = open_tab(sure)
+  expect text_of(tab, "#suspects") == "Only 1 cat in 1,024 still fits"
+  expect text_of(tab, "#verdict")
+    == "✓ It matches every rehearsal, and no other cat does. This is her."
+  tab.click("Hint for the model")
+  expect tab.is_visible("There's nothing more to learn. Plot the real mouse's route.")
+
+  open_act(tab, "The real mouse")
+  draw_by_keys(tab, "h^<<<^>v<")
+  expect route_of(tab, "real_mouse") == safe_clicks
+  tab.click("Risk the mouse")
+  expect text_of(tab, "dialog p")
+    == "Your model says that this route bells her. No other cat fits the rehearsals."
+  tab.click("Send the mouse")
+  wait(3s)
+  expect text_of(tab, "[aria-selected=true] small") == "Under way…"
+  wait(5s)
+  expect text_of(tab, "[aria-selected=true] small") == "Belled her"
 }

@@ -1,5 +1,6 @@
 import test_tabs { BrowserTab, css, open_tab, wait }
-import ./player { after_opening, choose, open_act, send_mouse, text_of }
+import ./player { after_opening, choose, draw_by_keys, open_act, route_of, send_mouse, text_of }
+import ./sample_links { full }
 
 with test_tabs
 
@@ -35,4 +36,31 @@ test "a hint says when the route has gone too far wrong" {
   tab.click("Hint for the route")
   expect tab.has_text(css(".toasts"), "can be belled by a mouse that goes alone from h7.")
   expect text_of(tab, ".route") == "Mouse 3/18"
+}
+
+test "hints draw only the mouse's route, and allow for a spare decoy's" {
+  set_time_limit(120s)
+  tab = open_tab(full)
+  open_act(tab, "The real mouse")
+  draw_by_keys(tab, "h")
+  tab.click("Spare decoy")
+  draw_by_keys(tab, "^")
+  expect text_of(tab, "#advice") == "Draw a path for the mouse too."
+  for presses in [10, 1] {
+    for _ in 0..presses { tab.click("Hint for the route") }
+    expect route_of(tab, "real_mouse") == "h7 h6 g6 g5 f5 f5 g5 g6 g5 f5 f6"
+    expect route_of(tab, "violet_decoy") == "i6 i5"
+    expect tab.is_visible("This route already bells your model.") == (presses == 1)
+  }
+}
+
+test "a hint says when no lone mouse can bell the model, and draws nothing" {
+  tab = open_tab(full)
+  tab.click("Homebody")
+  open_act(tab, "The real mouse")
+  tab.click("Hint for the route")
+  expect tab.is_visible(
+    "No lone mouse can bell your model. One can bell the real cat, so your model isn't her."
+  )
+  expect route_of(tab, "real_mouse") == "a3"
 }

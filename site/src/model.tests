@@ -1,5 +1,6 @@
 import test_tabs { BrowserTab, css, open_tab }
 import ./player { after_opening, cat_pose, choose, open_act, rehearse, text_of }
+import ./sample_links { two }
 
 with test_tabs
 
@@ -106,4 +107,21 @@ test "on a later step, the shading is from where the model stood when the step b
   // It looked down from g4, and then stepped to g5.
   expect cat_pose(tab, "blueprint") == "g5 south"
   expect tab.count(css("[data-seen]")) == 3 and tab.count(css("[data-seen=g5]")) == 1
+}
+
+test "a wrong memory is explained by what the model had in mind" {
+  tab = open_tab(two)
+  open_act(tab, "Rehearsal 2")
+  for (title, slip) in [
+    ("Dogged", "remembers a mouse and steps forward"),
+    ("Homebody", "thinks only of her cushion and turns right"),
+  ] {
+    tab.click(title)
+    expect text_of(tab, "[aria-selected=true] small") == "✗ Step 2"
+    expect text_of(tab, "#model-caption") == "First wrong step: your model {slip}."
+  }
+
+  for _ in 0..2 { tab.click("Step back") }
+  expect text_of(tab, "#caption, #model-caption")
+    == "The cat is on her cushion. | So is your model."
 }

@@ -1,6 +1,6 @@
 import test_tabs { BrowserTab, css, open_tab, wait }
 import ./player {
-  cat_pose, choose, click_squares, mouse_square, open_act, point_at_square, text_of,
+  cat_pose, choose, click_squares, draw_by_keys, mouse_square, open_act, point_at_square, text_of,
 }
 
 with test_tabs
@@ -117,4 +117,16 @@ test "a step's number can be read where a cat stands, while drawing and in a rep
   tab.click("Release the decoy")
   wait(10s)
   expect cat_pose(tab).starts_with("h5") and number_over_the_cats(tab, "h5") == "2"
+}
+
+test "the advice says what the model does, and then that the second decoy needs a path" {
+  tab = open_tab("/?kitchen=1")
+  choose(tab, ["Wide", "Keen", "Brief", "Spin", "Farthest"])
+  draw_by_keys(tab, ">>")
+  expect text_of(tab, "#advice")
+    == "After step 2, the red decoy is on c3. Your model hears the red decoy and spins right round."
+  tab.click("Second decoy")
+  tab.click("Red decoy 2/18")
+  expect text_of(tab, "#advice") == "Draw a path for the violet decoy too."
+  expect tab.is_disabled("Release both decoys")
 }

@@ -10,6 +10,12 @@ pub const begun = "/?kitchen=1&g=34134Rh7uuZ22998af3"
 pub const further = "/?kitchen=1&g=34144Rh7uuRa3wZ17f67aa6"
 pub const more = "/?kitchen=1&g=34144Rh7uuRa3rrrrVi6uuZ6a50a23b"
 
+// This adds i6 h6 h7 g7. Then `near` adds a pair that leaves two cats, and `sure` a pair that
+// leaves only her.
+pub const two = "/?kitchen=1&g=34144Rh7uuRi6ldlZ5b1cf2f6"
+pub const near = "/?kitchen=1&g=34144Rh7uuRi6ldlRi6lVh7wZe518d852"
+pub const sure = "/?kitchen=1&g=34144Rh7uuRi6ldlRh7uVi6uZ1314cfea"
+
 // In these the real mouse has gone.
 pub const lost = "/?kitchen=1&g=34144Rh7uuMa3wZ1f8c3d6f"
 pub const won = "/?kitchen=1&g=34144Rh7uuMh7ulllurdlZe6258c5c"
