@@ -38,7 +38,7 @@ test "whatever is played, a reload gives back the same game" (steps: List<Step>)
   dealt = small_deal()
   var game = Game(copy dealt)
   for step in steps {
-    take_step(edit game, dealt.cat, step) catch _ { continue }
+    take_step(edit game, dealt, step) catch _ { continue }
     saved =
       json.decode<Diary>(json.encode(Diary { entries: Map.of([game], it => (1, Entry.of(it))) }))
     expect saved.entry(1).resume(copy dealt) == game

@@ -28,7 +28,7 @@ test "whatever is played in any kitchen, its code gives it back" (
   dealt = deal.deal(number)
   var game = Game(copy dealt)
   for step in steps {
-    take_step(edit game, dealt.cat, step) catch _ { continue }
+    take_step(edit game, dealt, step) catch _ { continue }
     if game.rehearsals.is_empty() { continue }
     code = code_of(number, game)
     expect code.bytes.all(byte => byte is '0'..='9' | 'a'..='z' | 'A'..='Z')

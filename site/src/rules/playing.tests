@@ -1,4 +1,5 @@
 // Lets tests play a game without the page, by hand or from generated steps.
+import ./deal { Deal }
 import ./game { Game }
 import ./habits { Habits }
 import ./helpers { legal_route }
@@ -16,7 +17,13 @@ pub data Walk { hole: u8, moves: List<Move> }
 // The walk of one mouse, and perhaps of a second.
 pub data Release { first: Walk, second: Walk? }
 
-pub type Step = choose(Choice) | copy_the_cat | rehearse(Release) | risk_mouse(Release)
+// A generated walk hardly ever bells her, so the safe plan is a step of its own.
+pub type Step =
+  | choose(Choice)
+  | copy_the_cat
+  | rehearse(Release)
+  | risk_mouse(Release)
+  | follow_safe_plan
 
 fn Walk.route(self, game: Game) -> Route {
   holes = game.kitchen().plan.holes
@@ -29,12 +36,13 @@ fn Release.routes(self, game: Game) -> List<Route> {
   routes
 }
 
-// A game doesn't give out its cat, so this has to be told her. It fails if the game refuses.
-pub fn take_step(edit game: Game, cat: Habits, step: Step) {
+// A game doesn't give out its deal, so this has to be given it. It fails if the game refuses.
+pub fn take_step(edit game: Game, dealt: Deal, step: Step) {
   match step {
     :choose(choice) => game.choose(choice)
-    :copy_the_cat => copy_the_cat(edit game, cat)
+    :copy_the_cat => copy_the_cat(edit game, dealt.cat)
     :rehearse(release) => game.rehearse(release.routes(game))
     :risk_mouse(release) => game.risk_mouse(release.routes(game))
+    :follow_safe_plan => game.risk_mouse(dealt.safe_plan)
   }
 }
