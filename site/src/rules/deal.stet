@@ -52,11 +52,7 @@ pub type Deal {
 
 // Returns none if her cushion is misplaced, or no safe plan is found.
 pub fn Deal.of(take kitchen: Kitchen, cat: Habits, terms: Terms = :ordinary) -> Deal? {
-  safe_plan: List<Route> = match terms {
-    :ordinary => [try solver.shortest_route(kitchen, cat)]
-    :cooks => try solver.shortest_plan(kitchen, cat)
-  }
-
+  safe_plan = try solver.shortest_plan(kitchen, cat, terms)
   checked(kitchen, cat, terms, safe_plan)
 }
 

@@ -118,7 +118,7 @@ test "in every ordinary kitchen, luck seldom wins, and five well-chosen decoys t
     cat => solver.fate_of_first(dealt.kitchen, cat, dealt.safe_plan, :ordinary) == :at_collar
   )
   expect 4 <= fooled <= 100 and dealt.safe_plan[0].moves.size >= 7
-  expect solver.shortest_route(dealt.kitchen, dealt.cat) == dealt.safe_plan[0]
+  expect solver.shortest_plan(dealt.kitchen, dealt.cat, :ordinary) == dealt.safe_plan
 
   // A game refuses an illegal route or a sixth decoy, so a player could really do this.
   var played = Game(copy dealt)
@@ -135,8 +135,8 @@ test "a cook's kitchen takes two mice and her preference, and its safe plan is a
   (kitchen, cat) = (dealt.kitchen, dealt.cat)
   expect dealt.terms == :cooks
   expect steps_to_bell_slowly(kitchen, [cat]) == dealt.safe_plan[0].moves.size
-  expect solver.shortest_plan(kitchen, cat) == dealt.safe_plan
-  expect solver.shortest_route(kitchen, cat).map(route => route.moves.size <= 6) != true
+  expect solver.shortest_plan(kitchen, cat, :cooks) == dealt.safe_plan
+  expect solver.shortest_plan(kitchen, cat, :ordinary).map(plan => plan[0].moves.size <= 6) != true
 
   twins = Preference.all.map(preference => Habits { ..cat, preference })
   expect steps_to_bell_slowly(kitchen, twins) is none

@@ -7,7 +7,6 @@ import ./kitchen { Kitchen }
 import ./route { Move }
 import ./sketch { Habit, Sketch }
 import ./solver
-import ./terms { Terms }
 
 // A habit to change, on the shortest way from this sketch to a cat who fits the rehearsals.
 pub fn habit_to_rethink(sketch: Sketch, suspects: [Habits]) -> Habit? {
@@ -23,38 +22,29 @@ pub fn open_habits(suspects: [Habits]) -> List<Habit> {
   )
 }
 
-pub type Tip = next(Move) | arrived | start_again(hole: Square) | unbellable
-
-// How to go on with the real mouse's route, if the model is right.
-pub fn route_tip(kitchen: Kitchen, model: Habits, draft: Draft) -> Tip {
-  (start, decoys) = (draft.routes[0], draft.routes[1..])
-  if solver.finish_route(kitchen, model, start, decoys) is some(route) {
-    return :next(route.moves.get(start.moves.size) else return :arrived)
-  }
-
-  route = solver.shortest_route(kitchen, model) else return :unbellable
-  :start_again(route.hole)
-}
-
-pub type PlanTip =
+pub type Tip =
+  // This move goes on the route that has this index.
   | next(index: Int, move: Move)
   | arrived
-  | start_again(mouse: Square, decoy: Square)
+  // There's no way on from what's drawn, but there's a plan whose routes start from these holes.
+  | start_again(holes: List<Square>)
   | unbellable
 
-// How to go on with both routes in a cook's kitchen, if the model is right.
-pub fn plan_tip(kitchen: Kitchen, model: Habits, draft: Draft) -> PlanTip {
-  drawn = draft.routes
-  if Terms.cooks.allow(kitchen, drawn)
-      and solver.fate_of_first(kitchen, model, drawn, :cooks) == :at_collar {
+// How to go on with the real run's routes, if the model is right. It adds to the shorter of those
+// that the terms call for, or to the mouse's in a tie, and never to a spare decoy's.
+pub fn route_tip(kitchen: Kitchen, model: Habits, draft: Draft) -> Tip {
+  (drawn, terms) = (draft.routes, draft.terms)
+  steered = drawn[..terms.min_mice]
+  if terms.allow(kitchen, steered)
+      and solver.fate_of_first(kitchen, model, drawn, terms) == :at_collar {
     return :arrived
   }
 
-  if solver.finish_plan(kitchen, model, drawn) is some(plan) {
-    index = if drawn[1].moves.size < drawn[0].moves.size { 1 } else { 0 }
+  if solver.finish_plan(kitchen, model, drawn, terms) is some(plan) {
+    index = if steered.size == 2 and drawn[1].moves.size < drawn[0].moves.size { 1 } else { 0 }
     return :next(index, plan[index].moves[drawn[index].moves.size])
   }
 
-  plan = solver.shortest_plan(kitchen, model) else return :unbellable
-  :start_again(plan[0].hole, plan[1].hole)
+  plan = solver.shortest_plan(kitchen, model, terms) else return :unbellable
+  :start_again(plan.map(route => route.hole))
 }

@@ -1,6 +1,7 @@
 import ./deal
 import ./helpers { at, draw_kitchen, plain_cat, route_from }
 import ./route { Route }
+import ./terms { Terms }
 
 test "the habit to rethink leads to the closest cat that fits" {
   far = Habits { ..plain_cat, sight: :wide, hearing: :keen }
@@ -13,23 +14,24 @@ test "the habit to rethink leads to the closest cat that fits" {
 test "a tip gives the next move, or says that there's none" {
   kitchen = draw_kitchen("o.>#o\n#####")
   var draft = Draft(kitchen)
-  expect route_tip(kitchen, plain_cat, draft) == :next(:step(:east))
+  expect route_tip(kitchen, plain_cat, draft) == :next(0, :step(:east))
   draft.walk_to(kitchen, at("c1"))
   expect route_tip(kitchen, plain_cat, draft) == :arrived
   draft.start_at(at("e1"))
-  expect route_tip(kitchen, plain_cat, draft) == :start_again(at("a1"))
+  expect route_tip(kitchen, plain_cat, draft) == :start_again([at("a1")])
   expect route_tip(kitchen, Habits { ..plain_cat, hearing: :keen }, draft) == :unbellable
 }
 
-fn plan_of(kitchen: Kitchen, routes: [Route]) -> Draft {
+fn cooks_draft(kitchen: Kitchen, routes: [Route]) -> Draft {
   Draft.of(kitchen, routes, terms: :cooks) else panic("it can be drawn")
 }
 
 test "a plan hasn't arrived while the decoy has no steps, though the mouse would bell her alone" {
   kitchen = draw_kitchen("o.>#o\n#####")
   (mouse, idle) = (route_from("a1", ">>"), route_from("e1", ""))
-  expect plan_tip(kitchen, plain_cat, plan_of(kitchen, [mouse, idle])) is :next(1, _)
-  expect plan_tip(kitchen, plain_cat, plan_of(kitchen, [mouse, route_from("e1", ".")])) == :arrived
+  expect route_tip(kitchen, plain_cat, cooks_draft(kitchen, [mouse, idle])) is :next(1, _)
+  expect route_tip(kitchen, plain_cat, cooks_draft(kitchen, [mouse, route_from("e1", ".")]))
+    == :arrived
 }
 
 // A decoy may be caught partway along what's drawn, or be drawn further than the mouse needs.
@@ -46,21 +48,21 @@ test "from any drawing, the tips add to the shorter route until the plan bells t
     draft.add_move(kitchen, move) catch _ { continue }
   }
 
-  match plan_tip(kitchen, model, draft) {
+  match route_tip(kitchen, model, draft) {
     :unbellable => return
-    :start_again(mouse, decoy) => {
-      draft = plan_of(kitchen, [Route { hole: mouse }, Route { hole: decoy }])
+    :start_again(holes) => {
+      draft = cooks_draft(kitchen, holes.map(hole => Route { hole }))
     }
     else => {}
   }
 
-  while plan_tip(kitchen, model, draft) is :next(index, move) {
+  while route_tip(kitchen, model, draft) is :next(index, move) {
     sizes = draft.routes.map(route => route.moves.size)
     expect sizes.find(min(sizes[0], sizes[1])) == index
     draft.select(index)
     draft.add_move(kitchen, move)
   }
 
-  expect plan_tip(kitchen, model, draft) == :arrived and Terms.cooks.allow(kitchen, draft.routes)
+  expect route_tip(kitchen, model, draft) == :arrived and Terms.cooks.allow(kitchen, draft.routes)
   expect solver.fate_of_first(kitchen, model, draft.routes, :cooks) == :at_collar
 }

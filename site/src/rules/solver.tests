@@ -15,19 +15,19 @@ fn passage() -> Kitchen {
 }
 
 test "the search finds the shortest way to a cat who hears nothing" {
-  found = shortest_route(passage(), plain_cat) else panic("there's a way")
-  expect found == route_from("a6", ">>>>^^^")
-  expect fate_of_first(passage(), plain_cat, [found], :ordinary) == :at_collar
+  found = shortest_plan(passage(), plain_cat, :ordinary) else panic("there's a way")
+  expect found == [route_from("a6", ">>>>^^^")]
+  expect fate_of_first(passage(), plain_cat, found, :ordinary) == :at_collar
 }
 
 test "the search finds nothing if her back is to a wall and she never stirs" {
-  expect shortest_route(draw_kitchen(">#.o\n##"), plain_cat) is none
+  expect shortest_plan(draw_kitchen(">#.o\n##"), plain_cat, :ordinary) is none
 }
 
 test "a route is finished from where it has got to, unless the mouse is already caught" {
-  expect finish_route(passage(), plain_cat, route_from("a6", "v>>>>"), [])
-    == route_from("a6", "v>>>>^^^^")
-  expect finish_route(draw_kitchen("o.<"), plain_cat, route_from("a1", ">."), []) is none
+  expect finish_plan(passage(), plain_cat, [route_from("a6", "v>>>>")], :ordinary)
+    == [route_from("a6", "v>>>>^^^^")]
+  expect finish_plan(draw_kitchen("o.<"), plain_cat, [route_from("a1", ">.")], :ordinary) is none
 }
 
 test "a mouse waits for a decoy to turn her round" {
@@ -38,11 +38,12 @@ test "a mouse waits for a decoy to turn her round" {
     o.v.!o...
     ##.#.....
     """)
-  expect finish_route(kitchen, cat, route_from("a3", ""), []) is none
+  expect finish_plan(kitchen, cat, [route_from("a3", "")], :ordinary) is none
   decoy = route_from("f3", ".....<")
-  found = finish_route(kitchen, cat, route_from("a3", ""), [decoy]) else panic("there's a way")
-  expect found.moves.size == 7
-    and fate_of_first(kitchen, cat, [found, decoy], :ordinary) == :at_collar
+  found =
+    finish_plan(kitchen, cat, [route_from("a3", ""), decoy], :ordinary) else panic("there's a way")
+  expect found[0].moves.size == 7 and found[1] == decoy
+  expect fate_of_first(kitchen, cat, found, :ordinary) == :at_collar
 }
 
 // Tries every route of up to `steps` more moves, and remembers nothing.
@@ -62,7 +63,7 @@ fn can_bell_slowly(kitchen: Kitchen, cat: Habits, start: Route, steps: Int) -> B
 test "the search agrees with trying every short route" (cat: Habits) {
   kitchen = draw_kitchen("\n.o.\n.~>.\n.!#")
   start = Route { hole: at("b2") }
-  length = shortest_route(kitchen, cat)?.moves.size else 99
+  length = shortest_plan(kitchen, cat, :ordinary).map(plan => plan[0].moves.size) else 99
   for steps in 1..=4 {
     expect can_bell_slowly(kitchen, cat, start, steps) == (length <= steps)
   }
@@ -95,7 +96,7 @@ fn pantry() -> Kitchen {
 
 test "the search for a plan agrees with trying every plan" (cat: Habits) {
   set_time_limit(120s)
-  found = shortest_plan(pantry(), cat)
+  found = shortest_plan(pantry(), cat, :cooks)
   expect found.map(plan => plan[0].moves.size) == steps_to_bell_slowly(pantry(), [cat])
   if found is some(plan) {
     expect Terms.cooks.allow(pantry(), plan)
@@ -126,7 +127,7 @@ test "a plan is finished from what's drawn, whenever it can be" (cat: Habits, se
     legal_route(kitchen, kitchen.plan.holes[rng.below(3)], moves)
   })
 
-  found = finish_plan(kitchen, cat, start)
+  found = finish_plan(kitchen, cat, start, :cooks)
   expect (found is not none) == can_finish_slowly(kitchen, cat, start)
   if found is some(plan) {
     expect Terms.cooks.allow(kitchen, plan)

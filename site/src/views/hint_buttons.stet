@@ -1,8 +1,9 @@
 // The two buttons that help a player who's stuck.
 import icons { Icon }
 import widgets/toasts
-import ../rules/habits { Habits }
+import ../rules/grid { Square }
 import ../rules/hints
+import ../rules/terms { Terms }
 import ../state/planner
 import ../state/session
 import ./narration
@@ -41,35 +42,26 @@ pub view RouteHint() {
 fn follow_tip() {
   model = session.model else return
   planner.select(0)
-  if session.terms == :cooks { return follow_plan_tip(model) }
   match hints.route_tip(session.kitchen, model, planner.draft) {
-    :next(move) => planner.add_move(move)
-    :arrived => toasts.show("This route already bells your model.")
-    :start_again(hole) => toasts.show(
-      "There's no way on from here. Your model can be belled by a mouse that goes alone from {hole.name()}.",
-      duration: 8s,
-    )
-    :unbellable => toasts.show(
-      "No lone mouse can bell your model. One can bell the real cat, so your model isn't her.",
-      duration: 8s,
-    )
-  }
-}
-
-fn follow_plan_tip(model: Habits) {
-  match hints.plan_tip(session.kitchen, model, planner.draft) {
     :next(index, move) => {
       planner.select(index)
       planner.add_move(move)
     }
-    :arrived => toasts.show("This plan already bells your model.")
-    :start_again(mouse, decoy) => toasts.show(
-      "There's no way on from here. Your model can be belled if the mouse starts from {mouse.name()} and the decoy from {decoy.name()}.",
+    :arrived => toasts.show("This {session.terms.noun} already bells your model.")
+    :start_again(holes) => toasts.show(
+      "There's no way on from here. Your model can be belled {where_to_start(holes)}.",
       duration: 8s,
     )
-    :unbellable => toasts.show(
-      "No plan bells your model. One bells the real cat, so your model isn't her.",
-      duration: 8s,
-    )
+    :unbellable => toasts.show(unbellable_in_words(session.terms), duration: 8s)
   }
+}
+
+fn where_to_start(holes: [Square]) -> Text {
+  if holes.size == 1 { return "by a mouse that goes alone from {holes[0].name()}" }
+  "if the mouse starts from {holes[0].name()} and the decoy from {holes[1].name()}"
+}
+
+table unbellable_in_words(terms: Terms) -> Str {
+  :ordinary => "No lone mouse can bell your model. One can bell the real cat, so your model isn't her."
+  :cooks    => "No plan bells your model. One bells the real cat, so your model isn't her."
 }
