@@ -4,17 +4,17 @@ import ./rules/grid
 
 with test_tabs
 
-test "the plan shows every rug, creaky board, hole and piece of furniture where the rules have it" {
+test "the board shows every rug, creaky board, hole and piece of furniture where the rules have it" {
   tab = open_tab("/")
   kitchen = deal.deal(1).kitchen
   for square in grid.all_squares {
     tile = kitchen.tile(square)
     expect (tab.count(css("#board [data-rug={square.name()}]")) == 1) == (tile == :rug)
     expect (tab.count(css("[data-creaky={square.name()}]")) == 1) == (tile == :creaky)
-    expect (tab.count(css("[data-hole={square.name()}]")) == 1) == kitchen.plan.holes.has(square)
+    expect (tab.count(css("[data-hole={square.name()}]")) == 1) == kitchen.layout.holes.has(square)
   }
 
-  for piece in kitchen.plan.pieces {
+  for piece in kitchen.layout.pieces {
     corner = piece.area.corner
     expect tab.attribute(css("[data-corner={corner.name()}]"), "transform")
       == "translate({corner.column * 100} {corner.row * 100})"
@@ -46,10 +46,10 @@ test "as the browser lays it out, furniture covers just the squares that are clo
     for index, square in grid.all_squares {
       expect is_under(tiles[index], furniture) == not kitchen.is_open(square)
       expect is_under(tiles[index], rugs) == (kitchen.tile(square) == :rug)
-      expect is_under(tiles[index], cushions) == (square == kitchen.plan.cushion.at)
+      expect is_under(tiles[index], cushions) == (square == kitchen.layout.cushion.at)
     }
 
-    for piece in kitchen.plan.pieces {
+    for piece in kitchen.layout.pieces {
       if piece.kind == :worktable { _ = table_depths.add(piece.area.height) }
     }
   }

@@ -1,4 +1,4 @@
-// Plays kitchen 1000, which has the floor plan that's drawn in player.tests.
+// Plays kitchen 1000, which has the layout that's drawn in player.tests.
 import test_tabs { BrowserTab, css, open_tab, wait }
 import ./player {
   after_opening, cat_pose, choose, draw_by_keys, mouse_square, open_act, rehearse_opening, route_of,

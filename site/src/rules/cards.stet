@@ -51,7 +51,7 @@ pub spec fn keeps_course(
   before: Pose,
   after: Pose,
 ) -> Bool {
-  cushion = kitchen.plan.cushion
+  cushion = kitchen.layout.cushion
   if mind.trail is some(trail) {
     return makes_for(kitchen, turning, before, after, trail.square)
   }

@@ -135,7 +135,7 @@ pub fn Mind.move(self, kitchen: Kitchen, turning: Turning, cat: Pose) -> Pose {
     result.facing == cat.facing or result == Pose { at: cat.at, facing: cat.facing.right() }
   }
 
-  cushion = kitchen.plan.cushion
+  cushion = kitchen.layout.cushion
   if @trail is some(trail) { return approach(kitchen, turning, cat, trail.square) }
   if @reason != :homeward or cat == cushion { return cat }
   if cat.at != cushion.at { return approach(kitchen, turning, cat, cushion.at) }

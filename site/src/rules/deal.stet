@@ -47,8 +47,8 @@ pub type Deal {
     and @safe_plan.size == if @terms == :cooks { 2 } else { 1 }
   claim solver.fate_of_first(@kitchen, @cat, @safe_plan, @terms) == :at_collar
   // She starts on the floor, and no mouse starts on top of her.
-  claim @kitchen.plan.is_floor(@kitchen.plan.cushion.at)
-  claim not @kitchen.plan.holes.has(@kitchen.plan.cushion.at)
+  claim @kitchen.layout.is_floor(@kitchen.layout.cushion.at)
+  claim not @kitchen.layout.holes.has(@kitchen.layout.cushion.at)
 
 // Returns none if her cushion is misplaced, or no safe plan is found.
 pub fn Deal.of(take kitchen: Kitchen, cat: Habits, terms: Terms = :ordinary) -> Deal? {
@@ -57,8 +57,8 @@ pub fn Deal.of(take kitchen: Kitchen, cat: Habits, terms: Terms = :ordinary) -> 
 }
 
 fn checked(take kitchen: Kitchen, cat: Habits, terms: Terms, take safe_plan: List<Route>) -> Deal? {
-  cushion = kitchen.plan.cushion.at
-  if not kitchen.is_open(cushion) or kitchen.plan.holes.has(cushion) { return none }
+  cushion = kitchen.layout.cushion.at
+  if not kitchen.is_open(cushion) or kitchen.layout.holes.has(cushion) { return none }
   if not terms.allow(kitchen, safe_plan) or safe_plan.size > terms.min_mice { return none }
   if solver.fate_of_first(kitchen, cat, safe_plan, terms) != :at_collar { return none }
   Deal { kitchen, cat, terms, safe_plan }

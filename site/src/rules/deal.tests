@@ -12,9 +12,9 @@ test "a kitchen with no safe route isn't dealt" {
 }
 
 test "a kitchen isn't dealt if a mouse could start on her cushion" {
-  plan = draw_kitchen("o.>").plan
-  expect Deal.of(Kitchen(kitchen.Plan { ..plan, holes: plan.holes + [plan.cushion.at] }), plain_cat)
-    is none
+  usual = draw_kitchen("o.>").layout
+  holes = usual.holes + [usual.cushion.at]
+  expect Deal.of(Kitchen(kitchen.Layout { ..usual, holes }), plain_cat) is none
 }
 
 test "a proposed route is played out, and isn't dealt unless it's legal and bells her" {
@@ -57,12 +57,12 @@ test "the kitchens stay as they were first dealt" {
 // A route through some random squares, as a player might click them. A dull cat who only looks
 // ahead never turns except at a creak, so half of them are creaky boards.
 fn wander(kitchen: Kitchen, edit rng: random.Rng) -> Route {
-  nearby = grid.all_squares.filter(square => square.distance(kitchen.plan.cushion.at) <= 4)
+  nearby = grid.all_squares.filter(square => square.distance(kitchen.layout.cushion.at) <= 4)
   var plan = draft.Draft(kitchen)
-  plan.start_at(kitchen.plan.holes[rng.below(3)])
+  plan.start_at(kitchen.layout.holes[rng.below(3)])
   for _ in 0..rng.below(4) { plan.add_move(kitchen, :wait) }
   for _ in 0..4 {
-    squares = if rng.below(2) == 0 { nearby } else { kitchen.plan.creaky_boards }
+    squares = if rng.below(2) == 0 { nearby } else { kitchen.layout.creaky_boards }
     plan.walk_to(kitchen, squares[rng.below(squares.size)]) catch _ { continue }
   }
 
@@ -158,7 +158,7 @@ test "in a cook's kitchen, four well-chosen decoys tell her from every other cat
 test "the cook's kitchens all differ, and each habit card is hers in 3 to 15 of them" {
   deals = List.filled_by(30, i => deal(1000 + i))
   expect Set.of(deals.map(it => it.cat)).size == 30
-  expect Set.of(deals.map(it => it.kitchen.plan)).size == 30
+  expect Set.of(deals.map(it => it.kitchen.layout)).size == 30
   for habit in Habit.all {
     for card in habit.choices() {
       expect 3 <= deals.count(it => Sketch.of(it.cat).choice(habit) == card) <= 15
@@ -166,7 +166,7 @@ test "the cook's kitchens all differ, and each habit card is hers in 3 to 15 of 
   }
 }
 
-test "kitchen 1000 has the floor plan of kitchen 1, and another cat" {
+test "kitchen 1000 has the layout of kitchen 1, and another cat" {
   expect deal(1000).kitchen == deal(1).kitchen
   expect deal(1000).cat == Habits {
     sight: :wide,

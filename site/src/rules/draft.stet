@@ -20,7 +20,7 @@ pub type Draft {
   }
 
 pub fn Draft.new(kitchen: Kitchen, terms: Terms = :ordinary) -> Draft {
-  hole = kitchen.plan.holes[0]
+  hole = kitchen.layout.holes[0]
   var routes: List<Route> = [Route { hole }]
   if terms == :cooks { routes.push(Route { hole: hole_after(kitchen, hole) }) }
   Draft { terms, routes }
@@ -32,7 +32,7 @@ pub fn Draft.of(kitchen: Kitchen, routes: [Route], terms: Terms = :ordinary) -> 
 
   can_be_drawn = routes.all(
     route => (route.is_legal(kitchen) and route.moves.size <= terms.max_steps)
-      or (route.moves.is_empty() and kitchen.plan.holes.has(route.hole))
+      or (route.moves.is_empty() and kitchen.layout.holes.has(route.hole))
   )
   if can_be_drawn and terms.min_mice <= routes.size <= 2 { Draft { terms, routes } } else { none }
 }
@@ -58,7 +58,7 @@ pub fn Draft.remove_second(edit self) {
 }
 
 pub fn hole_after(kitchen: Kitchen, hole: Square) -> Square {
-  holes = kitchen.plan.holes
+  holes = kitchen.layout.holes
   index = holes.find(hole) else panic("a route starts at a hole")
   holes[(index + 1) % holes.size]
 }

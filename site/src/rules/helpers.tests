@@ -1,7 +1,7 @@
 // Lets tests draw a kitchen, name its squares and write a route.
 import ./grid { Direction, Pose, Square }
 import ./habits { Habits }
-import ./kitchen { Area, Kitchen, Piece, Plan }
+import ./kitchen { Area, Kitchen, Layout, Piece }
 import ./route { Move, Route }
 import ./scene { Scene }
 
@@ -12,7 +12,7 @@ pub fn at(name: Str) -> Square {
 
 // In a drawing, # is furniture, ~ a rug, ! a creaky board, o a hole, and one of ^ > v < the cat.
 pub fn draw_kitchen(drawing: Str) -> Kitchen {
-  var plan = Plan {
+  var layout = Layout {
     pieces: [],
     rugs: [],
     creaky_boards: [],
@@ -25,16 +25,18 @@ pub fn draw_kitchen(drawing: Str) -> Kitchen {
       square = Square { column, row }
       area = Area { corner: square, width: 1, height: 1 }
       match mark {
-        '#' => plan.pieces.push(Piece { kind: :barrel, area })
-        '~' => plan.rugs.push(area)
-        '!' => plan.creaky_boards.push(square)
-        'o' => plan.holes.push(square)
-        else => if direction_of(mark) is some(facing) { plan.cushion = Pose { at: square, facing } }
+        '#' => layout.pieces.push(Piece { kind: :barrel, area })
+        '~' => layout.rugs.push(area)
+        '!' => layout.creaky_boards.push(square)
+        'o' => layout.holes.push(square)
+        else => if direction_of(mark) is some(facing) {
+          layout.cushion = Pose { at: square, facing }
+        }
       }
     }
   }
 
-  Kitchen(plan)
+  Kitchen(layout)
 }
 
 pub fn direction_of(mark: u8) -> Direction? { Direction.all.get(try "^>v<".find(mark)) }
@@ -73,8 +75,8 @@ data Position { squares: List<Square>, scenes: List<Scene> }
 // holes and every pair of moves, and only gives up on a mouse that's caught.
 pub fn steps_to_bell_slowly(kitchen: Kitchen, cats: [Habits]) -> Int? {
   var positions = Set<Position>()
-  for first in kitchen.plan.holes {
-    for second in kitchen.plan.holes {
+  for first in kitchen.layout.holes {
+    for second in kitchen.layout.holes {
       start = scene.opening(kitchen, [Route { hole: first }, Route { hole: second }])
       _ = positions.add(Position { squares: [first, second], scenes: cats.map(_ => copy start) })
     }

@@ -1,4 +1,4 @@
-// The plan of a kitchen: what is on each square, how far apart squares are, and what blocks a view.
+// A kitchen's layout: what is on each square, how far apart squares are, and what blocks a view.
 import ./grid { Direction, Pose, Square, all_squares }
 
 pub type Tile = bare | rug | creaky | furniture
@@ -19,7 +19,8 @@ pub fn Area.has(self, square: Square) -> Bool {
 pub type Furnishing = worktable | stove | sink | barrel | sack
 pub data Piece { kind: Furnishing, area: Area }
 
-pub data Plan {
+// The page draws this.
+pub data Layout {
   pieces: List<Piece>,
   rugs: List<Area>,
   creaky_boards: List<Square>,
@@ -29,21 +30,21 @@ pub data Plan {
   cushion: Pose,
 }
 
-// Whether a square is inside the walls, with no piece of furniture on it. The page draws this plan.
-pub spec fn Plan.is_floor(self, square: Square) -> Bool {
+// Whether a square is inside the walls, with no piece of furniture on it.
+pub spec fn Layout.is_floor(self, square: Square) -> Bool {
   0 <= square.column < 9
     and 0 <= square.row < 7
     and every piece in @pieces { not covers(piece.area, square) }
 }
 
 // What the player sees on a square. A rug would hide a creaky board.
-spec fn Plan.drawn_tile(self, square: Square) -> Tile {
+spec fn Layout.drawn_tile(self, square: Square) -> Tile {
   if not @is_floor(square) { return :furniture }
   if any rug in @rugs { covers(rug, square) } { return :rug }
   if @creaky_boards.has(square) { :creaky } else { :bare }
 }
 
-fn Plan.tile(self, square: Square) -> Tile {
+fn Layout.tile(self, square: Square) -> Tile {
   claim if square.is_in_room() { result == @drawn_tile(square) }
 
   if @pieces.any(piece => piece.area.has(square)) { return :furniture }
@@ -51,16 +52,16 @@ fn Plan.tile(self, square: Square) -> Tile {
   if @creaky_boards.has(square) { :creaky } else { :bare }
 }
 
-// A plan, with the tables that make questions about it quick to answer.
-pub type Kitchen { pub readonly plan: Plan, tiles: List<Tile>, walks: List<List<Int?>> }
-  claim @tiles == all_squares.map(square => @plan.drawn_tile(square))
+// A layout, with the tables that make questions about it quick to answer.
+pub type Kitchen { pub readonly layout: Layout, tiles: List<Tile>, walks: List<List<Int?>> }
+  claim @tiles == all_squares.map(square => @layout.drawn_tile(square))
 
-pub fn Kitchen.new(take plan: Plan) -> Kitchen {
-  claim result.plan == old plan
+pub fn Kitchen.new(take layout: Layout) -> Kitchen {
+  claim result.layout == old layout
 
-  tiles = all_squares.map(square => plan.tile(square))
+  tiles = all_squares.map(square => layout.tile(square))
   walks = all_squares.map(square => walks_from(tiles, square))
-  Kitchen { plan, tiles, walks }
+  Kitchen { layout, tiles, walks }
 }
 
 // The walls count as furniture.
@@ -87,7 +88,7 @@ fn walks_from(tiles: [Tile], start: Square) -> List<Int?> {
 }
 
 pub fn Kitchen.tile(self, square: Square) -> Tile {
-  claim result == @plan.drawn_tile(square)
+  claim result == @layout.drawn_tile(square)
 
   prove if square.is_in_room() { all_squares[square.index()] == square }
   tile_at(@tiles, square)
@@ -95,7 +96,7 @@ pub fn Kitchen.tile(self, square: Square) -> Tile {
 
 pub fn Kitchen.is_open(self, square: Square) -> Bool {
   claim if result { square.is_in_room() }
-  claim result == @plan.is_floor(square)
+  claim result == @layout.is_floor(square)
 
   @tile(square) != :furniture
 }

@@ -52,7 +52,7 @@ fn cluttered(barrels: [u8]) -> Kitchen {
     area: Area { corner: all_squares[index % all_squares.size], width: 1, height: 1 },
   })
 
-  Kitchen(Plan { ..pantry().plan, pieces })
+  Kitchen(Layout { ..pantry().layout, pieces })
 }
 
 test "a walk is one longer than the shortest from a neighbor" (barrels: List<u8>, index: u8) {

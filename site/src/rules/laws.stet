@@ -48,7 +48,7 @@ pub spec fn mice_go_first(kitchen: Kitchen, before: Frame, moves: [Move], after:
 
 spec fn makes_move(kitchen: Kitchen, before: Mouse, move: Move, after: Mouse) -> Bool {
   goal = move.from(before.at)
-  can_go = before.is_loose() and kitchen.plan.is_floor(goal)
+  can_go = before.is_loose() and kitchen.layout.is_floor(goal)
   after.at == (if can_go { goal } else { before.at }) and after.has_moved == (after.at != before.at)
 }
 
@@ -118,15 +118,16 @@ spec fn draws_her(
 
 // Everyone is on the floor, and no mouse is loose on her square.
 pub spec fn is_sound(kitchen: Kitchen, frame: Frame) -> Bool {
-  kitchen.plan.is_floor(frame.cat.at) and every mouse in frame.mice {
-    kitchen.plan.is_floor(mouse.at) and (mouse.fate != :loose or mouse.at != frame.cat.at)
+  kitchen.layout.is_floor(frame.cat.at) and every mouse in frame.mice {
+    kitchen.layout.is_floor(mouse.at) and (mouse.fate != :loose or mouse.at != frame.cat.at)
   }
 }
 
 pub spec fn is_sound_start(kitchen: Kitchen, routes: [Route]) -> Bool {
-  cushion = kitchen.plan.cushion.at
-  kitchen.plan.is_floor(cushion)
-    and every route in routes { kitchen.plan.is_floor(route.hole) and route.hole != cushion }
+  cushion = kitchen.layout.cushion.at
+  kitchen.layout.is_floor(cushion) and every route in routes {
+    kitchen.layout.is_floor(route.hole) and route.hole != cushion
+  }
 }
 
 pub spec fn is_fair_fate(cat_before: Pose, cat_after: Pose, before: Mouse, after: Mouse) -> Bool {

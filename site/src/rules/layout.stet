@@ -1,7 +1,7 @@
 // Furnishes a kitchen at random. Whether it makes a good game is for the dealer to say.
 import random { Rng }
 import ./grid { Direction, Pose, Square, all_squares, columns, rows }
-import ./kitchen { Area, Furnishing, Kitchen, Piece, Plan }
+import ./kitchen { Area, Furnishing, Kitchen, Layout, Piece }
 
 const creaky_board_count = 3
 
@@ -11,15 +11,15 @@ type Decorator { rng: Rng, taken: List<Area> = [] }
 // Returns none if something didn't fit, or if the furniture cuts the floor in two.
 pub fn furnish(seed: Int) -> Kitchen? {
   var decorator = Decorator { rng: random.new(seed) }
-  kitchen = Kitchen(try decorator.draw_plan())
-  cushion = kitchen.plan.cushion.at
+  kitchen = Kitchen(try decorator.lay_out())
+  cushion = kitchen.layout.cushion.at
   is_joined_up = all_squares.all(
     square => not kitchen.is_open(square) or kitchen.walk(cushion, square) is not none
   )
   if is_joined_up { kitchen } else { none }
 }
 
-fn Decorator.draw_plan(edit self) -> Plan? {
+fn Decorator.lay_out(edit self) -> Layout? {
   cushion = try @place_cat()
   holes: List<Square> = [
     try @place_hole(cushion.at, square => square.column == 0 and 0 < square.row < rows - 1),
@@ -42,7 +42,7 @@ fn Decorator.draw_plan(edit self) -> Plan? {
   var creaky_boards = List<Square>()
   for _ in 0..creaky_board_count { creaky_boards.push(try @place_square(_ => true)) }
 
-  Plan { pieces, rugs, creaky_boards, holes, cushion }
+  Layout { pieces, rugs, creaky_boards, holes, cushion }
 }
 
 // The floor behind and ahead of her stays bare. Against furniture she'd show little of her sight,

@@ -1,16 +1,16 @@
 test "nothing in a kitchen lies on anything else, and all of its floor can be reached" (seed: u16) {
   kitchen = furnish(seed) else return
-  plan = kitchen.plan
+  layout = kitchen.layout
   for square in all_squares {
-    things = plan.pieces.count(piece => piece.area.has(square))
-      + plan.rugs.count(rug => rug.has(square))
-      + (plan.creaky_boards + plan.holes + [plan.cushion.at]).count(other => other == square)
+    things = layout.pieces.count(piece => piece.area.has(square))
+      + layout.rugs.count(rug => rug.has(square))
+      + (layout.creaky_boards + layout.holes + [layout.cushion.at]).count(other => other == square)
     expect things <= 1
-    expect kitchen.is_open(square) == (kitchen.walk(plan.holes[0], square) is not none)
+    expect kitchen.is_open(square) == (kitchen.walk(layout.holes[0], square) is not none)
   }
 
-  expect kitchen.tile(plan.cushion.ahead()) == :bare
-    and kitchen.tile(plan.cushion.behind()) == :bare
+  expect kitchen.tile(layout.cushion.ahead()) == :bare
+    and kitchen.tile(layout.cushion.behind()) == :bare
   expect all_squares.count(square => kitchen.tile(square) == :rug) == 11
   expect all_squares.count(square => kitchen.tile(square) == :creaky) == 3
 }
@@ -18,7 +18,7 @@ test "nothing in a kitchen lies on anything else, and all of its floor can be re
 // Only the worktable's picture stretches to fit its area.
 test "each piece of furniture is in the room, and is the size of its picture" (seed: u16) {
   kitchen = furnish(seed) else return
-  for piece in kitchen.plan.pieces {
+  for piece in kitchen.layout.pieces {
     size = (piece.area.width, piece.area.height)
     expect all_squares.count(square => piece.area.has(square)) == size.0 * size.1
     expect match piece.kind {

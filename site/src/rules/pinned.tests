@@ -16,13 +16,13 @@ fn pose_in_words(pose: Pose) -> Text { "{pose.at.name()} {pose.facing.name}" }
 fn squares_in_words(squares: [Square]) -> Text { squares.map(square => square.name()).join(" ") }
 
 fn deal_in_words(dealt: Deal) -> Text {
-  (plan, cat) = (dealt.kitchen.plan, dealt.cat)
+  (layout, cat) = (dealt.kitchen.layout, dealt.cat)
   [
-    plan.pieces.map(piece => "{piece.kind.name} {area_in_words(piece.area)}").join(", "),
-    plan.rugs.map(rug => area_in_words(rug)).join(", "),
-    squares_in_words(plan.creaky_boards),
-    squares_in_words(plan.holes),
-    pose_in_words(plan.cushion),
+    layout.pieces.map(piece => "{piece.kind.name} {area_in_words(piece.area)}").join(", "),
+    layout.rugs.map(rug => area_in_words(rug)).join(", "),
+    squares_in_words(layout.creaky_boards),
+    squares_in_words(layout.holes),
+    pose_in_words(layout.cushion),
     "{cat.sight.name} {cat.hearing.name} {cat.memory.name} {cat.turning.name} {cat.preference.name}",
     squares_in_words(dealt.safe_plan[0].squares()),
   ].join("; ")
@@ -50,7 +50,7 @@ fn stagger(kitchen: Kitchen, hole: Square, edit rng: random.Rng) -> Route {
 fn kitchen_in_words(number: Number) -> Text {
   dealt = deal.deal(number)
   var rng = random.new(number), words = deal_in_words(dealt)
-  for hole in dealt.kitchen.plan.holes {
+  for hole in dealt.kitchen.layout.holes {
     routes = [dealt.safe_plan[0], stagger(dealt.kitchen, hole, edit rng)]
     for frame in scene.film(dealt.kitchen, dealt.cat, routes) {
       words.add("\n{frame_in_words(frame)}")

@@ -8,7 +8,9 @@ import ./sketch { Choice, Habit, Sketch }
 
 // Chooses every one of her habits for the model.
 pub fn copy_the_cat(edit game: Game, cat: Habits) {
-  for habit in Habit.all { game.choose(Sketch.of(cat).choice(habit) else panic("it's whole")) }
+  for habit in Habit.all {
+    game.choose(Sketch.of(cat).choice(habit) else panic("it's whole"))
+  }
 }
 
 // Any number picks one of the kitchen's holes.
@@ -26,7 +28,7 @@ pub type Step =
   | follow_safe_plan
 
 fn Walk.route(self, game: Game) -> Route {
-  holes = game.kitchen().plan.holes
+  holes = game.kitchen().layout.holes
   legal_route(game.kitchen(), holes[@hole % holes.size], @moves)
 }
 

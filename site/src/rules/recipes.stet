@@ -1,6 +1,6 @@
 // Every deal, worked out ahead, since searching for one held the page up for seconds.
 //
-// A line of recipes.txt has a kitchen's number, the seed of its floor plan, its cat's place in
+// A line of recipes.txt has a kitchen's number, the seed of its layout, its cat's place in
 // `all_cats`, and the routes of a shortest safe plan. A route is a hole and then ^ > v <, with a
 // dot for a wait. Kitchens and cats were drawn at random, and deal.tests says what they had to
 // pass.

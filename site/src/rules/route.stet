@@ -47,12 +47,12 @@ pub fn Route.up_to(self, steps: Int) -> Route {
 // Whether a mouse could be sent along it in this kitchen.
 pub fn Route.is_legal(self, kitchen: Kitchen) -> Bool {
   claim result
-    == (kitchen.plan.holes.has(@hole)
+    == (kitchen.layout.holes.has(@hole)
       and 1 <= @moves.size <= 18
-      and every square in @squares() { kitchen.plan.is_floor(square) })
-  claim if result { kitchen.plan.is_floor(@hole) }
+      and every square in @squares() { kitchen.layout.is_floor(square) })
+  claim if result { kitchen.layout.is_floor(@hole) }
 
-  kitchen.plan.holes.has(@hole)
+  kitchen.layout.holes.has(@hole)
     and 1 <= @moves.size <= max_steps
     and @squares().all(square => kitchen.is_open(square))
 }

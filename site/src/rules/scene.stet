@@ -21,12 +21,15 @@ pub fn Frame.is_cat_startled(self) -> Bool {
 pub data Scene { frame: Frame, mind: Mind = Mind {} }
 
 pub fn opening(kitchen: Kitchen, routes: [Route]) -> Scene {
-  claim result.frame.cat == kitchen.plan.cushion and result.mind == Mind {}
+  claim result.frame.cat == kitchen.layout.cushion and result.mind == Mind {}
   claim result.frame.mice.size == routes.size
   claim every i, mouse in result.frame.mice { mouse.at == routes[i].hole and mouse.fate == :loose }
 
   Scene {
-    frame: Frame { cat: kitchen.plan.cushion, mice: routes.map(route => Mouse { at: route.hole }) },
+    frame: Frame {
+      cat: kitchen.layout.cushion,
+      mice: routes.map(route => Mouse { at: route.hole }),
+    },
   }
 }
 

@@ -31,12 +31,12 @@ fn shade(test: fn(Square) -> Bool) -> Text {
 
 fn seen(sight: Sight, has_moved: Bool = true) -> Text {
   kitchen = room()
-  shade(square => sees(kitchen, sight, kitchen.plan.cushion, square, has_moved))
+  shade(square => sees(kitchen, sight, kitchen.layout.cushion, square, has_moved))
 }
 
 fn heard(hearing: Hearing) -> Text {
   kitchen = room()
-  shade(square => hears(kitchen, hearing, kitchen.plan.cushion, square))
+  shade(square => hears(kitchen, hearing, kitchen.layout.cushion, square))
 }
 
 test "each sight covers the squares that its description says" {

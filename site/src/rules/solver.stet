@@ -21,7 +21,7 @@ pub fn fate_of_first(kitchen: Kitchen, habits: Habits, routes: [Route], terms: T
 
 // A plan that bells her as soon as any does, with no more mice than the terms call for.
 pub fn shortest_plan(kitchen: Kitchen, habits: Habits, terms: Terms) -> List<Route>? {
-  blanks = kitchen.plan.holes.map(hole => Route { hole })
+  blanks = kitchen.layout.holes.map(hole => Route { hole })
   starts: List<List<Route>> = match terms {
     :ordinary => blanks.map(mouse => [mouse])
     :cooks => blanks.flat_map(mouse => blanks.map(decoy => [mouse, decoy]))

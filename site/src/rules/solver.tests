@@ -124,7 +124,7 @@ test "a plan is finished from what's drawn, whenever it can be" (cat: Habits, se
   mouse_steps = 1 + rng.below(6)
   start = [mouse_steps, 7 - mouse_steps].map(steps => {
     moves = List.filled_by(steps, _ => route.all_moves[rng.below(5)])
-    legal_route(kitchen, kitchen.plan.holes[rng.below(3)], moves)
+    legal_route(kitchen, kitchen.layout.holes[rng.below(3)], moves)
   })
 
   found = finish_plan(kitchen, cat, start, :cooks)

@@ -1,4 +1,4 @@
-// The introduction, the key to the plan, and the rules in full.
+// The introduction, the key to the board, and the rules in full.
 import widgets/dialog
 import widgets/shortcuts
 import ../rules/grid { Square }
@@ -8,7 +8,7 @@ import ../rules/scene { extra_turns }
 import ../rules/terms { cook_steps }
 import ../state/keys
 import ../state/session
-import ./floor_plan { CreakyBoard, Rug }
+import ./kitchen_layout { CreakyBoard, Rug }
 import ./senses_overlay { HeardMark, SeenMark }
 
 pub view Introduction() {

@@ -19,7 +19,7 @@ pub view PlanBoard() {
   var hovered: Square? = none
   var grip: Grip? = none
 
-  live cat = planner.forecast?.latest().frame.cat else session.kitchen.plan.cushion
+  live cat = planner.forecast?.latest().frame.cat else session.kitchen.layout.cushion
 
   fn press(event: PointerEvent) {
     if event.button != 0 or @grip is not none { return }
@@ -107,7 +107,7 @@ view Figures() {
       is_alert={forecast.latest().frame.is_alert}
     />
   } else {
-    <CatToken poses={[session.kitchen.plan.cushion]} coat={:fur}/>
+    <CatToken poses={[session.kitchen.layout.cushion]} coat={:fur}/>
   }
 }
 
@@ -115,7 +115,7 @@ view Figures() {
 // is drawn yet.
 fn hole_picked_by(square: Square) -> Square? {
   route = planner.draft.route()
-  session.kitchen.plan.holes.first_where(
+  session.kitchen.layout.holes.first_where(
     hole => square == hole.next(hole.way_in().opposite())
       or (square == hole and hole != route.hole and route.moves.is_empty())
   )

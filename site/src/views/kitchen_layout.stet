@@ -1,20 +1,20 @@
 // The parts of the kitchen that never move, seen from above.
 import ../rules/grid { Square, all_squares }
-import ../rules/kitchen { Area, Piece, Plan }
+import ../rules/kitchen { Area, Layout, Piece }
 import ./geometry { floor_height, floor_width, placed, side, wall }
 
-pub view FloorPlan(plan: Plan) {
+pub view KitchenLayout(layout: Layout) {
   <Room/>
-  for i, rug in plan.rugs key i { <Rug area={rug}/> }
-  for board in plan.creaky_boards key board.index() {
+  for i, rug in layout.rugs key i { <Rug area={rug}/> }
+  for board in layout.creaky_boards key board.index() {
     <g data-creaky={board.name()} transform={placed(board)}><CreakyBoard/></g>
   }
-  <g class="cushion" transform={placed(plan.cushion.at)}>
+  <g class="cushion" transform={placed(layout.cushion.at)}>
     <circle r="42"/>
     <circle class="seam" r="33"/>
   </g>
-  for i, piece in plan.pieces key i { <Furniture piece={piece}/> }
-  for hole in plan.holes key hole.index() {
+  for i, piece in layout.pieces key i { <Furniture piece={piece}/> }
+  for hole in layout.holes key hole.index() {
     <g class="hole" data-hole={hole.name()} transform={placed(hole, hole.way_in())}>
       <path d="M -27 49 v 12 a 27 27 0 0 0 54 0 v -12 z"/>
       <path class="arrow" d="M -10 73 l 10 -11 l 10 11"/>
