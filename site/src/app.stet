@@ -9,13 +9,13 @@ import ./state/session
 import ./state/stage
 import ./views/acts { ActTabs }
 import ./views/cook_notice { CookNotice }
+import ./views/draft_board { DraftBoard }
+import ./views/draft_controls { DraftControls }
 import ./views/ending { Ending }
 import ./views/game_link { BrowserCopier, Copier, GameLink }
 import ./views/help { Introduction, Legend }
 import ./views/masthead { Masthead }
 import ./views/model_panel { ModelPanel }
-import ./views/plan_board { PlanBoard }
-import ./views/plan_controls { PlanControls }
 import ./views/release
 import ./views/replay_board { ReplayBoard }
 import ./views/replay_controls { ReplayControls }
@@ -62,7 +62,7 @@ view Stage() {
     <ReplayBoard key={stage.act} reel={reel} step={stage.step}/>
     <ReplayControls reel={reel} step={stage.step}/>
   } else {
-    <PlanBoard key={stage.act}/>
-    <PlanControls/>
+    <DraftBoard key={stage.act}/>
+    <DraftControls/>
   }
 }

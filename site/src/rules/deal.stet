@@ -40,7 +40,7 @@ pub type Deal {
   pub readonly cat: Habits,
   // These are the real run's.
   pub readonly terms: Terms,
-  // The mouse's route, and then the decoy's in a cook's kitchen.
+  // A plan is the routes of a real run: the mouse's, and then the decoy's in a cook's kitchen.
   pub readonly safe_plan: List<Route>,
 }
   claim @terms.allow(@kitchen, @safe_plan)

@@ -58,15 +58,15 @@ test "the kitchens stay as they were first dealt" {
 // ahead never turns except at a creak, so half of them are creaky boards.
 fn wander(kitchen: Kitchen, edit rng: random.Rng) -> Route {
   nearby = grid.all_squares.filter(square => square.distance(kitchen.layout.cushion.at) <= 4)
-  var plan = draft.Draft(kitchen)
-  plan.start_at(kitchen.layout.holes[rng.below(3)])
-  for _ in 0..rng.below(4) { plan.add_move(kitchen, :wait) }
+  var drawn = draft.Draft(kitchen)
+  drawn.start_at(kitchen.layout.holes[rng.below(3)])
+  for _ in 0..rng.below(4) { drawn.add_move(kitchen, :wait) }
   for _ in 0..4 {
     squares = if rng.below(2) == 0 { nearby } else { kitchen.layout.creaky_boards }
-    plan.walk_to(kitchen, squares[rng.below(squares.size)]) catch _ { continue }
+    drawn.walk_to(kitchen, squares[rng.below(squares.size)]) catch _ { continue }
   }
 
-  plan.route()
+  drawn.route()
 }
 
 // The routes of a rehearsal, and the cats that it leaves.

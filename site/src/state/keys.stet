@@ -1,7 +1,7 @@
 // What the keyboard does. One list feeds both the keys and the help.
 import widgets/shortcuts { Command }
 import ../rules/route { Move }
-import ./planner
+import ./drafting
 import ./stage
 
 pub type Order = add(Move) | undo | next_hole | step_back | step_forward | play_or_pause
@@ -28,9 +28,9 @@ pub fn press(event: KeyEvent) {
   order =
     @listener.press(event, if stage.reel is none { drawing_keys } else { replay_keys }) else return
   match order {
-    :add(move) => planner.add_move(move)
-    :undo => planner.undo()
-    :next_hole => planner.try_next_hole()
+    :add(move) => drafting.add_move(move)
+    :undo => drafting.undo()
+    :next_hole => drafting.try_next_hole()
     :step_back => stage.go_to_step(stage.step - 1)
     :step_forward => stage.go_to_step(stage.step + 1)
     :play_or_pause => stage.play_or_pause()

@@ -8,12 +8,12 @@ import ../rules/reel { Reel }
 import ../rules/route { Route }
 import ../rules/sketch { Choice }
 import ../rules/terms { cook_steps }
-import ./planner
+import ./drafting
 import ./session
 
 const step_time = 650ms
 
-pub type Act = rehearsal(index: Int) | next_rehearsal | real_mouse | safe_route
+pub type Act = rehearsal(index: Int) | next_rehearsal | real_mouse | safe_plan
 
 pub var act = Act.next_rehearsal
 
@@ -31,7 +31,7 @@ pub live reel = reel_for(@act)
 // In a cook's kitchen, as of the moment that the board shows. A rehearsal takes none of them.
 pub live steps_before_cook = match @reel {
   some(reel) => if reel.is_real { reel.steps_before_cook(@step) } else { cook_steps }
-  none => if planner.is_real { cook_steps - planner.steps } else { cook_steps }
+  none => if drafting.is_real { cook_steps - drafting.steps } else { cook_steps }
 }
 
 // Her habits stay hidden until the real mouse has been seen to the end of its run.
@@ -50,7 +50,7 @@ task follow_address {
 fn visit(kitchen: Number) {
   if kitchen == session.number { return session.note_visit() }
   session.enter(kitchen)
-  planner.resume()
+  drafting.resume()
   open(usual_act())
 }
 
@@ -110,7 +110,7 @@ fn list_acts() -> List<Act> {
   var listed = List.filled_by(session.game.rehearsals.size, index => Act.rehearsal(index))
   if session.game.decoys_left() > 0 and not session.game.is_over() { listed.push(:next_rehearsal) }
   listed.push(:real_mouse)
-  if @answer is not none { listed.push(:safe_route) }
+  if @answer is not none { listed.push(:safe_plan) }
   listed
 }
 
@@ -120,7 +120,7 @@ fn reel_for(act: Act) -> Reel? {
       Reel.of(try session.game.rehearsals.get(index), session.kitchen, session.model)
     :next_rehearsal => none
     :real_mouse => session.performance
-    :safe_route => {
+    :safe_plan => {
       run = (try session.game.answer()).demonstration()
       Reel.of(run, session.kitchen, session.model).for_real(session.terms)
     }
@@ -131,7 +131,7 @@ fn reel_for(act: Act) -> Reel? {
 pub fn open(act: Act) {
   @act = act
   @is_premiere = false
-  planner.turn_to(act == :real_mouse)
+  drafting.turn_to(act == :real_mouse)
   go_to_step(@reel?.wrong_step else @last_step)
 }
 
@@ -168,8 +168,8 @@ pub action play() {
 }
 
 pub fn release_decoys() {
-  if not session.rehearse(planner.draft.routes) { return }
-  planner.reset()
+  if not session.rehearse(drafting.draft.routes) { return }
+  drafting.reset()
   premiere(:rehearsal(session.game.rehearsals.size - 1))
 }
 

@@ -44,7 +44,7 @@ view ActLabel(act: Act) {
       <b>"The real mouse"</b>
       <small>{mouse_status()}</small>
     }
-    :safe_route => {
+    :safe_plan => {
       <b>"A safe {session.terms.noun}"</b>
       <small>"The answer"</small>
     }

@@ -21,6 +21,6 @@ pub view CookNotice() {
 fn countdown(steps: Int) -> Text { "{steps.with_noun("step", "steps")} before the cook comes" }
 
 table rule_for(act: stage.Act) -> Str {
-  :real_mouse or :safe_route => "The mouse goes with the decoy that was kept back."
-  _                          => "Rehearsals have no cook, and only four decoys. One is kept back for the mouse."
+  :real_mouse or :safe_plan => "The mouse goes with the decoy that was kept back."
+  _                         => "Rehearsals have no cook, and only four decoys. One is kept back for the mouse."
 }

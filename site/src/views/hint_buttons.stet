@@ -4,7 +4,7 @@ import widgets/toasts
 import ../rules/grid { Square }
 import ../rules/hints
 import ../rules/terms { Terms }
-import ../state/planner
+import ../state/drafting
 import ../state/session
 import ./narration
 
@@ -41,11 +41,11 @@ pub view RouteHint() {
 
 fn follow_tip() {
   model = session.model else return
-  planner.select(0)
-  match hints.route_tip(session.kitchen, model, planner.draft) {
+  drafting.select(0)
+  match hints.route_tip(session.kitchen, model, drafting.draft) {
     :next(index, move) => {
-      planner.select(index)
-      planner.add_move(move)
+      drafting.select(index)
+      drafting.add_move(move)
     }
     :arrived => toasts.show("This {session.terms.noun} already bells your model.")
     :start_again(holes) => toasts.show(

@@ -3,40 +3,40 @@ import widgets/dialog
 import ../rules/game { Refusal }
 import ../rules/route { Route }
 import ../rules/solver
-import ../state/planner
+import ../state/drafting
 import ../state/session
 import ../state/stage
 
 pub view ReleaseButton() {
-  live is_drawn = planner.draft.routes.all(route => route.is_legal(session.kitchen))
+  live is_drawn = drafting.draft.routes.all(route => route.is_legal(session.kitchen))
 
   <button
     class="primary"
     disabled={not @is_drawn or obstacle() is not none}
-    on.click={if planner.is_real { await ask_and_risk() } else { stage.release_decoys() }}
+    on.click={if drafting.is_real { await ask_and_risk() } else { stage.release_decoys() }}
   >
     {label()}
   </button>
 }
 
 fn label() -> Str {
-  if planner.is_real { return "Risk the mouse" }
-  if planner.draft.routes.size == 1 { "Release the decoy" } else { "Release both decoys" }
+  if drafting.is_real { return "Risk the mouse" }
+  if drafting.draft.routes.size == 1 { "Release the decoy" } else { "Release both decoys" }
 }
 
 // What stops the mice from going, apart from the active route's being empty.
 pub fn obstacle() -> Text? {
-  if planner.is_real and session.game.objection() is some(refusal) {
+  if drafting.is_real and session.game.objection() is some(refusal) {
     return objection_in_words(refusal)
   }
 
-  if planner.decoys_needed > session.game.decoys_left() {
+  if drafting.decoys_needed > session.game.decoys_left() {
     return "There's no decoy left to be the violet one, so take it back."
   }
 
-  if planner.steps > 0
-      and planner.draft.routes.find_where(route => route.moves.is_empty()) is some(index) {
-    return "Draw a path for {planner.role(index).name_in_text} too."
+  if drafting.steps > 0
+      and drafting.draft.routes.find_where(route => route.moves.is_empty()) is some(index) {
+    return "Draw a path for {drafting.role(index).name_in_text} too."
   }
 
   none
@@ -49,7 +49,7 @@ table objection_in_words(refusal: Refusal) -> Str {
 }
 
 fn ask_and_risk() {
-  routes = copy planner.draft.routes
+  routes = copy drafting.draft.routes
   if await agrees_to(routes) { stage.risk_mouse(routes) }
 }
 

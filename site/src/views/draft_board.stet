@@ -2,7 +2,7 @@
 import ../rules/draft
 import ../rules/grid { Square }
 import ../rules/route { Route }
-import ../state/planner
+import ../state/drafting
 import ../state/session
 import ./board { Board }
 import ./figures { Bell }
@@ -15,22 +15,22 @@ import ./trail { StepNumbers, Trail }
 // so that isn't known until it's let go.
 data Grip { pointer: Int, may_be_wait: Bool }
 
-pub view PlanBoard() {
+pub view DraftBoard() {
   var hovered: Square? = none
   var grip: Grip? = none
 
-  live cat = planner.forecast?.latest().frame.cat else session.kitchen.layout.cushion
+  live cat = drafting.forecast?.latest().frame.cat else session.kitchen.layout.cushion
 
   fn press(event: PointerEvent) {
     if event.button != 0 or @grip is not none { return }
     square = geometry.square_under(event)
-    is_on_end = square == planner.draft.route().end()
+    is_on_end = square == drafting.draft.route().end()
     @hovered = square
     @grip = Grip { pointer: event.id, may_be_wait: is_on_end }
     if hole_picked_by(square) is some(hole) {
-      planner.start_at(hole)
+      drafting.start_at(hole)
     } else if not is_on_end {
-      planner.walk_to(square)
+      drafting.walk_to(square)
     }
   }
 
@@ -40,13 +40,13 @@ pub view PlanBoard() {
     @hovered = square
     if @grip is none { return }
     @grip = Grip { pointer: event.id, may_be_wait: false }
-    if session.kitchen.is_open(square) and square != planner.draft.route().end() {
-      planner.walk_to(square)
+    if session.kitchen.is_open(square) and square != drafting.draft.route().end() {
+      drafting.walk_to(square)
     }
   }
 
   fn lift(event: PointerEvent) {
-    if @grip == Grip { pointer: event.id, may_be_wait: true } { planner.add_move(:wait) }
+    if @grip == Grip { pointer: event.id, may_be_wait: true } { drafting.add_move(:wait) }
     let_go(event)
   }
 
@@ -68,7 +68,7 @@ pub view PlanBoard() {
     on.pointerleave={let_go(event)}
   >
     <Senses cat={@cat}/>
-    if planner.is_real and session.kitchen.is_open(@cat.behind()) {
+    if drafting.is_real and session.kitchen.is_open(@cat.behind()) {
       <g
         class="way-in"
         data-square={@cat.behind().name()}
@@ -79,12 +79,12 @@ pub view PlanBoard() {
       </g>
     }
     if @grip is none and @hovered is some(square) { <Preview goal={square}/> }
-    for index, route in planner.draft.routes key index {
-      <Trail route={route} role={planner.role(index)}/>
+    for index, route in drafting.draft.routes key index {
+      <Trail route={route} role={drafting.role(index)}/>
     }
     <Figures/>
-    for index, route in planner.draft.routes key index {
-      <StepNumbers route={route} role={planner.role(index)}/>
+    for index, route in drafting.draft.routes key index {
+      <StepNumbers route={route} role={drafting.role(index)}/>
     }
   </Board>
 }
@@ -92,15 +92,15 @@ pub view PlanBoard() {
 // Everyone is shown at the same moment, to help with timing. Once the model has anything to react
 // to, it stands in for the real cat.
 view Figures() {
-  for index, route in planner.draft.routes key index {
+  for index, route in drafting.draft.routes key index {
     <MouseToken
       route={route}
-      steps={planner.forecast?.last_step_of(index) else planner.steps}
-      role={planner.role(index)}
-      fate={planner.forecast?.fate(index) else :loose}
+      steps={drafting.forecast?.last_step_of(index) else drafting.steps}
+      role={drafting.role(index)}
+      fate={drafting.forecast?.fate(index) else :loose}
     />
   }
-  if planner.forecast is some(forecast) and planner.steps > 0 {
+  if drafting.forecast is some(forecast) and drafting.steps > 0 {
     <CatToken
       poses={forecast.scenes.map(scene => scene.frame.cat)}
       coat={:blueprint}
@@ -114,7 +114,7 @@ view Figures() {
 // A press on a hole starts from it. So does one on the square in front of another hole, if nothing
 // is drawn yet.
 fn hole_picked_by(square: Square) -> Square? {
-  route = planner.draft.route()
+  route = drafting.draft.route()
   session.kitchen.layout.holes.first_where(
     hole => square == hole.next(hole.way_in().opposite())
       or (square == hole and hole != route.hole and route.moves.is_empty())
@@ -123,9 +123,9 @@ fn hole_picked_by(square: Square) -> Square? {
 
 // What a click would add to the route.
 view Preview(goal: Square) {
-  live from = planner.draft.route().end()
+  live from = drafting.draft.route().end()
 
-  <g class="preview" style.color={planner.role(planner.draft.active).color}>
+  <g class="preview" style.color={drafting.role(drafting.draft.active).color}>
     if hole_picked_by(goal) is some(hole) {
       <circle r="36" transform={geometry.placed(hole)}/>
     } else if draft.moves_between(session.kitchen, @from, goal) is some(moves) {
