@@ -1,6 +1,6 @@
 // Nothing that's drawn is lost, however the player leaves the kitchen.
 import test_tabs { BrowserTab, css, open_tab }
-import ./player { open_act, route_of }
+import ./player { draw_by_keys, open_act, route_of }
 
 with test_tabs
 
@@ -87,4 +87,18 @@ test "two tabs each draw for themselves, and neither saves over the other's boar
   for key in ["backspace", "left"] { second.press(key) }
   expect both_boards(first) == ["red_decoy a3", "real_mouse a3 a2"]
   expect both_boards(open_tab("/")) == ["red_decoy a3 a4", "real_mouse a3 a2"]
+}
+
+test "each board keeps its own Undo steps while the other is showing" {
+  tab = open_tab("/")
+  draw_by_keys(tab, "vv")
+  open_act(tab, "The real mouse")
+  expect tab.is_disabled("Undo")
+  draw_by_keys(tab, "^^")
+  for act in ["New rehearsal", "The real mouse"] {
+    open_act(tab, act)
+    tab.click("Undo")
+  }
+
+  expect both_boards(tab) == ["red_decoy a3 a4", "real_mouse a3 a2"]
 }

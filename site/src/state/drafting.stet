@@ -17,18 +17,21 @@ Drawings is Json
 
 live saved = storage.slot("belling-the-cat-drawings", Drawings {})
 
-pub var draft = load(false)
-var history = History<Draft>.new()
+// The decoys' paths are drawn on one board, and the real run's routes on another.
+pub type Board = decoys | real_mouse
 
-// The real mouse's route is kept apart from the decoys' paths. Whichever isn't showing is set
-// aside.
-pub var is_real = false
-var set_aside = (load(true), History<Draft>.new())
+// What's drawn on one board, and its Undo steps.
+data Sheet { draft: Draft, history: History<Draft> }
+
+var sheets = load_sheets()
+var showing = Board.decoys
 
 // Why the last change was refused.
 pub var snag: Snag? = none
 
-pub live can_undo = @history.can_undo()
+pub live is_real = @showing == :real_mouse
+pub live draft = @sheets[Int(@showing)].draft
+pub live can_undo = @sheets[Int(@showing)].history.can_undo()
 
 // The board shows the moment at which the active route ends.
 pub live steps = @draft.route().moves.size
@@ -41,46 +44,48 @@ pub live decoys_needed = @draft.routes.size - (if @is_real { session.terms.min_m
 
 pub fn role(index: Int) -> Role { cast.role(index, @is_real) }
 
-pub fn turn_to(is_real: Bool) {
+pub fn turn_to(board: Board) {
   @snag = none
-  if is_real == @is_real { return }
-  @is_real = is_real
-  (@draft, @history) = replace(edit @set_aside, (@draft, @history))
+  @showing = board
 }
 
-fn load(is_real: Bool) -> Draft {
-  kitchens = if is_real { @saved.value.real_mouse } else { @saved.value.decoys }
-  terms: Terms = if is_real { session.terms } else { :ordinary }
-  routes = kitchens.get(session.number) else []
+// A sheet for each board, in their order.
+fn load_sheets() -> List<Sheet> { Board.all.map(board => new_sheet(load(board))) }
+
+fn new_sheet(take draft: Draft) -> Sheet { Sheet { draft, history: History<Draft>.new() } }
+
+fn load(board: Board) -> Draft {
+  terms: Terms = if board == :real_mouse { session.terms } else { :ordinary }
+  routes = @saved.value.on_board(board).get(session.number) else []
   Draft.of(session.kitchen, routes, terms: terms) else Draft(session.kitchen, terms: terms)
 }
 
-fn save() {
-  (number, is_mouse, routes) = (session.number, @is_real, @draft.routes)
-  @saved.change(it => {
-    edit kitchens = if is_mouse { it.real_mouse } else { it.decoys }
-    kitchens[number] = copy routes
-  })
+fn Drawings.on_board(self, board: Board) -> edit Map<Int, List<Route>> {
+  if board == :real_mouse { @real_mouse } else { @decoys }
 }
 
+fn save() {
+  (number, board, routes) = (session.number, @showing, @draft.routes)
+  @saved.change(it => { it.on_board(board)[number] = copy routes })
+}
+
+// Wipes the board that's showing, and its Undo steps.
 pub fn reset() {
-  @draft = Draft(session.kitchen, terms: @draft.terms)
-  @history.clear()
+  @sheets[Int(@showing)] = new_sheet(Draft(session.kitchen, terms: @draft.terms))
   @snag = none
   save()
 }
 
 // Takes up both drafts of a kitchen that has just been entered.
 pub fn resume() {
-  @draft = load(@is_real)
-  @history.clear()
-  @set_aside = (load(not @is_real), History<Draft>.new())
+  @sheets = load_sheets()
   @snag = none
 }
 
 fn change(make_change: fn(edit Draft) fails Snag) {
   @snag = none
-  @history.change(edit @draft, make_change) catch snag {
+  edit sheet = @sheets[Int(@showing)]
+  sheet.history.change(edit sheet.draft, make_change) catch snag {
     @snag = snag
     return
   }
@@ -106,10 +111,11 @@ pub fn remove_second() { change(it => it.remove_second()) }
 
 pub fn select(index: Int) {
   @snag = none
-  @draft.select(index)
+  @sheets[Int(@showing)].draft.select(index)
 }
 
 pub fn undo() {
   @snag = none
-  if @history.undo(edit @draft) { save() }
+  edit sheet = @sheets[Int(@showing)]
+  if sheet.history.undo(edit sheet.draft) { save() }
 }

@@ -131,7 +131,7 @@ fn reel_for(act: Act) -> Reel? {
 pub fn open(act: Act) {
   @act = act
   @is_premiere = false
-  drafting.turn_to(act == :real_mouse)
+  drafting.turn_to(if act == :real_mouse { :real_mouse } else { :decoys })
   go_to_step(@reel?.wrong_step else @last_step)
 }
 
