@@ -1,9 +1,12 @@
+import router
 import widgets/dialog
 import widgets/tabs
 import widgets/toasts
 import widgets/tooltips
+import ./rules/deal { Number }
 import ./rules/link
 import ./state/dealer { NoRigging, Rigging }
+import ./state/drafting
 import ./state/keys
 import ./state/session
 import ./state/stage
@@ -30,6 +33,23 @@ claim before session.risk_mouse(routes) { release.agrees_to(routes) returned tru
 
 // A link is only told that the player said yes if that was the answer to a question.
 claim before link.take_up(has_yes: has_yes) { not has_yes or dialog.confirm returned true }
+
+// The address always names the kitchen, so that it can be shared, and Back returns to the last one.
+task follow_address {
+  restart on router.url
+
+  (kitchen, code) = (session.number_in_address(), session.code_in_address())
+  if kitchen is some(number) { visit(number) }
+  if code is some(text) { game_link.follow_link(text) }
+  if kitchen is none or code is not none { router.replace("?kitchen={session.number}") }
+}
+
+fn visit(kitchen: Number) {
+  if kitchen == session.number { return session.note_visit() }
+  session.enter(kitchen)
+  drafting.resume()
+  stage.open_usual_act()
+}
 
 view Page() {
   <div class="page" class.cooks={session.terms == :cooks} on.keydown={keys.press(event)}>

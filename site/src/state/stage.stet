@@ -1,9 +1,5 @@
 // What the board is showing, and the playing of replays.
-import router
-import widgets/dialog
-import widgets/toasts
-import ../rules/deal { Deal, Number }
-import ../rules/link { Loss }
+import ../rules/deal { Deal }
 import ../rules/reel { Reel }
 import ../rules/route { Route }
 import ../rules/sketch { Choice }
@@ -37,73 +33,16 @@ pub live steps_before_cook = match @reel {
 // Her habits stay hidden until the real mouse has been seen to the end of its run.
 pub live answer: Deal? = if @is_premiere { none } else { session.game.answer() }
 
-// The address always names the kitchen, so that it can be shared, and Back returns to the last one.
-task follow_address {
-  restart on router.url
-
-  (kitchen, code) = (session.number_in_address(), session.code_in_address())
-  if kitchen is some(number) { visit(number) }
-  if code is some(text) { follow_link(text) }
-  if kitchen is none or code is not none { router.replace("?kitchen={session.number}") }
-}
-
-fn visit(kitchen: Number) {
-  if kitchen == session.number { return session.note_visit() }
-  session.enter(kitchen)
-  drafting.resume()
-  open(usual_act())
-}
-
-// The address turns plain while this waits for an answer, so a reload forgets the link.
-action follow_link(code: Text) {
-  restart if running
-
-  await take_up_or_ask(code) catch flaw {
-    toasts.show("This link can't be used, because {flaw.reason}.", kind: :error, duration: 0s)
-  }
-}
-
-fn take_up_or_ask(code: Str) {
-  session.take_up(code, has_yes: false) catch Loss(loss) {
-    if not await agrees_to_lose(loss) { return }
-
-    // The link is judged afresh, since another tab may have moved the game on meanwhile.
-    session.take_up(code, has_yes: true) catch Loss(_) { panic("a yes accepts any loss") }
-  }
-
-  open(usual_act())
-}
-
-fn agrees_to_lose(loss: Loss) -> Bool {
-  (question, detail) = match loss {
-    :whole_game => (
-      "End your game in kitchen {session.number}?",
-      "This link's game is over. It would replace yours, with any cards that you've chosen, and show her habits. You couldn't play this kitchen again.",
-    )
-    :cards(cards) => (
-      "Replace your model with the link's?",
-      "You'd lose {if cards.size == 1 { "this card" } else { "these cards" }}: {cards.map(card => card.words().0).join(", ")}.",
-    )
-  }
-
-  await dialog.confirm(
-    question,
-    detail: detail,
-    accept: "Open the link",
-    decline: "Keep my game",
-    is_destructive: true,
-  )
-}
-
 // This also chooses what's showing when the page opens.
 task follow_other_tabs {
   restart on session.interruptions
 
-  open(if @acts.has(@act) { @act } else { usual_act() })
+  if @acts.has(@act) { open(@act) } else { open_usual_act() }
 }
 
-fn usual_act() -> Act {
-  if @acts.has(:next_rehearsal) { :next_rehearsal } else { :real_mouse }
+// Shows the next thing to do, or the real run if the game is over.
+pub fn open_usual_act() {
+  open(if @acts.has(:next_rehearsal) { :next_rehearsal } else { :real_mouse })
 }
 
 fn list_acts() -> List<Act> {

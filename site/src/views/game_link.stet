@@ -1,9 +1,11 @@
-// The button that copies a link to this kitchen's game.
+// Game links: the button that copies one, and what the page asks or says when one is opened.
 import browser
 import icons { Icon }
 import widgets/dialog
 import widgets/toasts
+import ../rules/link { Loss }
 import ../state/session
+import ../state/stage
 
 // A test's browser never refuses to copy, so this lets a test stand in for one that does.
 pub port Copier {
@@ -58,4 +60,45 @@ view CopyByHand(address: Str, on.close) {
 fn select_on_focus(field: HTMLTextAreaElement) {
   field.select()
   field.on_focus(_ => field.select())
+}
+
+// The address turns plain while this waits for an answer, so a reload forgets the link.
+pub action follow_link(code: Text) {
+  restart if running
+
+  await take_up_or_ask(code) catch flaw {
+    toasts.show("This link can't be used, because {flaw.reason}.", kind: :error, duration: 0s)
+  }
+}
+
+fn take_up_or_ask(code: Str) {
+  session.take_up(code, has_yes: false) catch Loss(loss) {
+    if not await agrees_to_lose(loss) { return }
+
+    // The link is judged afresh, since another tab may have moved the game on meanwhile.
+    session.take_up(code, has_yes: true) catch Loss(_) { panic("a yes accepts any loss") }
+  }
+
+  stage.open_usual_act()
+}
+
+fn agrees_to_lose(loss: Loss) -> Bool {
+  (question, detail) = match loss {
+    :whole_game => (
+      "End your game in kitchen {session.number}?",
+      "This link's game is over. It would replace yours, with any cards that you've chosen, and show her habits. You couldn't play this kitchen again.",
+    )
+    :cards(cards) => (
+      "Replace your model with the link's?",
+      "You'd lose {if cards.size == 1 { "this card" } else { "these cards" }}: {cards.map(card => card.words().0).join(", ")}.",
+    )
+  }
+
+  await dialog.confirm(
+    question,
+    detail: detail,
+    accept: "Open the link",
+    decline: "Keep my game",
+    is_destructive: true,
+  )
 }
