@@ -7,7 +7,7 @@ limits site
   // Her habits are a secret. So no other code can deal the kitchen again, make up a game to compare
   // with the real one, or try a route against her on a copy of it.
   only site/src/state/dealer may use site/src/rules/deal.deal
-  only site/src/state/dealer may use site/src/rules/deal.Deal.of
+  only site/src/state/dealer may use site/src/rules/deal.Deal.rigged
   only site/src/rules/deal may use site/src/rules/recipes.recipe
   only site/src/state/session may use site/src/state/dealer.deal_kitchen
   only site/src/state/session, site/src/rules/diary may use site/src/rules/game.Game.rehearse

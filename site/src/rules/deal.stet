@@ -50,8 +50,9 @@ pub type Deal {
   claim @kitchen.layout.is_floor(@kitchen.layout.cushion.at)
   claim not @kitchen.layout.holes.has(@kitchen.layout.cushion.at)
 
-// Returns none if her cushion is misplaced, or no safe plan is found.
-pub fn Deal.of(take kitchen: Kitchen, cat: Habits, terms: Terms = :ordinary) -> Deal? {
+// Only tests reach this, to seat a cat of their choice. It searches for her safe plan, where `deal`
+// looks one up. Returns none if her cushion is misplaced, or no safe plan is found.
+pub fn Deal.rigged(take kitchen: Kitchen, cat: Habits, terms: Terms = :ordinary) -> Deal? {
   safe_plan = try solver.shortest_plan(kitchen, cat, terms)
   checked(kitchen, cat, terms, safe_plan)
 }

@@ -7,14 +7,14 @@ import ./helpers { draw_kitchen, plain_cat, route_from, steps_to_bell_slowly }
 import ./sketch { Habit, Sketch }
 
 test "a kitchen with no safe route isn't dealt" {
-  expect Deal.of(draw_kitchen(">#.o\n##"), plain_cat) is none
-  expect Deal.of(draw_kitchen("o.>"), plain_cat)?.safe_plan[0].moves.size == 2
+  expect Deal.rigged(draw_kitchen(">#.o\n##"), plain_cat) is none
+  expect Deal.rigged(draw_kitchen("o.>"), plain_cat)?.safe_plan[0].moves.size == 2
 }
 
 test "a kitchen isn't dealt if a mouse could start on her cushion" {
   usual = draw_kitchen("o.>").layout
   holes = usual.holes + [usual.cushion.at]
-  expect Deal.of(Kitchen(kitchen.Layout { ..usual, holes }), plain_cat) is none
+  expect Deal.rigged(Kitchen(kitchen.Layout { ..usual, holes }), plain_cat) is none
 }
 
 test "a proposed route is played out, and isn't dealt unless it's legal and bells her" {
@@ -32,7 +32,7 @@ test "a cook's kitchen is dealt only with a plan of two routes that bells her in
   expect checked(kitchen, plain_cat, :cooks, [mouse]) is none
   expect checked(kitchen, plain_cat, :cooks, [decoy, mouse]) is none
   expect checked(kitchen, plain_cat, :cooks, [route_from("a1", ".....>>"), decoy]) is none
-  expect Deal.of(draw_kitchen("o......>"), plain_cat, terms: :cooks) is none
+  expect Deal.rigged(draw_kitchen("o......>"), plain_cat, terms: :cooks) is none
 }
 
 test "a number always deals the same kitchen, and the next deals another" {

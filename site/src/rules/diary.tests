@@ -2,7 +2,7 @@ import ./helpers { draw_kitchen, plain_cat, route_from }
 import ./playing { Step, take_step }
 
 fn small_deal() -> Deal {
-  Deal.of(draw_kitchen("o.>...o"), plain_cat) else panic("her back is to a hole")
+  Deal.rigged(draw_kitchen("o.>...o"), plain_cat) else panic("her back is to a hole")
 }
 
 test "a finished game comes back from its JSON just as it was" {

@@ -2,7 +2,7 @@ import ./helpers { draw_kitchen, plain_cat, route_from }
 import ./playing { copy_the_cat }
 
 fn new_game() -> Game {
-  Game(Deal.of(draw_kitchen("o.>...o"), plain_cat) else panic("her back is to a hole"))
+  Game(Deal.rigged(draw_kitchen("o.>...o"), plain_cat) else panic("her back is to a hole"))
 }
 
 fn stroll() -> Route { route_from("a1", "vv") }
@@ -73,7 +73,7 @@ test "a spare decoy can go with the mouse, but can't tie the bell" {
 }
 
 fn cooks_game() -> Game {
-  dealt = Deal.of(draw_kitchen("o.>\n......o"), plain_cat, terms: :cooks)
+  dealt = Deal.rigged(draw_kitchen("o.>\n......o"), plain_cat, terms: :cooks)
   var game = Game(dealt else panic("her back is to a hole"))
   game.rehearse([route_from("a1", ".".repeat(18))])
   copy_the_cat(edit game, plain_cat)

@@ -1,4 +1,5 @@
-// Furnishes a kitchen at random. Whether it makes a good game is for the dealer to say.
+// Makes a kitchen's layout from a seed. Not every seed makes a good game. Those that are dealt were
+// chosen ahead, and are in recipes.txt.
 import random { Rng }
 import ./grid { Direction, Pose, Square, all_squares, columns, rows }
 import ./kitchen { Area, Furnishing, Kitchen, Layout, Piece }

@@ -16,5 +16,6 @@ pub NoRigging is Rigging {
 pub fn deal_kitchen(number: Number) -> Deal {
   dealt = deal.deal(number)
   cat = Rigging.other_cat() else return dealt
-  Deal.of(dealt.kitchen, cat, dealt.terms) else panic("a test only seats a cat who can be belled")
+  Deal.rigged(dealt.kitchen, cat, dealt.terms)
+    else panic("a test only seats a cat who can be belled")
 }
