@@ -1,6 +1,10 @@
 .page {
+  /* All that's above and below the board in a replay, whose controls are the tallest: the masthead
+     (56px), the tabs (46), the timeline (67), the caption (44), three gaps (8 each) and the page's
+     padding (12), with 3px to spare. */
+  --around-board: calc(252px + var(--notice-height, 0px));
   /* The board is as large as it can be with its controls still on the screen. */
-  --stage-width: clamp(620px, (100dvh - 252px - var(--notice-height, 0px)) * 992 / 792, 980px);
+  --stage-width: clamp(620px, (100dvh - var(--around-board)) * var(--board-shape), 980px);
 
   box-sizing: content-box;
   max-width: calc(var(--stage-width) + 28px + 460px);
@@ -8,6 +12,7 @@
   padding: 0 20px 12px;
 }
 
+/* The cook's notice takes about 46px, and another gap. */
 .page.cooks { --notice-height: 54px; --wall: var(--cook); --skirting: #083a3f }
 
 main {
