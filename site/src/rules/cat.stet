@@ -127,13 +127,6 @@ pub fn Mind.move(self, kitchen: Kitchen, turning: Turning, cat: Pose) -> Pose {
   claim is_one_move(kitchen, cat, result)
   claim cards.keeps_course(kitchen, turning, self, cat, result)
   claim if @trail is some(trail) { is_chase(kitchen, cat, result, trail.square) }
-  claim if turning == :left {
-    result.facing == cat.facing or result == Pose { at: cat.at, facing: cat.facing.left() }
-  }
-
-  claim if turning == :right {
-    result.facing == cat.facing or result == Pose { at: cat.at, facing: cat.facing.right() }
-  }
 
   cushion = kitchen.layout.cushion
   if @trail is some(trail) { return approach(kitchen, turning, cat, trail.square) }

@@ -130,6 +130,9 @@ pub spec fn is_sound_start(kitchen: Kitchen, routes: [Route]) -> Bool {
   }
 }
 
+// No mouse meets a fate that it hasn't earned. That adds two things to `has_due_fates`: it's
+// claimed even of a turn from a frame that isn't sound, and it has her keep still when she's
+// belled.
 pub spec fn is_fair_fate(cat_before: Pose, cat_after: Pose, before: Mouse, after: Mouse) -> Bool {
   if not before.is_loose() { return true }
   match after.fate {
@@ -140,6 +143,7 @@ pub spec fn is_fair_fate(cat_before: Pose, cat_after: Pose, before: Mouse, after
   }
 }
 
+// Each mouse meets just the fate that's due, so no catch or belling is missed either.
 pub spec fn has_due_fates(before: Frame, after: Frame) -> Bool {
   after.mice.size == before.mice.size and every i in 0..before.mice.size {
     after.mice[i].fate == due_fate(before.cat, after.cat, before.mice[i], after.mice[i])
